@@ -1,0 +1,76 @@
+// The starter list, and how a typed name finds its place in it.
+import json { Json }
+import unicode
+import ./sound { is_written, letters, sound_of }
+
+pub const max_name_length = 24
+
+// Identifies a name, whichever way it's spelled. A starter name's key is its usual spelling, such
+// as "Catherine". Any other name's key is its sound, such as "~marigold".
+pub type Key = Text
+
+// A name in one of its spellings.
+pub data Name is Json { key: Key, spelling: Text }
+
+pub type Kind = girl | boy | either
+
+// The usual spelling comes first.
+pub data Starter { kind: Kind, spellings: List<Text>, origin: Text, meaning: Text }
+  where spellings.size > 0
+
+const starter_file: Str = embed "starter_names.txt"
+pub const starters: List<Starter> = starter_file.lines().map(parse_starter)
+const starter_by_key = Map.of(starters, starter => (starter.name().key, starter))
+const key_by_letters = index_spellings(letters)
+const key_by_sound = index_spellings(sound_of)
+
+fn parse_starter(line: Str) -> Starter {
+  [kind, spellings, origin, meaning] =
+    line.split_text(" | ").list() else panic("a starter name has four columns")
+
+  Starter {
+    kind: Kind.from_name(kind) else panic("a starter name is for a girl, a boy or either"),
+    spellings: spellings.split_text(", ").list().map(spelling => "{spelling}"),
+    origin,
+    meaning,
+  }
+}
+
+fn index_spellings(simplify: fn(Str) -> Text) -> Map<Text, Key> {
+  var index = Map<Text, Key>()
+  for starter in starters {
+    for spelling in starter.spellings { index[simplify(spelling)] = starter.name().key }
+  }
+
+  index
+}
+
+pub fn Starter.name(self) -> Name { Name { key: @spellings[0], spelling: @spellings[0] } }
+
+pub fn find_starter(key: Str) -> Starter? { starter_by_key.get(key) }
+
+// A listed spelling goes before a sound, which keeps Millie and Miley apart.
+pub fn name_of(spelling: Str) -> Name {
+  sound = sound_of(spelling)
+  key = key_by_letters.get(letters(spelling)) else key_by_sound.get(sound) else "~{sound}"
+  Name { key, spelling }
+}
+
+// Tidies what someone typed. Returns none if it can't be a name.
+pub fn read_name(typed: Str) -> Name? {
+  spelling = unicode.nfc(unicode.words(typed).join(" "))
+  if spelling.char_count() > max_name_length { return none }
+  if not spelling.chars.any(unicode.is_letter) { return none }
+  if not spelling.chars.all(c => is_written(c) or c is ' ' | '-' | '\'' | '’' | '.') { return none }
+  name_of(if spelling == unicode.lower(spelling) { capitalized(spelling) } else { spelling })
+}
+
+fn capitalized(name: Str) -> Text {
+  var text = "", starts_word = true
+  for c in name.chars {
+    text.push_char(if starts_word { unicode.title_char(c) } else { c })
+    starts_word = c is ' ' | '-'
+  }
+
+  text
+}

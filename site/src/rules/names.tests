@@ -1,0 +1,33 @@
+test "every listed spelling leads to its own starter name" {
+  expect starter_by_key.size == starters.size
+  for starter in starters {
+    for spelling in starter.spellings {
+      expect read_name(spelling) == Name { key: starter.spellings[0], spelling }
+    }
+  }
+}
+
+test "an unlisted spelling joins the starter name that it sounds like" {
+  expect name_of("Kathrin").key == "Catherine"
+  expect name_of("Jaxson").key == "Jackson"
+  expect name_of("Emmaleigh").key == name_of("Emalie").key
+  expect name_of("Marigold").key == "~marigold"
+  expect name_of("Marygold").key == "~marigold"
+}
+
+test "a typed name is tidied, and capitals that were typed are kept" {
+  expect read_name("  mary-jane ")?.spelling == "Mary-Jane"
+  expect read_name("élodie   rose")?.spelling == "Élodie Rose"
+  expect read_name("DeShawn")?.spelling == "DeShawn"
+  expect read_name("NORA")?.key == "Nora"
+  expect read_name("美咲")?.spelling == "美咲"
+}
+
+test "what can't be a name is refused" {
+  expect read_name(each("", "  ", "--", "R2D2", "<b>", "🙂", "\u{301}")) is none
+  expect read_name("a".repeat(24)) is not none
+  expect read_name("a".repeat(25)) is none
+}
+
+expect find_starter("Iris")?.meaning == "rainbow"
+expect find_starter("~marigold") is none
