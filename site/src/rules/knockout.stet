@@ -4,6 +4,7 @@ import ./names { Key }
 
 pub type Knockout { pub readonly entrants: List<Key>, pub readonly winners: List<Key> }
   claim @winners.size < @entrants.size
+  // allow(slow-guard): A knockout has eight names at most.
   claim every winner in @winners { @entrants.has(winner) }
 
 pub Knockout is Json

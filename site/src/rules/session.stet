@@ -1,0 +1,164 @@
+// The whole game: two private turns, a reveal and a knockout, round after round.
+//
+// The votes are private to this file. The page learns about them only through `scene`.
+import json { Json }
+import ./couple { Couple }
+import ./deal { deal }
+import ./knockout { Knockout }
+import ./matches { Match, contenders, matches }
+import ./names { Key, Name }
+import ./votes { Ballot, Person, Vote, Votes }
+
+pub data Turn { voter: Person, waiting: List<Name>, judged: List<Name> = [] }
+
+type Stage = turn(Turn) | together | knockout(Knockout)
+
+pub type Session {
+  pub readonly couple: Couple,
+  pub readonly round: Int,
+  votes: Votes,
+  stage: Stage,
+  revealed: List<Key> = [],  // What was shared at the end of the round before.
+  favorite: Key? = none,     // The winner of the last knockout that was finished.
+}
+  // No name in a hand is vetoed, and none would be if Undo put it back.
+  claim if @stage is :turn(turn) {
+    (every name in turn.waiting { @votes.is_open(turn.voter, name.key) })
+      and (every name in turn.judged { @votes.by(turn.voter.partner(), name.key) != :veto })
+  }
+  claim if @stage is :knockout(knockout) {
+    every key in knockout.entrants { @votes.is_shared(key) }
+  }
+  // Votes change only in their owner's turn, so nobody can lift the other's veto.
+  claim every method {
+    every person: Person {
+      (old self).is_turn_of(person) or identical(@votes.ballot(person), (old @votes).ballot(person))
+    }
+  }
+
+pub Session is Json
+
+pub fn Session.new(take couple: Couple, seed: Int) -> Session {
+  stage = new_turn(Votes {}, :first, couple, seed)
+  Session { couple, round: 1, votes: Votes {}, stage }
+}
+
+fn new_turn(votes: Votes, voter: Person, couple: Couple, seed: Int) -> Stage {
+  :turn(Turn { voter, waiting: deal(votes, voter, couple.pool, seed) })
+}
+
+fn Session.is_turn_of(self, person: Person) -> Bool {
+  @stage is :turn(turn) and turn.voter == person
+}
+
+pub fn Session.set_couple(edit self, take couple: Couple) { @couple = couple }
+
+// Judges the card on top, adds a name, or changes an earlier vote. The caller says who is voting,
+// so that a tab that has fallen behind can't vote for the wrong person.
+pub fn Session.vote(edit self, voter: Person, name: Name, vote: Vote) {
+  claim if (old self).is_turn_of(voter) { @votes.by(voter, name.key) == vote }
+  claim every key: Key {
+    key == name.key or @votes.by(voter, key) == (old @votes).by(voter, key)
+  }
+
+  if edit @stage is :turn(turn) and turn.voter == voter {
+    if turn.waiting.first() is some(top) and top.key == name.key { turn.judged.push(top) }
+    turn.waiting.retain(other => other.key != name.key)
+    @votes.cast(voter, name, vote)
+  }
+}
+
+// Takes back the vote on the last card, which goes on top again.
+pub fn Session.undo_vote(edit self, voter: Person) {
+  if edit @stage is :turn(turn) and turn.voter == voter {
+    name = turn.judged.pop() else return
+    @votes.withdraw(voter, name.key)
+    turn.waiting.insert(0, name)
+  }
+}
+
+// A turn can end early. Its remaining names may be dealt again.
+pub fn Session.end_turn(edit self, voter: Person, seed: Int) {
+  claim identical(@votes, old @votes)
+
+  if not @is_turn_of(voter) { return }
+  @stage = if voter == :first { new_turn(@votes, :second, @couple, seed) } else { :together }
+}
+
+pub fn Session.start_knockout(edit self) {
+  if @stage is not :together { return }
+  entrants = contenders(matches(@votes, @revealed, @favorite))
+  if entrants.size >= 2 { @stage = :knockout(Knockout(entrants)) }
+}
+
+pub fn Session.pick(edit self, key: Str) {
+  if edit @stage is :knockout(knockout) { knockout.pick(key) }
+}
+
+// Takes back the last pick. Before the first one, this returns to the shared list.
+pub fn Session.undo_pick(edit self) {
+  if edit @stage is :knockout(knockout) {
+    if knockout.winners.is_empty() { @stage = :together } else { knockout.undo() }
+  }
+}
+
+pub fn Session.next_round(edit self, seed: Int) {
+  if @stage is :turn(_) { return }
+  if @stage is :knockout(knockout) and knockout.champion() is some(key) { @favorite = key }
+  @revealed = @votes.shared()
+  @round += 1
+  @stage = new_turn(@votes, :first, @couple, seed)
+}
+
+// All that the page may show now. In a turn, the ballot is the voter's own.
+pub type Scene = turn(Turn, Ballot) | together(List<Match>) | knockout(Knockout, List<Match>)
+
+pub fn Session.scene(self) -> Scene {
+  // Nothing that's offered has been vetoed, and only names that both like are shown as shared.
+  claim match result {
+    :turn(turn, _) => every name in turn.waiting { not @votes.is_vetoed(name.key) }
+    :together(found) => every key: Key { found.any(it => it.key == key) == @votes.is_shared(key) }
+    :knockout(knockout, found) => (every it in found { @votes.is_shared(it.key) })
+      and (every key in knockout.entrants { @votes.is_shared(key) and not @votes.is_vetoed(key) })
+  }
+
+  match @stage {
+    :turn(turn) => :turn(turn, @votes.ballot(turn.voter))
+    :together => :together(matches(@votes, @revealed, @favorite))
+    :knockout(knockout) => :knockout(knockout, matches(@votes, @revealed, @favorite))
+  }
+}
+
+// The two are in the same turn and agree on the voter's own votes. The partner's may be anything.
+spec fn differ_only_in_secrets(one: Session, other: Session, voter: Person) -> Bool {
+  one.is_turn_of(voter)
+    and identical(one.stage, other.stage)
+    and identical(one.votes.ballot(voter), other.votes.ballot(voter))
+}
+
+pub proof fn a_turn_shows_nothing_of_the_partner(one: Session, other: Session, voter: Person) {
+  require differ_only_in_secrets(one, other, voter)
+  claim identical(one.scene(), other.scene())
+}
+
+fn after_vote(session: Session, voter: Person, name: Name, vote: Vote) -> Session {
+  var after = session
+  after.vote(voter, name, vote)
+  after
+}
+
+// So adding a name is no way to find out whether the partner has vetoed it, or loves it.
+pub proof fn a_vote_uncovers_nothing(
+  one: Session,
+  other: Session,
+  voter: Person,
+  name: Name,
+  vote: Vote,
+) {
+  require differ_only_in_secrets(one, other, voter)
+  claim differ_only_in_secrets(
+    after_vote(one, voter, name, vote),
+    after_vote(other, voter, name, vote),
+    voter,
+  )
+}

@@ -1,0 +1,120 @@
+import ./names { name_of }
+
+fn start() -> Session {
+  Session(Couple { first: "Sam", second: "Jo", surname: "Reed", pool: :everything }, 1)
+}
+
+fn Session.top_card(self) -> Name? {
+  :turn(turn, _) = @scene() else return none
+  turn.waiting.first()
+}
+
+// Plays a round in which each person may vote on Ada, and returns what's then shared.
+fn Session.round_on_ada(edit self, first: Vote?, second: Vote?) -> List<Key> {
+  @next_round(1)
+  for (voter, choice) in [(Person.first, first), (Person.second, second)] {
+    if choice is some(vote) { @vote(voter, name_of("Ada"), vote) }
+    @end_turn(voter, 1)
+  }
+
+  :together(found) = @scene() else panic("a round ends together")
+  found.map(it => it.key)
+}
+
+test "a veto holds against the partner's love, until the vetoer relents" {
+  var session = start()
+  expect session.round_on_ada(:love, :maybe) == ["Ada"]
+  expect session.round_on_ada(none, :veto).is_empty()
+  expect session.round_on_ada(:love, none).is_empty()
+  expect session.round_on_ada(none, :maybe) == ["Ada"]
+}
+
+test "vetoing a name that's further down the hand takes it out" {
+  var session = start()
+  :turn(before, _) = session.scene() else panic("a session starts with a turn")
+  session.vote(:first, before.waiting[11], :veto)
+  expect session.scene() is :turn(after, _)
+    and after.waiting == before.waiting[..11]
+    and after.judged.is_empty()
+}
+
+test "nobody can act out of turn" {
+  var session = start()
+  session.vote(:second, name_of("Ada"), :love)
+  session.end_turn(:second, 1)
+  session.start_knockout()
+  session.next_round(2)
+  expect session == start()
+}
+
+table Typed | spelling: Str | key: Str {
+  ada       | "Ada"         | "Ada"
+  sarah     | "Sarah"       | "Sarah"
+  sara      | "Sara"        | "Sarah"
+  marigold  | "Marigold"    | "~marigold"
+}
+
+type Step = judge(Vote) | add(Typed, Vote) | undo | move_on | pick
+
+test "any play agrees with a plain record of the votes, and survives saving" (steps: List<Step>) {
+  set_time_limit(120s)
+  var session = start(), voter: Person? = :first
+  var record = Map<(Person, Key), Vote>(), judged = List<Key>()
+  for seed, step in steps {
+    match (step, voter) {
+      (:judge(vote), some(person)) => {
+        card = session.top_card() else continue
+        session.vote(person, card, vote)
+        record[(person, card.key)] = vote
+        judged.push(card.key)
+      }
+      (:add(typed, vote), some(person)) => {
+        if session.top_card()?.key == typed.key { judged.push(typed.key) }
+        session.vote(person, name_of(typed.spelling), vote)
+        record[(person, typed.key)] = vote
+      }
+      (:undo, some(person)) => {
+        session.undo_vote(person)
+        if judged.pop() is some(key) { _ = record.swap_remove((person, key)) }
+      }
+      (:move_on, some(person)) => {
+        session.end_turn(person, seed)
+        voter = if person == :first { :second } else { none }
+        judged.clear()
+      }
+      (:move_on, none) => {
+        session.next_round(seed)
+        voter = :first
+      }
+      (:undo, none) => session.undo_pick()
+      else => {
+        session.start_knockout()
+        if session.scene() is :knockout(knockout, _) and knockout.bout() is some((left, _)) {
+          session.pick(left)
+        }
+      }
+    }
+
+    expect_agreement(session.scene(), voter, record)
+  }
+
+  expect json.try_decode<Session>(json.encode(session)) == session
+}
+
+fn expect_agreement(scene: Scene, voter: Person?, record: Map<(Person, Key), Vote>) {
+  match scene {
+    :turn(turn, ballot) => {
+      expect turn.voter == voter
+      expect ballot.size == record.keys().count(it => it.0 == voter)
+      for key, mark in ballot { expect record.get((turn.voter, key)) == mark.vote }
+      for name in turn.waiting {
+        expect not record.any((it, vote) => it.1 == name.key and (vote == :veto or it.0 == voter))
+      }
+    }
+    :together(found) | :knockout(_, found) => {
+      liked = record.keys().filter(it => record.get(it) is some(:love | :maybe)).map(it => it.1)
+      twice = Set.of(liked.filter(key => liked.count(other => other == key) == 2))
+      expect voter is none and found.size == twice.size and found.all(it => twice.has(it.key))
+    }
+  }
+}
