@@ -1,5 +1,6 @@
 // Who is choosing, and for whom.
 import json { Json }
+import unicode
 import ./names { Kind }
 import ./votes { Person }
 
@@ -20,4 +21,14 @@ pub data Couple is Json { first: Text, second: Text, surname: Text, pool: Pool }
 
 pub fn Couple.name(self, person: Person) -> Text {
   if person == :first { @first } else { @second }
+}
+
+// Says what's wrong with the two people's names, if anything is.
+pub fn Couple.problem(self) -> Text? {
+  if @first.is_empty() or @second.is_empty() { return "Please give both of your names." }
+  if unicode.name_key(@first) == unicode.name_key(@second) {
+    return "Use two different names, so that you can tell whose turn it is."
+  }
+
+  none
 }

@@ -1,0 +1,39 @@
+import unicode
+import ../rules/couple { Couple, Pool }
+
+pub view CoupleForm(initial: Couple, button: Str, on.save: Couple) {
+  var draft = initial
+  var was_submitted = false
+  live tidied = Couple {
+    first: unicode.trim(@draft.first),
+    second: unicode.trim(@draft.second),
+    surname: unicode.trim(@draft.surname),
+    pool: @draft.pool,
+  }
+
+  fn submit() {
+    @was_submitted = true
+    if @tidied.problem() is none { on.save(@tidied) }
+  }
+
+  <form on.submit={submit()}>
+    <div class="pair">
+      <label>"Who goes first" <input maxlength="24" value={edit @draft.first}/></label>
+      <label>"Who goes second" <input maxlength="24" value={edit @draft.second}/></label>
+    </div>
+    <label>
+      "Baby’s surname"
+      <input maxlength="40" placeholder="Optional" value={edit @draft.surname}/>
+    </label>
+    <label>
+      "Names to suggest"
+      <select value={edit @draft.pool}>
+        for pool in Pool.all { <option value={pool.name}>{pool.label}</option> }
+      </select>
+    </label>
+    if @was_submitted and @tidied.problem() is some(problem) {
+      <p class="alert danger" role="alert">{problem}</p>
+    }
+    <button class="primary large">{button}</button>
+  </form>
+}
