@@ -28,6 +28,11 @@ h2 { font-size: 1.5rem }
 .for-second { --holder: var(--second); --wash: #45b3ab }
 .for-both { --holder: var(--both); --wash: #f0b955 }
 
+.vote-love { --tone: var(--love) }
+.vote-maybe { --tone: var(--maybe) }
+.vote-no { --tone: light-dark(#566478, #aab7ca) }
+.vote-veto { --tone: var(--foreground) }
+
 .app {
   --primary: var(--holder);
   --primary-text: var(--holder);

@@ -2,6 +2,7 @@ import ./rules/couple { Couple }
 import ./rules/session { Scene }
 import ./state
 import ./views/curtain { TurnCurtain }
+import ./views/private_turn { PrivateTurn }
 import ./views/welcome { Welcome }
 
 view Page() {
@@ -19,5 +20,9 @@ view Page() {
 }
 
 view Stage(couple: Couple, scene: Scene) {
-  if scene is :turn(turn, _) { <TurnCurtain couple={couple} voter={turn.voter}/> }
+  match scene {
+    :turn(turn, _) if state.is_covered => <TurnCurtain couple={couple} voter={turn.voter}/>
+    :turn(turn, _) => <PrivateTurn couple={couple} turn={turn}/>
+    else => <h1>"The votes are in"</h1>
+  }
 }

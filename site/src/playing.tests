@@ -1,11 +1,42 @@
 // The steps that page tests share. Sam goes first, and Jo second.
-import test_tabs { BrowserTab, open_tab }
+import json
+import test_tabs { BrowserTab, css, open_tab, wait }
+import ./rules/couple { Couple }
+import ./rules/names { name_of }
+import ./rules/votes { Ballot, Person, Votes }
+
+// Clicks, and pauses as a person would.
+pub fn press(tab: BrowserTab, target: Str) {
+  tab.click(target)
+  wait(500ms)
+}
 
 pub fn begin() -> BrowserTab {
   tab = open_tab("/")
   tab.type("Who goes first", "Sam")
   tab.type("Who goes second", "Jo")
   tab.type("Baby’s surname", "Okafor")
-  tab.click("Start the first round")
+  press(tab, "Start the first round")
   tab
 }
+
+// Opens a saved session in the middle of a turn, with these names still to judge.
+pub fn resume(voter: Person, hand: Str, sam: Ballot = Map(), jo: Ballot = Map()) -> BrowserTab {
+  couple = Couple { first: "Sam", second: "Jo", surname: "Okafor", pool: :everything }
+  waiting = hand.words().list().map(spelling => name_of(spelling))
+  saved = json.fill(
+    `{"session": {"couple": ?, "round": 1, "votes": ?, "stage": {"turn": {"voter": ?, "waiting": ?}}}}`,
+    couple,
+    Votes { first: sam, second: jo },
+    voter.name,
+    waiting,
+  )
+
+  tab = open_tab("/")
+  tab.store(:local, "names-we-both-like", saved)
+  tab.reload()
+  press(tab, "I’m {couple.name(voter)}")
+  tab
+}
+
+pub fn top_card(tab: BrowserTab) -> Text { tab.texts(css(".name-card .given"))[0] }

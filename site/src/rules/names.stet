@@ -49,6 +49,12 @@ pub fn Starter.name(self) -> Name { Name { key: @spellings[0], spelling: @spelli
 
 pub fn find_starter(key: Str) -> Starter? { starter_by_key.get(key) }
 
+// This spelling, and then the others on the starter list.
+pub fn Name.spellings(self) -> List<Text> {
+  listed = find_starter(@key)?.spellings else []
+  [@spelling] + listed.filter(other => other != @spelling)
+}
+
 // A listed spelling goes before a sound, which keeps Millie and Miley apart.
 pub fn name_of(spelling: Str) -> Name {
   sound = sound_of(spelling)

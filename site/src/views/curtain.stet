@@ -9,6 +9,7 @@ pub view TurnCurtain(couple: Couple, voter: Person) {
     <p class="eyebrow">"Round {state.round}"</p>
     <h1 tabindex="-1" autofocus>"Over to {couple.name(voter)}"</h1>
     <p class="lede">"No peeking, {couple.name(voter.partner())}. These votes are secret."</p>
+    <button class="primary large" on.click={state.uncover()}>"I’m {couple.name(voter)}"</button>
   </main>
 }
 

@@ -1,0 +1,35 @@
+// A card shows nothing that an added name would lack, such as a meaning. Otherwise the partner's
+// additions would stand out.
+import ../rules/names { Name }
+import ../rules/votes { Vote }
+
+pub view NameCard(name: Name, surname: Str, stamp: Vote? = none, on.respell: Name) {
+  // This is a var so that choosing a spelling doesn't change which ones are offered.
+  var spellings = name.spellings()
+
+  <article class="paper centered name-card">
+    if stamp is some(vote) { <span class="stamp vote-{vote.name}">{vote.label}</span> }
+    <h2><FullName given={name.spelling} surname={surname}/></h2>
+    if @spellings.size > 1 {
+      <div class="spellings" role="group" aria-label="Spelling">
+        for spelling in @spellings {
+          <button
+            class="small"
+            aria-pressed={spelling == name.spelling}
+            on.click={on.respell(Name { key: name.key, spelling })}
+          >
+            {spelling}
+          </button>
+        }
+      </div>
+    }
+  </article>
+}
+
+// The type shrinks with the name's length, so that a long one stays on its line.
+pub view FullName(given: Str, surname: Str) {
+  <span class="full-name" style.--letters={given.char_count()}>
+    <span class="given">{given}</span>
+    if not surname.is_empty() { " " <span class="surname">{surname}</span> }
+  </span>
+}
