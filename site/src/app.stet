@@ -1,8 +1,10 @@
+import widgets/toasts
 import ./rules/couple { Couple }
 import ./rules/session { Scene }
 import ./state
-import ./views/curtain { TurnCurtain }
+import ./views/curtain { RevealCurtain, TurnCurtain }
 import ./views/private_turn { PrivateTurn }
+import ./views/shared_list { Reveal }
 import ./views/welcome { Welcome }
 
 view Page() {
@@ -16,6 +18,7 @@ view Page() {
     } else {
       <Welcome/>
     }
+    <toasts.ToastList/>
   </div>
 }
 
@@ -23,6 +26,8 @@ view Stage(couple: Couple, scene: Scene) {
   match scene {
     :turn(turn, _) if state.is_covered => <TurnCurtain couple={couple} voter={turn.voter}/>
     :turn(turn, _) => <PrivateTurn couple={couple} turn={turn}/>
-    else => <h1>"The votes are in"</h1>
+    :together(_, _) if state.is_covered => <RevealCurtain couple={couple}/>
+    :together(shared, traits) => <Reveal couple={couple} shared={shared} common_ground={traits}/>
+    :knockout(_, _) => {}
   }
 }

@@ -40,3 +40,32 @@ pub fn resume(voter: Person, hand: Str, sam: Ballot = Map(), jo: Ballot = Map())
 }
 
 pub fn top_card(tab: BrowserTab) -> Text { tab.texts(css(".name-card .given"))[0] }
+
+// Ends Jo's turn, and looks at the result.
+pub fn finish_round(tab: BrowserTab) {
+  press(tab, if tab.is_enabled("End turn") { "End turn" } else { "Finish the round" })
+  press(tab, "We’re both here")
+}
+
+pub fn open_reveal(sam: Ballot, jo: Ballot) -> BrowserTab {
+  tab = resume(:second, "", sam: sam, jo: jo)
+  finish_round(tab)
+  tab
+}
+
+pub fn pass_to_jo(tab: BrowserTab) {
+  press(tab, if tab.is_enabled("End turn") { "End turn" } else { "Pass to Jo" })
+  press(tab, "I’m Jo")
+}
+
+// Votes on the rest of the hand, and returns its names.
+pub fn judge_all(tab: BrowserTab, button_for: fn(Str) -> Text) -> List<Text> {
+  var seen = List<Text>()
+  while tab.is_enabled("Love") {
+    name = top_card(tab)
+    press(tab, button_for(name))
+    seen.push(name)
+  }
+
+  seen
+}

@@ -73,3 +73,8 @@ pub fn end_turn(person: Person) {
   seed = new_seed()
   if accept_press() { change(it => it.end_turn(person, seed)) }
 }
+
+pub fn next_round() {
+  seed = new_seed()
+  if accept_press() { change(it => it.next_round(seed)) }
+}

@@ -32,3 +32,7 @@ pub fn Couple.problem(self) -> Text? {
 
   none
 }
+
+pub fn Couple.full_name(self, given: Str) -> Text {
+  if @surname.is_empty() { given } else { "{given} {@surname}" }
+}

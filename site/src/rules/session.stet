@@ -7,6 +7,8 @@ import ./deal { deal }
 import ./knockout { Knockout }
 import ./matches { Match, contenders, matches }
 import ./names { Key, Name }
+import ./taste { Taste, common_ground }
+import ./traits { Trait }
 import ./votes { Ballot, Person, Vote, Votes }
 
 pub data Turn { voter: Person, waiting: List<Name>, judged: List<Name> = [] }
@@ -111,20 +113,28 @@ pub fn Session.next_round(edit self, seed: Int) {
 }
 
 // All that the page may show now. In a turn, the ballot is the voter's own.
-pub type Scene = turn(Turn, Ballot) | together(List<Match>) | knockout(Knockout, List<Match>)
+pub type Scene =
+  | turn(Turn, Ballot)
+  | together(shared: List<Match>, common_ground: List<Trait>)
+  | knockout(Knockout, List<Match>)
 
 pub fn Session.scene(self) -> Scene {
   // Nothing that's offered has been vetoed, and only names that both like are shown as shared.
   claim match result {
     :turn(turn, _) => every name in turn.waiting { not @votes.is_vetoed(name.key) }
-    :together(found) => every key: Key { found.any(it => it.key == key) == @votes.is_shared(key) }
+    :together(found, _) => every key: Key {
+      found.any(it => it.key == key) == @votes.is_shared(key)
+    }
     :knockout(knockout, found) => (every it in found { @votes.is_shared(it.key) })
       and (every key in knockout.entrants { @votes.is_shared(key) and not @votes.is_vetoed(key) })
   }
 
   match @stage {
     :turn(turn) => :turn(turn, @votes.ballot(turn.voter))
-    :together => :together(matches(@votes, @revealed, @favorite))
+    :together => :together(
+      matches(@votes, @revealed, @favorite),
+      common_ground(Taste(@votes.first), Taste(@votes.second)),
+    )
     :knockout(knockout) => :knockout(knockout, matches(@votes, @revealed, @favorite))
   }
 }

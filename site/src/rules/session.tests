@@ -17,7 +17,7 @@ fn Session.round_on_ada(edit self, first: Vote?, second: Vote?) -> List<Key> {
     @end_turn(voter, 1)
   }
 
-  :together(found) = @scene() else panic("a round ends together")
+  :together(found, _) = @scene() else panic("a round ends together")
   found.map(it => it.key)
 }
 
@@ -111,7 +111,7 @@ fn expect_agreement(scene: Scene, voter: Person?, record: Map<(Person, Key), Vot
         expect not record.any((it, vote) => it.1 == name.key and (vote == :veto or it.0 == voter))
       }
     }
-    :together(found) | :knockout(_, found) => {
+    :together(found, _) | :knockout(_, found) => {
       liked = record.keys().filter(it => record.get(it) is some(:love | :maybe)).map(it => it.1)
       twice = Set.of(liked.filter(key => liked.count(other => other == key) == 2))
       expect voter is none and found.size == twice.size and found.all(it => twice.has(it.key))

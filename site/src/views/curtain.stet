@@ -13,6 +13,16 @@ pub view TurnCurtain(couple: Couple, voter: Person) {
   </main>
 }
 
+pub view RevealCurtain(couple: Couple) {
+  <main class="screen centered">
+    <CribMobile/>
+    <p class="eyebrow">"Round {state.round}"</p>
+    <h1 tabindex="-1" autofocus>"The votes are in"</h1>
+    <p class="lede">"Call {couple.first} back, and look at this part together."</p>
+    <button class="primary large" on.click={state.uncover()}>"We’re both here"</button>
+  </main>
+}
+
 data Toy { key x: Int, drop: Int, color: Literal, outline: Literal }
 
 const toys = [

@@ -1,0 +1,47 @@
+import test_tabs { css }
+import ./app
+import ./playing { finish_round, judge_all, open_reveal, pass_to_jo, press, resume }
+import ./rules/samples { ballot_of }
+
+with test_tabs
+
+test "a round reveals just what both liked, and Jo never meets Sam's veto" {
+  tab = resume(:first, "Catherine Hugo Iris Leo Otto")
+  tab.click("Kathryn")
+  for vote in ["Love", "Maybe", "Love", "No", "Veto"] { press(tab, vote) }
+  pass_to_jo(tab)
+  seen = judge_all(tab, name => if name == "Iris" { "No" } else { "Love" })
+  expect seen.has("Iris") and not seen.has("Otto")
+
+  press(tab, "Finish the round")
+  expect not tab.screen().contains("Hugo")
+  press(tab, "We’re both here")
+  expect tab.texts(css("h1")) == ["2 new names you both like"]
+  expect tab.texts(css(".fresh li:first-child .front > *"))
+    == ["Kathryn Okafor", "or spelled Catherine", "Greek · pure", "You both love it"]
+  expect tab.texts(css(".fresh li:last-child .front > *"))
+    == ["Hugo Okafor", "Germanic · mind and spirit"]
+}
+
+test "a match is new only once, and the whole list can be copied" {
+  tab = open_reveal(ballot_of(love: "Ada"), ballot_of(maybe: "Ada Wren"))
+  expect tab.texts(css("h1")) == ["1 new name you both like"]
+  press(tab, "Play round 2")
+  press(tab, "I’m Sam")
+  _ = judge_all(tab, name => if name == "Wren" { "Maybe" } else { "No" })
+  pass_to_jo(tab)
+  finish_round(tab)
+  expect tab.texts(css(".fresh .given")) == ["Wren"] and tab.texts(css(".earlier li")) == ["Ada"]
+  press(tab, "Copy the shared list")
+  expect tab.copied() == "Wren Okafor\nAda Okafor" and tab.is_visible("Copied 2 names.")
+}
+
+test "a round with no match can still find common ground" {
+  tab = open_reveal(
+    ballot_of(love: "Hugo Milo", no: "Benjamin Sebastian"),
+    ballot_of(love: "Santiago Mateo", no: "Ada Nora"),
+  )
+
+  expect tab.texts(css("h1")) == ["No new matches this round"]
+  expect tab.texts(css(".common-ground")) == ["You both lean toward names ending in -o."]
+}

@@ -1,0 +1,31 @@
+main { --width: 64rem }
+ul { display: flex; flex-wrap: wrap; justify-content: center; gap: 1rem; width: 100%; margin: 0.5rem 0; padding: 0; list-style: none }
+
+/* New matches start face down, and turn over one after another. */
+.fresh li {
+  display: grid;
+  grid-template-columns: minmax(0, 1fr);
+  width: min(14.5rem, 50% - 0.5rem);
+  min-height: 11rem;
+  transform-style: preserve-3d;
+  animation: turn-over 0.7s calc(0.5s + var(--order) * 0.45s) backwards;
+}
+.front, .back { display: flex; flex-direction: column; align-items: center; justify-content: center; gap: 0.4rem; grid-area: 1 / 1; backface-visibility: hidden }
+.front { padding: 1rem 0.75rem }
+.back { border-radius: 1.5rem; background: linear-gradient(120deg, #f0a085, #f9d98a, #7cc5be); box-shadow: var(--lift); color: white; transform: rotateY(180deg) }
+.back :global(svg) { width: 3rem; height: 3rem; fill: currentColor }
+
+@keyframes turn-over {
+  from { transform: perspective(50rem) rotateY(180deg) }
+  to { transform: perspective(50rem) rotateY(0) }
+}
+
+.detail { color: var(--muted-foreground); font-size: 0.875rem; font-weight: 400; line-height: 1.3; text-wrap: balance }
+.loved { display: inline-flex; align-items: center; gap: 0.3rem; color: var(--love); font-size: 0.85rem; font-weight: 600 }
+.loved :global(svg) { width: 0.9rem; fill: currentColor }
+.common-ground { max-width: 42rem; color: var(--foreground); font: italic 1.25rem var(--font-heading) }
+
+.earlier { display: grid; gap: 0.5rem; margin-top: 1rem }
+.earlier ul { gap: 0.5rem }
+.earlier li { display: flex; align-items: center; gap: 0.4rem; padding: 0.4rem 1rem; border: 1px solid var(--border); border-radius: 2rem; background: var(--paper); font: 1.2rem var(--font-heading) }
+.earlier li > :global(svg) { color: var(--maybe); fill: var(--gold) }

@@ -1,0 +1,99 @@
+// The reveal at the end of a round.
+import icons { Icon }
+import widgets/toasts
+import ../rules/couple { Couple }
+import ../rules/matches { Match }
+import ../rules/names { find_starter }
+import ../rules/traits { Trait }
+import ../state
+import ./name_card { FullName }
+
+pub view Reveal(couple: Couple, shared: List<Match>, common_ground: List<Trait>) {
+  live fresh = shared.filter(it => it.is_new)
+  live earlier = shared.filter(it => not it.is_new)
+
+  <main class="screen centered">
+    <p class="eyebrow">"Round {state.round} · {couple.first} & {couple.second}"</p>
+    <h1 tabindex="-1" autofocus>
+      if @fresh.is_empty() {
+        "No new matches this round"
+      } else {
+        "{@fresh.size.with_noun("new name", "new names")} you both like"
+      }
+    </h1>
+    if @fresh.is_empty() {
+      <p class="lede">
+        "Keep going. Every vote helps the next round to find what you have in common."
+      </p>
+    } else {
+      <ul class="fresh">
+        for i, found in @fresh key found.key {
+          <li style.--order={min(i, 8)}>
+            <div class="back"><Icon name={icons.heart}/></div>
+            <div class="paper front">
+              <FullName given={found.spelling} surname={couple.surname}/>
+              <Details found={found}/>
+            </div>
+          </li>
+        }
+      </ul>
+    }
+    if not common_ground.is_empty() {
+      phrases = common_ground[..min(2, common_ground.size)].map(trait => trait.phrase())
+      <p class="lede common-ground">"You both lean toward {phrases.join(" and ")}."</p>
+    }
+    <div class="actions">
+      <button class="primary large" on.click={state.next_round()}>
+        "Play round {state.round + 1}"
+      </button>
+    </div>
+    if not @earlier.is_empty() { <Earlier shared={@earlier}/> }
+    if not shared.is_empty() {
+      <button class="ghost" on.click={copy_list(shared.map(it => couple.full_name(it.spelling)))}>
+        <Icon name={icons.copy_icon}/>"Copy the shared list"
+      </button>
+    }
+  </main>
+}
+
+pub view Details(found: Match) {
+  if found.other_spelling is some(other) { <span class="detail">"or spelled {other}"</span> }
+  if find_starter(found.key) is some(starter) {
+    <span class="detail">"{starter.origin} · " <i>{starter.meaning}</i></span>
+  }
+  if found.is_loved_by_both {
+    <span class="loved"><Icon name={icons.heart}/>"You both love it"</span>
+  }
+}
+
+view Earlier(shared: List<Match>) {
+  <section class="earlier">
+    <h2>"Already on your list"</h2>
+    <ul>
+      for found in shared key found.key {
+        <li>
+          if found.is_favorite {
+            <Icon name={icons.crown} role="img" aria-label="Won the last knockout"/>
+          }
+          {found.spelling}
+          if found.other_spelling is some(other) { " or {other}" }
+          if found.is_loved_by_both {
+            <span class="loved">
+              <Icon name={icons.heart} role="img" aria-label="You both love it"/>
+            </span>
+          }
+        </li>
+      }
+    </ul>
+  </section>
+}
+
+action copy_list(full_names: List<Text>) {
+  skip if running
+
+  if await Clipboard.write(full_names.join("\n")) {
+    toasts.show("Copied {full_names.size.with_noun("name", "names")}.", kind: :success)
+  } else {
+    toasts.show("This browser wouldn’t copy the list.", kind: :error)
+  }
+}
