@@ -5,6 +5,7 @@ import ./state
 import ./views/curtain { RevealCurtain, TurnCurtain }
 import ./views/private_turn { PrivateTurn }
 import ./views/shared_list { Reveal }
+import ./views/tournament { Tournament }
 import ./views/welcome { Welcome }
 
 view Page() {
@@ -28,6 +29,6 @@ view Stage(couple: Couple, scene: Scene) {
     :turn(turn, _) => <PrivateTurn couple={couple} turn={turn}/>
     :together(_, _) if state.is_covered => <RevealCurtain couple={couple}/>
     :together(shared, traits) => <Reveal couple={couple} shared={shared} common_ground={traits}/>
-    :knockout(_, _) => {}
+    :knockout(knockout, shared) => <Tournament couple={couple} knockout={knockout} shared={shared}/>
   }
 }

@@ -74,6 +74,19 @@ pub fn end_turn(person: Person) {
   if accept_press() { change(it => it.end_turn(person, seed)) }
 }
 
+pub fn start_knockout() {
+  if accept_press() { change(it => it.start_knockout()) }
+}
+
+// Returns false if the press was ignored.
+pub fn pick(key: Text) -> Bool {
+  if not accept_press() { return false }
+  change(it => it.pick(key))
+  true
+}
+
+pub fn undo_pick() { change(it => it.undo_pick()) }
+
 pub fn next_round() {
   seed = new_seed()
   if accept_press() { change(it => it.next_round(seed)) }

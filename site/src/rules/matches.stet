@@ -41,3 +41,7 @@ pub fn contenders(found: [Match]) -> List<Key> {
 
   found[..min(found.size, max_contenders)].map(it => it.key).reversed()
 }
+
+pub fn match_for(key: Str, found: [Match]) -> Match {
+  found.first_where(it => it.key == key) else panic("every contender is on the shared list")
+}

@@ -2,7 +2,7 @@
 import icons { Icon }
 import widgets/toasts
 import ../rules/couple { Couple }
-import ../rules/matches { Match }
+import ../rules/matches { Match, max_contenders }
 import ../rules/names { find_starter }
 import ../rules/traits { Trait }
 import ../state
@@ -42,11 +42,7 @@ pub view Reveal(couple: Couple, shared: List<Match>, common_ground: List<Trait>)
       phrases = common_ground[..min(2, common_ground.size)].map(trait => trait.phrase())
       <p class="lede common-ground">"You both lean toward {phrases.join(" and ")}."</p>
     }
-    <div class="actions">
-      <button class="primary large" on.click={state.next_round()}>
-        "Play round {state.round + 1}"
-      </button>
-    </div>
+    <WhatNext shared_count={shared.size}/>
     if not @earlier.is_empty() { <Earlier shared={@earlier}/> }
     if not shared.is_empty() {
       <button class="ghost" on.click={copy_list(shared.map(it => couple.full_name(it.spelling)))}>
@@ -54,6 +50,27 @@ pub view Reveal(couple: Couple, shared: List<Match>, common_ground: List<Trait>)
       </button>
     }
   </main>
+}
+
+view WhatNext(shared_count: Int) {
+  <div class="actions">
+    if shared_count >= 2 {
+      <button class="primary large" on.click={state.start_knockout()}>
+        <Icon name={icons.trophy}/>"Start the knockout"
+      </button>
+    }
+    <button class="large" class.primary={shared_count < 2} on.click={state.next_round()}>
+      "Play round {state.round + 1}"
+    </button>
+  </div>
+  if shared_count < 2 {
+    <small class="muted">"There’s a knockout once you share two names."</small>
+  } else if shared_count > max_contenders {
+    <small class="muted">
+      "{max_contenders} of your {shared_count} names go in: "
+      "the last winner first, then new matches, then those you both love."
+    </small>
+  }
 }
 
 pub view Details(found: Match) {

@@ -1,0 +1,59 @@
+import test_tabs { BrowserTab, css }
+import ./app
+import ./playing { finish_round, open_reveal, pass_to_jo, press }
+import ./rules/samples { ballot_of }
+
+with test_tabs
+
+fn share(names: Str) -> BrowserTab { open_reveal(ballot_of(love: names), ballot_of(maybe: names)) }
+
+test "a knockout is played to a winner, and the bracket follows it" {
+  tab = share("Ada Hugo Iris")
+  press(tab, "Start the knockout")
+  expect tab.is_visible("Semifinal · 1 of 2")
+  expect tab.texts(css(".place")) == ["Ada", "Iris", "Hugo", "?", "?"]
+  press(tab, "Keep Hugo")
+  tab.reload()
+  expect tab.is_visible("The final · 2 of 2")
+  expect tab.texts(css(".playing > .branch > .place")) == ["Ada", "Hugo"]
+  press(tab, "Keep Ada")
+  expect tab.texts(css("h1")) == ["Ada Okafor"]
+  expect tab.texts(css(".place")) == ["Ada", "Iris", "Hugo", "Hugo", "Ada"]
+  expect tab.texts(css(".lost")) == ["Iris", "Hugo"]
+}
+
+test "picks can be undone, all the way back to the list" {
+  tab = share("Ada Hugo")
+  for button in ["Start the knockout", "Keep Ada", "Undo", "Keep Hugo"] { press(tab, button) }
+  expect tab.texts(css("h1")) == ["Hugo Okafor"]
+  for button in ["Undo", "Back to the list"] { press(tab, button) }
+  expect tab.is_visible("2 new names you both like")
+}
+
+test "the coin says what it chose, and the winner wears the crown in the next round" {
+  tab = share("Ada Hugo")
+  press(tab, "Start the knockout")
+  press(tab, "Can’t agree? Toss a coin")
+  winner = tab.texts(css("h1 .given"))[0]
+  expect tab.is_visible("The coin chose {winner}.")
+  for button in ["Play round 2", "I’m Sam"] { press(tab, button) }
+  pass_to_jo(tab)
+  finish_round(tab)
+  expect tab.texts(css(".earlier li"))[0] == winner
+  expect tab.count(css(`.earlier li:first-child [aria-label="Won the last knockout"]`)) == 1
+}
+
+test "a knockout needs two names" {
+  tab = share("Ada")
+  expect tab.is_visible("There’s a knockout once you share two names.")
+  expect not tab.is_visible("Start the knockout")
+}
+
+test "a long list still makes a short knockout, which can be skipped" {
+  tab = share("Ada Eve Ida Ivy Kai Leo Max Mia Uma Zoe")
+  expect tab.screen().contains("8 of your 10 names go in")
+  press(tab, "Start the knockout")
+  expect tab.is_visible("Quarterfinal · 1 of 7")
+  press(tab, "Skip to round 2")
+  expect tab.is_visible("Over to Sam") and tab.is_visible("Round 2")
+}

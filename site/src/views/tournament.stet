@@ -1,0 +1,97 @@
+// The knockout, which the two play side by side.
+import icons { Icon }
+import ../rules/couple { Couple }
+import ../rules/knockout { Knockout }
+import ../rules/matches { Match, match_for }
+import ../state
+import ./bracket { Bracket }
+import ./name_card { FullName }
+import ./shared_list { Details }
+
+table title_for(bouts_left: Int) -> Str {
+  1     => "The final"
+  2..=3 => "Semifinal"
+  else  => "Quarterfinal"
+}
+
+pub view Tournament(couple: Couple, knockout: Knockout, shared: List<Match>) {
+  var coins_choice: Text? = none
+  live played = knockout.winners.size
+  live is_over = knockout.champion() is not none
+
+  fn choose(winner: Match, by_coin: Bool = false) {
+    if state.pick(winner.key) {
+      @coins_choice = if by_coin { winner.spelling } else { none }
+    }
+  }
+
+  fn go_back() {
+    @coins_choice = none
+    state.undo_pick()
+  }
+
+  <main class="screen centered">
+    if knockout.bout() is some((left, right)) {
+      pair = [match_for(left, shared), match_for(right, shared)]
+      <p class="eyebrow">
+        "{title_for(knockout.bout_count() - @played)} · {@played + 1} of {knockout.bout_count()}"
+      </p>
+      <h1 tabindex="-1" autofocus>"Say both aloud. Which stays?"</h1>
+      <div class="bout" tabindex="-1">
+        for found in pair key (@played, found.key) {
+          <button class="plain paper" aria-label="Keep {found.spelling}" on.click={choose(found)}>
+            <FullName given={found.spelling} surname={couple.surname}/>
+            <Details found={found}/>
+          </button>
+        }
+        <span class="or" aria-hidden="true">"or"</span>
+      </div>
+      <button on.click={choose(pair[Random.below(2)], by_coin: true)}>
+        <Icon name={icons.coins}/>"Can’t agree? Toss a coin"
+      </button>
+    } else if knockout.champion() is some(key) {
+      <Winner couple={couple} winner={match_for(key, shared)}/>
+    }
+    <p class="muted" role="status">
+      if @coins_choice is some(name) { "The coin chose {name}." }
+    </p>
+    <Bracket knockout={knockout} shared={shared}/>
+    <div class="actions">
+      <button class="ghost" on.click={go_back()}>
+        <Icon name={icons.undo_2}/>
+        if @played == 0 { "Back to the list" } else { "Undo" }
+      </button>
+      if not @is_over {
+        <button class="ghost" on.click={state.next_round()}>
+          "Skip to round {state.round + 1}"
+        </button>
+      }
+    </div>
+  </main>
+}
+
+view Winner(couple: Couple, winner: Match) {
+  <div class="confetti" aria-hidden="true">
+    for i in 0..48 {
+      <i
+        style.left="{i * 37 % 100}%"
+        style.animation-delay="{i * 53 % 1200}ms"
+        style.animation-duration="{2200 + i * 271 % 1500}ms"
+      ></i>
+    }
+  </div>
+  <section class="paper announcement">
+    <Icon name={icons.crown}/>
+    <p class="eyebrow">"{couple.first} & {couple.second}’s favorite"</p>
+    <h1 tabindex="-1" autofocus><FullName given={winner.spelling} surname={couple.surname}/></h1>
+    <Details found={winner}/>
+    <p class="try-it">
+      <span>"“{winner.spelling}, dinner’s ready!”"</span>
+      <span>"“Please welcome {couple.full_name(winner.spelling)}.”"</span>
+    </p>
+  </section>
+  <p class="lede">"Live with it for a day, or see if another round can beat it."</p>
+  <button class="primary large" on.click={state.next_round()}>
+    "Play round {state.round + 1}"
+  </button>
+}
