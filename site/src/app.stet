@@ -26,7 +26,7 @@ view Page() {
 view Stage(couple: Couple, scene: Scene) {
   match scene {
     :turn(turn, _) if state.is_covered => <TurnCurtain couple={couple} voter={turn.voter}/>
-    :turn(turn, _) => <PrivateTurn couple={couple} turn={turn}/>
+    :turn(turn, ballot) => <PrivateTurn couple={couple} turn={turn} ballot={ballot}/>
     :together(_, _) if state.is_covered => <RevealCurtain couple={couple}/>
     :together(shared, traits) => <Reveal couple={couple} shared={shared} common_ground={traits}/>
     :knockout(knockout, shared) => <Tournament couple={couple} knockout={knockout} shared={shared}/>

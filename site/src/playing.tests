@@ -69,3 +69,9 @@ pub fn judge_all(tab: BrowserTab, button_for: fn(Str) -> Text) -> List<Text> {
 
   seen
 }
+
+pub fn add_names(tab: BrowserTab, names: Str, button: Str) {
+  tab.click("Add names")
+  tab.type("Names of your own", names)
+  tab.click(button)
+}

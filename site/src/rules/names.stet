@@ -71,6 +71,22 @@ pub fn read_name(typed: Str) -> Name? {
   name_of(if spelling == unicode.lower(spelling) { capitalized(spelling) } else { spelling })
 }
 
+pub data NameList { names: List<Name> = [], unreadable: List<Text> = [] }
+
+// Reads names that have commas or line breaks between them. Of two spellings, the first is kept.
+pub fn read_names(typed: Str) -> NameList {
+  var list = NameList {}
+  for piece in unicode.split_where(typed, c => c is ',' | ';' | '\n') {
+    text = unicode.trim(piece)
+    match read_name(text) {
+      some(name) => if not list.names.any(other => other.key == name.key) { list.names.push(name) }
+      none => if not text.is_empty() { list.unreadable.push(text) }
+    }
+  }
+
+  list
+}
+
 fn capitalized(name: Str) -> Text {
   var text = "", starts_word = true
   for c in name.chars {

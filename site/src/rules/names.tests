@@ -31,3 +31,9 @@ test "what can't be a name is refused" {
 
 expect find_starter("Iris")?.meaning == "rainbow"
 expect find_starter("~marigold") is none
+
+test "a list is split up, and names only once what it spells twice" {
+  list = read_names("sara, Mary Jane,,\r\nR2D2; Sarah\n")
+  expect list.names.map(name => name.spelling) == ["Sara", "Mary Jane"]
+  expect list.unreadable == ["R2D2"]
+}

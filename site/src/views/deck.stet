@@ -37,7 +37,7 @@ pub view Deck(couple: Couple, turn: Turn) {
     @leaving = none
   }
 
-  <section class="deck" aria-label="Names to judge" tabindex="-1" autofocus>
+  <section class="deck" aria-label="Names to judge" tabindex="-1">
     <div class="pile" aria-live="polite">
       if @top is some(name) {
         if turn.waiting.size > 1 { <div class="paper beneath"></div> }

@@ -1,18 +1,42 @@
 import icons { Icon }
+import widgets/tabs
 import ../rules/couple { Couple }
 import ../rules/session { Turn }
+import ../rules/votes { Ballot }
 import ../state
+import ./add_names { AddNames }
 import ./deck { Deck }
 
-pub view PrivateTurn(couple: Couple, turn: Turn) {
+table Part | label: Str {
+  cards    | "Cards"
+  add      | "Add names"
+}
+
+pub view PrivateTurn(couple: Couple, turn: Turn, ballot: Ballot) {
+  var part = Part.cards
+
   <main class="screen">
     <header>
       <div>
         <p class="eyebrow">"Round {state.round}"</p>
-        <h1>"{couple.name(turn.voter)}’s turn"</h1>
+        <h1 tabindex="-1" autofocus>"{couple.name(turn.voter)}’s turn"</h1>
       </div>
       <button class="ghost" on.click={state.cover()}><Icon name={icons.eye_off}/>"Hide"</button>
     </header>
-    <Deck couple={couple} turn={turn}/>
+    <tabs.Tabs
+      id="turn"
+      aria-label="Your turn"
+      items={Part.all}
+      selected={@part}
+      on.select={@part = value}
+    >
+      view label(item) { {item.label} }
+    </tabs.Tabs>
+    <tabs.Panel id="turn">
+      match @part {
+        :cards => <Deck couple={couple} turn={turn}/>
+        :add => <AddNames couple={couple} voter={turn.voter} ballot={ballot}/>
+      }
+    </tabs.Panel>
   </main>
 }

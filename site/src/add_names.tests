@@ -1,0 +1,48 @@
+import test_tabs { css }
+import ./app
+import ./playing { add_names, finish_round, judge_all, pass_to_jo, resume, top_card }
+
+with test_tabs
+
+test "added names turn up among the partner's cards, and can be shared" {
+  tab = resume(:first, "Ada")
+  add_names(tab, "marigold, Tycho", "Add as love")
+  expect tab.is_visible("Saved as “Love”: Marigold, Tycho")
+  expect tab.value("Names of your own") == "" and tab.is_disabled("Add as love")
+  tab.click("Cards")
+  pass_to_jo(tab)
+  seen = judge_all(tab, name => if name == "Marigold" { "Maybe" } else { "No" })
+  expect seen.size == 12 and seen.has("Tycho")
+  finish_round(tab)
+  expect tab.texts(css(".fresh .front > *")) == ["Marigold Okafor"]
+}
+
+test "a veto covers every spelling, and isn't replaced without a warning" {
+  tab = resume(:first, "Ada Catherine")
+  tab.click("Add names")
+  tab.type("Names of your own", "Kathrin")
+  expect tab.is_visible("Kathrin counts as a spelling of Catherine.")
+  tab.click("Add as veto")
+  tab.type("Names of your own", "Katherine")
+  expect tab.is_visible("You said “Veto” to Kathrin. Adding Katherine replaces that.")
+  tab.click("Cards")
+  expect judge_all(tab, _ => "Love") == ["Ada"]
+}
+
+test "a list with a slip in it waits to be corrected" {
+  tab = resume(:first, "Ada")
+  tab.click("Add names")
+  tab.type("Names of your own", "Hugo, R2D2")
+  expect tab.is_visible("“R2D2” can’t be added. Use up to 24 letters, with no digits or symbols.")
+  expect tab.is_disabled("Add as love")
+}
+
+test "nothing typed or saved is left behind for the partner" {
+  tab = resume(:first, "Ada")
+  add_names(tab, "Tycho", "Add as veto")
+  tab.type("Names of your own", "Marig")
+  tab.click("Cards")
+  pass_to_jo(tab)
+  tab.click("Add names")
+  expect tab.value("Names of your own") == "" and not tab.screen().contains("Tycho")
+}
