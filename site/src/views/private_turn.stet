@@ -6,10 +6,12 @@ import ../rules/votes { Ballot }
 import ../state
 import ./add_names { AddNames }
 import ./deck { Deck }
+import ./my_votes { MyVotes }
 
 table Part | label: Str {
   cards    | "Cards"
   add      | "Add names"
+  votes    | "My votes"
 }
 
 pub view PrivateTurn(couple: Couple, turn: Turn, ballot: Ballot) {
@@ -36,6 +38,7 @@ pub view PrivateTurn(couple: Couple, turn: Turn, ballot: Ballot) {
       match @part {
         :cards => <Deck couple={couple} turn={turn}/>
         :add => <AddNames couple={couple} voter={turn.voter} ballot={ballot}/>
+        :votes => <MyVotes voter={turn.voter} ballot={ballot}/>
       }
     </tabs.Panel>
   </main>

@@ -1,0 +1,76 @@
+import test_tabs { css, wait }
+import ./app
+import ./playing { add_names, finish_round, judge_all, pass_to_jo, press, resume }
+import ./rules/samples { ballot_of }
+import ./rules/votes { Ballot }
+
+with test_tabs
+
+test "a person's own votes are listed, latest first, and can be searched" {
+  tab = resume(:second, "Ada Hugo Iris", sam: ballot_of(love: "Otto Hugo"))
+  tab.click("My votes")
+  expect tab.is_visible("0 votes so far")
+  tab.click("Cards")
+  for vote in ["Maybe", "Veto", "No"] { press(tab, vote) }
+  tab.click("My votes")
+  expect tab.is_visible("3 votes so far")
+  expect tab.texts(css(".voted-name")) == ["Iris", "Hugo", "Ada"]
+  expect tab.value("Vote on Hugo") == "veto" and tab.value("Vote on Ada") == "maybe"
+  tab.type("Find a name or a vote", "veto")
+  wait(1s)
+  expect tab.texts(css(".voted-name")) == ["Hugo"]
+}
+
+test "a vetoed name returns when its vetoer relents" {
+  tab = resume(:first, "", sam: ballot_of(veto: "Otto"))
+  tab.click("My votes")
+  tab.type("Vote on Otto", "Maybe")
+  tab.click("Cards")
+  pass_to_jo(tab)
+  expect judge_all(tab, _ => "Love").has("Otto")
+  finish_round(tab)
+  expect tab.texts(css(".fresh .given")) == ["Otto"]
+}
+
+test "a veto removes even the knockout's winner, and the partner can't add it back" {
+  tab = resume(:second, "", sam: ballot_of(love: "Ada Otto"), jo: ballot_of(love: "Ada Otto"))
+  finish_round(tab)
+  for button in ["Start the knockout", "Keep Otto", "Play round 2", "I’m Sam"] {
+    press(tab, button)
+  }
+
+  tab.click("My votes")
+  tab.type("Vote on Otto", "Veto")
+  tab.click("Cards")
+  pass_to_jo(tab)
+  add_names(tab, "Oto", "Add as love")
+  tab.click("Cards")
+  finish_round(tab)
+  expect tab.texts(css(".earlier li")) == ["Ada"] and not tab.screen().contains("Ot")
+}
+
+// Every screen of Jo's turn, with two cards judged and a name added.
+fn what_jo_sees(sam: Ballot) -> List<Text> {
+  tab = resume(:second, "Catherine Hugo", sam: sam)
+  var screens: List<Text> = [tab.screen()]
+  _ = judge_all(tab, _ => "Love")
+  add_names(tab, "Marigold", "Add as love")
+  screens.push(tab.screen())
+  for part in tab.texts(css("[role=tab]")) {
+    tab.click(part)
+    screens.push(tab.screen())
+  }
+
+  tab.close()
+  screens
+}
+
+test "Jo's turn looks the same however Sam has voted" {
+  names = "Kathryn Hugo Marygold Otto"
+  without_votes = what_jo_sees(Map())
+
+  // The two cards can't be vetoed, since a session that had dealt a vetoed name wouldn't load.
+  for sam in [ballot_of(love: names), ballot_of(no: names), ballot_of(veto: "Marygold Otto")] {
+    expect what_jo_sees(sam) == without_votes
+  }
+}

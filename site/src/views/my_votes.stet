@@ -1,0 +1,46 @@
+import fields
+import extra/data_table
+import ../rules/names { Key, Name }
+import ../rules/votes { Ballot, Person, Vote }
+import ../state
+
+pub data VoteRow { key: Key, spelling: Text, vote: Vote }
+pub VoteRow is fields.Fields
+
+pub view MyVotes(voter: Person, ballot: Ballot) {
+  live latest_first =
+    ballot.map((key, mark) => VoteRow { key, spelling: mark.spelling, vote: mark.vote }).reversed()
+
+  live columns = [
+    data_table.column("spelling", "Name"),
+    data_table.column("vote", "Vote"),
+  ]
+
+  live table = data_table.table(@latest_first, row => row.key, @columns, is_paged: false)
+
+  <section class="paper stack">
+    <h2>"{ballot.size.with_noun("vote", "votes")} so far"</h2>
+    if ballot.is_empty() {
+      <p class="muted">"Your votes will gather here, in case you change your mind."</p>
+    } else {
+      <p class="muted">"Change your mind about any of them. Only you can lift your vetoes."</p>
+      <data_table.Search table={@table} label="Find a name or a vote"/>
+      <data_table.Table table={@table} label="My votes" cards={false} style.max-height="50dvh">
+        view cell(row, field) {
+          if field == "vote" {
+            <select
+              class="vote-{row.vote.name}"
+              aria-label="Vote on {row.spelling}"
+              value={row.vote}
+              on.change={state.cast(voter, Name { key: row.key, spelling: row.spelling }, value)}
+            >
+              for vote in Vote.all { <option value={vote.name}>{vote.label}</option> }
+            </select>
+          } else {
+            <span class="voted-name" class.vetoed={row.vote == :veto}>{row.spelling}</span>
+          }
+        }
+      </data_table.Table>
+    }
+  </section>
+}
