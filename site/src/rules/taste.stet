@@ -51,10 +51,11 @@ fn Taste.favors(self, trait: Trait) -> Bool {
   tally.liked >= 2 and @lean(trait) >= 5
 }
 
+// Every trait that's been voted on, from the best liked to the least.
+pub fn Taste.ranked(self) -> List<Trait> { @tallies.keys().sorted_by(trait => -@lean(trait)) }
+
 // The traits that there's enough evidence to mention, strongest first.
-pub fn Taste.leanings(self) -> List<Trait> {
-  @tallies.keys().filter(trait => @favors(trait)).sorted_by(trait => -@lean(trait))
-}
+pub fn Taste.leanings(self) -> List<Trait> { @ranked().filter(trait => @favors(trait)) }
 
 pub fn common_ground(one: Taste, other: Taste) -> List<Trait> {
   both = one.leanings().filter(trait => other.favors(trait))

@@ -48,8 +48,12 @@ pub fn Trait.label(self) -> Text {
   }
 }
 
-// Completes a sentence such as "You lean toward …".
-pub fn Trait.phrase(self) -> Text {
+// Completes a sentence such as "You lean toward …" with the first two traits.
+pub fn in_words(traits: [Trait]) -> Text {
+  traits[..min(2, traits.size)].map(trait => trait.phrase()).join(", and ")
+}
+
+fn Trait.phrase(self) -> Text {
   match self {
     :length(length) => "{length.label.lower_ascii()} names"
     :ending(ending) => "names ending in {ending}"

@@ -2,16 +2,19 @@ import icons { Icon }
 import widgets/tabs
 import ../rules/couple { Couple }
 import ../rules/session { Turn }
+import ../rules/taste { Taste }
 import ../rules/votes { Ballot }
 import ../state
 import ./add_names { AddNames }
 import ./deck { Deck }
+import ./my_taste { MyTaste }
 import ./my_votes { MyVotes }
 
 table Part | label: Str {
   cards    | "Cards"
   add      | "Add names"
   votes    | "My votes"
+  taste    | "My taste"
 }
 
 pub view PrivateTurn(couple: Couple, turn: Turn, ballot: Ballot) {
@@ -39,6 +42,7 @@ pub view PrivateTurn(couple: Couple, turn: Turn, ballot: Ballot) {
         :cards => <Deck couple={couple} turn={turn}/>
         :add => <AddNames couple={couple} voter={turn.voter} ballot={ballot}/>
         :votes => <MyVotes voter={turn.voter} ballot={ballot}/>
+        :taste => <MyTaste taste={Taste(ballot)}/>
       }
     </tabs.Panel>
   </main>

@@ -4,7 +4,7 @@ import widgets/toasts
 import ../rules/couple { Couple }
 import ../rules/matches { Match, max_contenders }
 import ../rules/names { find_starter }
-import ../rules/traits { Trait }
+import ../rules/traits { Trait, in_words }
 import ../state
 import ./name_card { FullName }
 
@@ -39,8 +39,7 @@ pub view Reveal(couple: Couple, shared: List<Match>, common_ground: List<Trait>)
       </ul>
     }
     if not common_ground.is_empty() {
-      phrases = common_ground[..min(2, common_ground.size)].map(trait => trait.phrase())
-      <p class="lede common-ground">"You both lean toward {phrases.join(" and ")}."</p>
+      <p class="lede common-ground">"You both lean toward {in_words(common_ground)}."</p>
     }
     <WhatNext shared_count={shared.size}/>
     if not @earlier.is_empty() { <Earlier shared={@earlier}/> }
