@@ -1,6 +1,6 @@
 import test_tabs { css }
 import ./app
-import ./playing { add_names, finish_round, judge_all, pass_to_jo, resume, top_card }
+import ./playing { add_names, finish_round, judge_all, pass_to_jo, press, resume }
 
 with test_tabs
 
@@ -45,4 +45,14 @@ test "nothing typed or saved is left behind for the partner" {
   pass_to_jo(tab)
   tab.click("Add names")
   expect tab.value("Names of your own") == "" and not tab.screen().contains("Tycho")
+}
+
+test "a half-typed list waits behind the curtain" {
+  tab = resume(:first, "Ada")
+  tab.click("Add names")
+  tab.type("Names of your own", "Tycho, Marig")
+  tab.hide()
+  tab.show()
+  press(tab, "I’m Sam")
+  expect tab.value("Names of your own") == "Tycho, Marig"
 }

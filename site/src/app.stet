@@ -2,7 +2,7 @@ import widgets/toasts
 import ./rules/couple { Couple }
 import ./rules/session { Scene }
 import ./state
-import ./views/curtain { RevealCurtain, TurnCurtain }
+import ./views/curtain { RevealCurtain }
 import ./views/private_turn { PrivateTurn }
 import ./views/shared_list { Reveal }
 import ./views/tournament { Tournament }
@@ -25,8 +25,13 @@ view Page() {
 
 view Stage(couple: Couple, scene: Scene) {
   match scene {
-    :turn(turn, _) if state.is_covered => <TurnCurtain couple={couple} voter={turn.voter}/>
-    :turn(turn, ballot) => <PrivateTurn couple={couple} turn={turn} ballot={ballot}/>
+    // The key makes each turn start afresh, with nothing left over from the partner's.
+    :turn(turn, ballot) => <PrivateTurn
+      key={(state.round, turn.voter)}
+      couple={couple}
+      turn={turn}
+      ballot={ballot}
+    />
     :together(_, _) if state.is_covered => <RevealCurtain couple={couple}/>
     :together(shared, traits) => <Reveal couple={couple} shared={shared} common_ground={traits}/>
     :knockout(knockout, shared) => <Tournament couple={couple} knockout={knockout} shared={shared}/>

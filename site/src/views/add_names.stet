@@ -3,9 +3,7 @@ import ../rules/names { Name, find_starter, max_name_length, read_names }
 import ../rules/votes { Ballot, Person, Vote }
 import ../state
 
-pub view AddNames(couple: Couple, voter: Person, ballot: Ballot) {
-  var typed = ""
-
+pub view AddNames(couple: Couple, voter: Person, ballot: Ballot, edit typed: Text) {
   // This isn't a toast, since one could still be showing in the partner's turn.
   var receipt = ""
   live list = read_names(@typed)

@@ -6,6 +6,7 @@ import ../rules/taste { Taste }
 import ../rules/votes { Ballot }
 import ../state
 import ./add_names { AddNames }
+import ./curtain { TurnCurtain }
 import ./deck { Deck }
 import ./my_taste { MyTaste }
 import ./my_votes { MyVotes }
@@ -18,7 +19,14 @@ table Part | label: Str {
 }
 
 pub view PrivateTurn(couple: Couple, turn: Turn, ballot: Ballot) {
+  // These outlast the curtain, which falls whenever someone goes to look a name up in another app.
   var part = Part.cards
+  var typed = ""
+
+  if state.is_covered {
+    <TurnCurtain couple={couple} voter={turn.voter}/>
+    return
+  }
 
   <main class="screen">
     <header>
@@ -40,7 +48,7 @@ pub view PrivateTurn(couple: Couple, turn: Turn, ballot: Ballot) {
     <tabs.Panel id="turn">
       match @part {
         :cards => <Deck couple={couple} turn={turn}/>
-        :add => <AddNames couple={couple} voter={turn.voter} ballot={ballot}/>
+        :add => <AddNames couple={couple} voter={turn.voter} ballot={ballot} typed={edit @typed}/>
         :votes => <MyVotes voter={turn.voter} ballot={ballot}/>
         :taste => <MyTaste taste={Taste(ballot)}/>
       }
