@@ -3,13 +3,14 @@ import ./rules/couple { Couple }
 import ./rules/session { Scene }
 import ./state
 import ./views/curtain { RevealCurtain }
+import ./views/keys
 import ./views/private_turn { PrivateTurn }
 import ./views/shared_list { Reveal }
 import ./views/tournament { Tournament }
 import ./views/welcome { Welcome }
 
 view Page() {
-  <div class="app for-{state.voter?.name else "both"}">
+  <div class="app for-{state.voter?.name else "both"}" on.keydown={keys.hear(event)}>
     <header class="masthead">
       <img src="/logo.svg" alt="" width="32" height="32"/>
       <strong>"Names We Both Like"</strong>

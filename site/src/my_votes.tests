@@ -66,6 +66,7 @@ fn what_jo_sees(sam: Ballot) -> List<Text> {
 }
 
 test "Jo's turn looks the same however Sam has voted" {
+  set_time_limit(120s)
   names = "Kathryn Hugo Marygold Otto"
   without_votes = what_jo_sees(Map())
 

@@ -5,6 +5,10 @@
 .finished { display: flex; flex-direction: column; gap: 1rem }
 
 .leaving { animation: leave 0.45s ease-in forwards; pointer-events: none }
+
+/* A swiped card is already part of the way out. */
+.swiped { animation-delay: -0.24s }
+
 .leaving-love { --away: translateX(70%) rotate(14deg) }
 .leaving-maybe { --away: translateY(-45%) }
 .leaving-no { --away: translateX(-70%) rotate(-14deg) }

@@ -5,7 +5,11 @@ import ../rules/names { Name }
 import ../rules/session { Turn }
 import ../rules/votes { Vote }
 import ../state
+import ./keys { Hints }
 import ./name_card { NameCard }
+import ./swipe { Swipe }
+
+data Departure { name: Name, vote: Vote, was_swiped: Bool }
 
 table icon_for(vote: Vote) -> icons.Drawing {
   :love  => icons.heart
@@ -16,23 +20,23 @@ table icon_for(vote: Vote) -> icons.Drawing {
 
 pub view Deck(couple: Couple, turn: Turn) {
   var respelled: Name? = none
-  var leaving: (Name, Vote)? = none
+  var leaving: Departure? = none
 
   live top: Name? = turn.waiting.first().map(dealt => match @respelled {
     some(name) if name.key == dealt.key => name
     else => dealt
   })
 
-  fn judge(vote: Vote) {
+  fn judge(vote: Vote, was_swiped: Bool = false) {
     name = copy (@top else return)
-    if state.judge(turn.voter, name, vote) { send_off(name, vote) }
+    if state.judge(turn.voter, name, vote) { send_off(Departure { name, vote, was_swiped }) }
   }
 
   // The vote is already saved. This only shows its card flying away.
-  action send_off(name: Name, vote: Vote) {
+  action send_off(departure: Departure) {
     restart if running
 
-    @leaving = (name, vote)
+    @leaving = departure
     await sleep(450ms)
     @leaving = none
   }
@@ -41,30 +45,40 @@ pub view Deck(couple: Couple, turn: Turn) {
     <div class="pile" aria-live="polite">
       if @top is some(name) {
         if turn.waiting.size > 1 { <div class="paper beneath"></div> }
-        <NameCard
-          key={name.key}
-          name={name}
-          surname={couple.surname}
-          on.respell={@respelled = value}
-        />
+        <Swipe key={name.key} on.vote={judge(value, was_swiped: true)}>
+          view card(vote) {
+            <NameCard
+              name={name}
+              surname={couple.surname}
+              stamp={vote}
+              on.respell={@respelled = value}
+            />
+          }
+        </Swipe>
       } else {
         <Finished couple={couple} turn={turn}/>
       }
-      if @leaving is some((name, vote)) {
-        <div key={name.key} class="leaving leaving-{vote.name}" inert>
+      if @leaving is some(Departure { name, vote, was_swiped }) {
+        <div key={name.key} class="leaving leaving-{vote.name}" class.swiped={was_swiped} inert>
           <NameCard name={name} surname={couple.surname} stamp={vote}/>
         </div>
       }
     </div>
     <div class="votes">
       for vote in Vote.all.reversed() {
-        <button class="plain vote-{vote.name}" disabled={@top is none} on.click={judge(vote)}>
+        <button
+          class="plain vote-{vote.name}"
+          aria-keyshortcuts={vote.name.first_bytes(1)}
+          disabled={@top is none}
+          on.click={judge(vote)}
+        >
           <span class="disc"><Icon name={icon_for(vote)}/></span>
           {vote.label}
         </button>
       }
     </div>
     <Progress turn={turn}/>
+    <Hints/>
   </section>
 }
 
@@ -72,7 +86,12 @@ view Progress(turn: Turn) {
   live total = turn.judged.size + turn.waiting.size
 
   <footer>
-    <button class="ghost" disabled={turn.judged.is_empty()} on.click={state.undo_vote(turn.voter)}>
+    <button
+      class="ghost"
+      aria-keyshortcuts="u"
+      disabled={turn.judged.is_empty()}
+      on.click={state.undo_vote(turn.voter)}
+    >
       <Icon name={icons.undo_2}/>"Undo"
     </button>
     <div class="progress">
