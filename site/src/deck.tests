@@ -80,3 +80,10 @@ test "a turn with nothing left to deal says so, and can be passed on" {
   tab = resume(:first, "")
   expect tab.is_visible("There are no names left to deal") and tab.is_enabled("Pass to Jo")
 }
+
+test "a card remarks on how the name goes with the surname" {
+  tab = resume(:first, "Otto Ada")
+  expect tab.texts(css(".remark")) == ["Matching initials: O.O."]
+  press(tab, "No")
+  expect tab.count(css(".remark")) == 0
+}

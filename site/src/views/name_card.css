@@ -19,6 +19,8 @@ h2 { width: 100% }
 .spellings button { border-radius: 1rem }
 .spellings [aria-pressed="true"] { border-color: var(--holder); background: color-mix(in srgb, var(--wash) 14%, var(--paper)); color: var(--holder) }
 
+.remark { color: var(--holder); font: italic 1.05rem var(--font-heading) }
+
 .stamp {
   position: absolute;
   top: 1.4rem;

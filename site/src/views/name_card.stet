@@ -1,6 +1,7 @@
 // A card shows nothing that an added name would lack, such as a meaning. Otherwise the partner's
 // additions would stand out.
 import ../rules/names { Name }
+import ../rules/surname { remark_on }
 import ../rules/votes { Vote }
 
 pub view NameCard(name: Name, surname: Str, stamp: Vote? = none, on.respell: Name) {
@@ -23,6 +24,7 @@ pub view NameCard(name: Name, surname: Str, stamp: Vote? = none, on.respell: Nam
         }
       </div>
     }
+    if remark_on(name.spelling, surname) is some(remark) { <p class="remark">{remark}</p> }
   </article>
 }
 
