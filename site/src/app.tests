@@ -1,5 +1,5 @@
-import test_tabs { css, open_tab, role }
-import ./playing { begin }
+import test_tabs { css, open_tab }
+import ./playing { begin, press, resume }
 
 with test_tabs
 
@@ -26,4 +26,25 @@ test "a damaged save is explained" {
   tab.store(:local, "names-we-both-like", "nonsense")
   tab.reload()
   expect tab.is_visible("The votes saved here couldn’t be read, so this is a fresh start.")
+}
+
+test "a new surname shows on the cards, and the votes are kept" {
+  tab = resume(:first, "Ada Hugo")
+  press(tab, "Love")
+  for (surname, button) in [("Reed-Okafor", "Save"), ("Mistake", "Cancel")] {
+    tab.click("Settings")
+    tab.type("Baby’s surname", surname)
+    tab.click(button)
+  }
+
+  expect tab.texts(css("h2")) == ["Hugo Reed-Okafor"] and tab.is_visible("1 of 2 done")
+}
+
+test "starting over asks first, and then erases the votes" {
+  tab = resume(:first, "Ada")
+  for button in ["Love", "Settings", "Start over"] { press(tab, button) }
+  tab.press("escape")
+  expect tab.stored(:local, "names-we-both-like")?.contains("Ada") == true
+  for button in ["Start over", "Erase everything"] { press(tab, button) }
+  expect tab.is_visible("Who’s choosing?") and tab.stored(:local, "names-we-both-like") == "\{}"
 }

@@ -58,6 +58,13 @@ pub fn begin(chosen: Couple) {
   if accept_press() { @saved.set(Saved { session: Session(chosen, new_seed()) }) }
 }
 
+pub fn set_couple(changed: Couple) { change(it => it.set_couple(changed)) }
+
+pub fn erase() {
+  @saved.set(Saved {})
+  cover()
+}
+
 // Votes on the top card. Returns false if the press was ignored.
 pub fn judge(person: Person, name: Name, vote: Vote) -> Bool {
   if not accept_press() { return false }
