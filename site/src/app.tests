@@ -1,5 +1,6 @@
 import test_tabs { css, open_tab }
-import ./playing { begin, press, resume }
+import ./playing { begin, finish_round, press, resume }
+import ./rules/samples { ballot_of }
 
 with test_tabs
 
@@ -47,4 +48,27 @@ test "starting over asks first, and then erases the votes" {
   expect tab.stored(:local, "names-we-both-like")?.contains("Ada") == true
   for button in ["Start over", "Erase everything"] { press(tab, button) }
   expect tab.is_visible("Who’s choosing?") and tab.stored(:local, "names-we-both-like") == "\{}"
+}
+
+test "every screen fits a small phone, even with long names" {
+  set_time_limit(120s)
+  ballot =
+    ballot_of(love: "Maximiliana-Wilhelmina Christopher Muhammad Clementine Ada Max Wren Leo")
+  tab = resume(:second, "Annabellerosalindavictori", sam: ballot, jo: ballot)
+  tab.resize(340, 640)
+  for button in [
+    "Add names", "My votes", "My taste", "Cards", "End turn", "We’re both here",
+    "Start the knockout",
+  ] {
+    press(tab, button)
+    expect not tab.overflows_horizontally(css("main"))
+  }
+}
+
+test "random use never breaks the page" {
+  set_time_limit(120s)
+  ballot = ballot_of(love: "Ada Hugo Iris")
+  tab = resume(:second, "Sarah Leo", sam: ballot, jo: ballot)
+  if each(false, true) { finish_round(tab) }
+  tab.run_random_steps(40)
 }

@@ -30,8 +30,13 @@ pub view NameCard(name: Name, surname: Str, stamp: Vote? = none, on.respell: Nam
 
 // The type shrinks with the name's length, so that a long one stays on its line.
 pub view FullName(given: Str, surname: Str) {
-  <span class="full-name" style.--letters={given.char_count()}>
+  <span class="full-name" style.--letters={rough_width(given)}>
     <span class="given">{given}</span>
     if not surname.is_empty() { " " <span class="surname">{surname}</span> }
   </span>
+}
+
+// In average letters. An m or a w takes about two.
+fn rough_width(name: Str) -> Int {
+  name.char_count() + name.bytes.count(letter => letter is 'm' | 'M' | 'w' | 'W')
 }

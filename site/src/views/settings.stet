@@ -20,7 +20,8 @@ pub view Settings(couple: Couple) {
       <div class="stack">
         <h2>"Your details"</h2>
         <p class="muted">
-          "Your votes are kept. A change of names to suggest begins with the next turn."
+          "New suggestions begin with the next turn. "
+          "Your votes are kept, so a name that one of you has liked can still come up."
         </p>
         <CoupleForm initial={couple} button="Save" on.save={save(value)}/>
         <div class="row">

@@ -11,7 +11,7 @@ ul { display: flex; flex-wrap: wrap; justify-content: center; gap: 1rem; width: 
   animation: turn-over 0.7s calc(0.5s + var(--order) * 0.45s) backwards;
 }
 .front, .back { display: flex; flex-direction: column; align-items: center; justify-content: center; gap: 0.4rem; grid-area: 1 / 1; backface-visibility: hidden }
-.front { padding: 1rem 0.75rem }
+.front { padding: 1rem 0.75rem; transform: rotateY(0) }
 .back { border-radius: 1.5rem; background: linear-gradient(120deg, #f0a085, #f9d98a, #7cc5be); box-shadow: var(--lift); color: white; transform: rotateY(180deg) }
 .back :global(svg) { width: 3rem; height: 3rem; fill: currentColor }
 

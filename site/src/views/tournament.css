@@ -8,6 +8,7 @@ main { --width: 50rem; gap: 1rem }
   align-items: center;
   justify-content: center;
   gap: 0.4rem;
+  padding: 1rem 0.75rem;
   min-height: min(15rem, 52vw);
   text-align: center;
   white-space: normal;
