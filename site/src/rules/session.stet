@@ -37,6 +37,7 @@ pub type Session {
       (old self).is_turn_of(person) or identical(@votes.ballot(person), (old @votes).ballot(person))
     }
   }
+  claim every method except [vote, undo_vote] { identical(@votes, old @votes) }
 
 pub Session is Json
 
@@ -72,6 +73,11 @@ pub fn Session.vote(edit self, voter: Person, name: Name, vote: Vote) {
 
 // Takes back the vote on the last card, which goes on top again.
 pub fn Session.undo_vote(edit self, voter: Person) {
+  claim every key: Key {
+    @votes.by(voter, key) == (old @votes).by(voter, key)
+      or ((old @stage) is :turn(before) and before.judged.last()?.key == key)
+  }
+
   if edit @stage is :turn(turn) and turn.voter == voter {
     name = turn.judged.pop() else return
     @votes.withdraw(voter, name.key)
@@ -81,8 +87,6 @@ pub fn Session.undo_vote(edit self, voter: Person) {
 
 // A turn can end early. Its remaining names may be dealt again.
 pub fn Session.end_turn(edit self, voter: Person, seed: Int) {
-  claim identical(@votes, old @votes)
-
   if not @is_turn_of(voter) { return }
   @stage = if voter == :first { new_turn(@votes, :second, @couple, seed) } else { :together }
 }
@@ -151,6 +155,7 @@ pub proof fn a_turn_shows_nothing_of_the_partner(one: Session, other: Session, v
   claim identical(one.scene(), other.scene())
 }
 
+// This is only for the proof below, since a claim can't call a method that edits.
 fn after_vote(session: Session, voter: Person, name: Name, vote: Vote) -> Session {
   var after = session
   after.vote(voter, name, vote)
