@@ -55,7 +55,7 @@ pub fn Name.spellings(self) -> List<Text> {
   [@spelling] + listed.filter(other => other != @spelling)
 }
 
-// A listed spelling goes before a sound, which keeps Millie and Miley apart.
+// A listed spelling goes before a sound, which keeps Noa and Noah apart.
 pub fn name_of(spelling: Str) -> Name {
   sound = sound_of(spelling)
   key = key_by_letters.get(letters(spelling)) else key_by_sound.get(sound) else "~{sound}"

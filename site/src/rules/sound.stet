@@ -13,12 +13,13 @@ const spoken_final_e = [
   "phoebe", "zoe",
 ]
 
-// These apply in order. A $ marks the end of the name, and a C is the sound that begins Charlie.
+// These apply in order. A $ marks the end of the name, a C is the sound that begins Charlie, and an
+// A is the one that ends May.
 const respellings = [
-  ("leigh$", "li$"), ("ph", "f"), ("qu", "kw"), ("x", "ks"),
-  ("chr", "kr"), ("chl", "kl"), ("khl", "kl"), ("ch", "C"), ("y", "i"), ("ce", "se"), ("ci", "si"),
-  ("c", "k"),
-  ("ae", "ai"), ("ei$", "i$"), ("ie$", "i$"), ("ee$", "i$"), ("ah$", "a$"),
+  ("leigh$", "li$"), ("aye$", "A$"), ("ay$", "A$"), ("ae$", "A$"), ("ph", "f"), ("qu", "kw"),
+  ("x", "ks"), ("chr", "kr"), ("chl", "kl"), ("khl", "kl"), ("ch", "C"), ("y", "i"), ("ce", "se"),
+  ("ci", "si"), ("c", "k"), ("ae", "ai"), ("ei$", "i$"), ("ie$", "i$"), ("ee$", "i$"),
+  ("ah$", "a$"),
 ]
 
 // The name's letters in lower case, without accents, spaces or punctuation.
@@ -41,7 +42,14 @@ pub fn sound_of(name: Str) -> Text {
   plain = letters(name)
   var sound = if spoken_final_e.has(plain) { "{plain}e$" } else { "{plain}$" }
   for (written, spoken) in respellings { sound = sound.replace(written, spoken) }
-  blur_last_vowel(without_doubles(sound.replace("$", "")))
+  sound = sound.replace("$", "")
+  if has_telling_double(sound) { sound } else { blur_last_vowel(without_doubles(sound)) }
+}
+
+// A double letter before a final i shortens the vowel, which is what tells Ellie from Eli.
+fn has_telling_double(sound: Str) -> Bool {
+  stem = sound.strip_suffix("i") else return false
+  stem.size >= 2 and stem[stem.size - 1] == stem[stem.size - 2]
 }
 
 // Keeps "ee" and "oo", which don't sound like one e or o.
