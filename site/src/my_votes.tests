@@ -46,7 +46,7 @@ test "a veto removes even the knockout's winner, and the partner can't add it ba
   add_names(tab, "Oto", "Add as love")
   tab.click("Cards")
   finish_round(tab)
-  expect tab.texts(css(".earlier li")) == ["Ada"] and not tab.screen().contains("Ot")
+  expect tab.texts(css(".short-list li")) == ["Ada"] and not tab.screen().contains("Ot")
 }
 
 // Every screen of Jo's turn, with two cards judged and a name added.

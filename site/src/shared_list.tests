@@ -31,7 +31,7 @@ test "a match is new only once, and the whole list can be copied" {
   _ = judge_all(tab, name => if name == "Wren" { "Maybe" } else { "No" })
   pass_to_jo(tab)
   finish_round(tab)
-  expect tab.texts(css(".fresh .given")) == ["Wren"] and tab.texts(css(".earlier li")) == ["Ada"]
+  expect tab.texts(css(".fresh .given")) == ["Wren"] and tab.texts(css(".short-list li")) == ["Ada"]
   press(tab, "Copy the shared list")
   expect tab.copied() == "Wren Okafor\nAda Okafor" and tab.is_visible("Copied 2 names.")
 }

@@ -20,6 +20,7 @@ test "a knockout is played to a winner, and the bracket follows it" {
   expect tab.texts(css("h1")) == ["Ada Okafor"]
   expect tab.texts(css(".place")) == ["Ada", "Iris", "Hugo", "Hugo", "Ada"]
   expect tab.texts(css(".lost")) == ["Iris", "Hugo"]
+  expect tab.texts(css(".short-list li")) == ["Ada", "Hugo", "Iris"]
 }
 
 test "picks can be undone, all the way back to the list" {
@@ -39,8 +40,8 @@ test "the coin says what it chose, and the winner wears the crown in the next ro
   for button in ["Play round 2", "I’m Sam"] { press(tab, button) }
   pass_to_jo(tab)
   finish_round(tab)
-  expect tab.texts(css(".earlier li"))[0] == winner
-  expect tab.count(css(`.earlier li:first-child [aria-label="Won the last knockout"]`)) == 1
+  expect tab.texts(css(".short-list li"))[0] == winner
+  expect tab.count(css(`.short-list li:first-child [aria-label="Won the last knockout"]`)) == 1
 }
 
 test "a knockout needs two names" {

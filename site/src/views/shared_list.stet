@@ -42,12 +42,10 @@ pub view Reveal(couple: Couple, shared: List<Match>, common_ground: List<Trait>)
       <p class="lede common-ground">"You both lean toward {in_words(common_ground)}."</p>
     }
     <WhatNext shared_count={shared.size}/>
-    if not @earlier.is_empty() { <Earlier shared={@earlier}/> }
-    if not shared.is_empty() {
-      <button class="ghost" on.click={copy_list(shared.map(it => couple.full_name(it.spelling)))}>
-        <Icon name={icons.copy_icon}/>"Copy the shared list"
-      </button>
+    if not @earlier.is_empty() {
+      <ShortList title="Already on your list" shared={@earlier}/>
     }
+    if not shared.is_empty() { <CopyButton couple={couple} shared={shared}/> }
   </main>
 }
 
@@ -82,9 +80,9 @@ pub view Details(found: Match) {
   }
 }
 
-view Earlier(shared: List<Match>) {
-  <section class="earlier">
-    <h2>"Already on your list"</h2>
+pub view ShortList(title: Str, shared: List<Match>) {
+  <section class="short-list">
+    <h2>{title}</h2>
     <ul>
       for found in shared key found.key {
         <li>
@@ -102,6 +100,12 @@ view Earlier(shared: List<Match>) {
       }
     </ul>
   </section>
+}
+
+pub view CopyButton(couple: Couple, shared: List<Match>) {
+  <button class="ghost" on.click={copy_list(shared.map(it => couple.full_name(it.spelling)))}>
+    <Icon name={icons.copy_icon}/>"Copy the shared list"
+  </button>
 }
 
 action copy_list(full_names: List<Text>) {

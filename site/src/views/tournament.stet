@@ -6,7 +6,7 @@ import ../rules/matches { Match, match_for }
 import ../state
 import ./bracket { Bracket }
 import ./name_card { FullName }
-import ./shared_list { Details }
+import ./shared_list { CopyButton, Details, ShortList }
 
 table title_for(bouts_left: Int) -> Str {
   1     => "The final"
@@ -67,6 +67,13 @@ pub view Tournament(couple: Couple, knockout: Knockout, shared: List<Match>) {
         </button>
       }
     </div>
+    if @is_over {
+      <ShortList
+        title="All the names you share"
+        shared={shared.map(it => Match { ..it, is_favorite: knockout.champion() == it.key })}
+      />
+      <CopyButton couple={couple} shared={shared}/>
+    }
   </main>
 }
 
