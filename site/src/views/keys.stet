@@ -19,7 +19,7 @@ pub fn hear(key: KeyEvent) {
 
 pub view Hints() {
   <p class="hints muted">
-    <span>"Swipe right for love, and left for no."</span>
+    <span>"Swipe right for love, and left for no. A veto rules a name out for you both."</span>
     <span class="wide-only">
       for command in commands key command.id {
         <span class="key"><shortcuts.KeyCaps keys={command.keys}/>" {command.label}"</span>

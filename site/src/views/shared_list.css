@@ -1,4 +1,4 @@
-main { --width: 64rem }
+main { --width: 52rem }
 ul { display: flex; flex-wrap: wrap; justify-content: center; gap: 1rem; width: 100%; margin: 0.5rem 0; padding: 0; list-style: none }
 
 /* New matches start face down, and turn over one after another. */
