@@ -56,3 +56,9 @@ test "a half-typed list waits behind the curtain" {
   press(tab, "I’m Sam")
   expect tab.value("Names of your own") == "Tycho, Marig"
 }
+
+test "a name can be added as only a maybe" {
+  tab = resume(:first, "Ada")
+  add_names(tab, "Tycho", "Add as maybe")
+  expect tab.is_visible("Saved as “Maybe”: Tycho")
+}

@@ -1,5 +1,6 @@
 import test_tabs { css, open_tab }
-import ./playing { begin, finish_round, press, resume }
+import ./playing { begin, finish_round, judge_all, pass_to_jo, press, resume }
+import ./rules/names { find_starter }
 import ./rules/samples { ballot_of }
 
 with test_tabs
@@ -39,6 +40,16 @@ test "a new surname shows on the cards, and the votes are kept" {
   }
 
   expect tab.texts(css("h2")) == ["Hugo Reed-Okafor"] and tab.is_visible("1 of 2 done")
+}
+
+test "a change of names to suggest begins with the next turn" {
+  tab = resume(:first, "Ada")
+  tab.click("Settings")
+  tab.type("Names to suggest", "Boys’ names")
+  tab.click("Save")
+  pass_to_jo(tab)
+  seen = judge_all(tab, _ => "No")
+  expect seen.count(name => find_starter(name)?.kind is some(:boy | :either)) == 12
 }
 
 test "starting over asks first, and then erases the votes" {

@@ -87,3 +87,14 @@ test "a card remarks on how the name goes with the surname" {
   press(tab, "No")
   expect tab.count(css(".remark")) == 0
 }
+
+test "a turn can go back and forth between two tabs, and the idle one is covered" {
+  one = resume(:first, "Ada Hugo Iris")
+  other = open_tab("/")
+  press(other, "I’m Sam")
+  press(other, "Love")
+  expect one.is_visible("Over to Sam")
+  press(one, "I’m Sam")
+  press(one, "No")
+  expect top_card(one) == "Iris" and other.is_visible("Over to Sam")
+}
