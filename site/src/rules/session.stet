@@ -59,6 +59,7 @@ pub fn Session.set_couple(edit self, take couple: Couple) { @couple = couple }
 // Judges the card on top, adds a name, or changes an earlier vote. The caller says who is voting,
 // so that a tab that has fallen behind can't vote for the wrong person.
 pub fn Session.vote(edit self, voter: Person, name: Name, vote: Vote) {
+  claim identical(@votes.ballot(voter.partner()), (old @votes).ballot(voter.partner()))
   claim if (old self).is_turn_of(voter) { @votes.by(voter, name.key) == vote }
   claim every key: Key {
     key == name.key or @votes.by(voter, key) == (old @votes).by(voter, key)
@@ -73,6 +74,7 @@ pub fn Session.vote(edit self, voter: Person, name: Name, vote: Vote) {
 
 // Takes back the vote on the last card, which goes on top again.
 pub fn Session.undo_vote(edit self, voter: Person) {
+  claim identical(@votes.ballot(voter.partner()), (old @votes).ballot(voter.partner()))
   claim every key: Key {
     @votes.by(voter, key) == (old @votes).by(voter, key)
       or ((old @stage) is :turn(before) and before.judged.last()?.key == key)
