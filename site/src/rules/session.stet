@@ -2,6 +2,7 @@
 //
 // The votes are private to this file. The page learns about them only through `scene`.
 import json { Json }
+import unicode
 import ./couple { Couple }
 import ./deal { deal }
 import ./knockout { Knockout }
@@ -38,6 +39,14 @@ pub type Session {
     }
   }
   claim every method except [vote, undo_vote] { identical(@votes, old @votes) }
+  // People know their turn by their name, so no step puts a ballot under the name the partner had.
+  claim every method {
+    every person: Person {
+      unicode.name_key(@couple.name(person))
+          != unicode.name_key((old @couple).name(person.partner()))
+        or @couple.name(person) == (old @couple).name(person)
+    }
+  }
 
 pub Session is Json
 
