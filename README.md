@@ -20,6 +20,7 @@ These are proved of the session (site/src/rules/session.stet), for calls that re
 - **A name is shared only when both have said love or maybe.** The shared list has exactly those names, and a knockout's entrants and winner are among them.
 - **A vetoed name never returns unless its vetoer relents.** It's on no card that's waiting, on no shared list and in no knockout. A person's votes change only in their own turn, when they vote on that name or undo its card.
 - **Neither person's votes are shown in the other's turn.** Once the cards are dealt, the scene of a turn is the same however the partner has voted, and stays so after any vote or addition. Which cards are dealt does depend on the partner's votes, as the brief asks.
+- **No single save in Settings puts one person's votes under the name that the other had.** A save is refused only for that, for an empty name or for two names alike, so votes play no part in it. A refused save changes nothing, and an accepted one changes only the details on the form.
 
 It's also proved that Start over erases only after a question has been answered yes.
 
@@ -28,6 +29,7 @@ It's also proved that Start over erases only after a question has been answered 
 ## Where the brief is silent
 
 - **The curtain is on trust.** There's no password. It falls at each hand-over, on Hide, on a reload, and when the page is put away during a turn.
+- **Once play has begun, the order of turns is fixed.** Settings only corrects what each person is called, and they keep their votes and their place. A save that would give either person the name that the other has now is refused whole, with the reason. Capitals and surrounding spaces don't count, but accents do. The rule has a limit, since the page can't always tell a corrected name from another person: it doesn't stop two people from trading names over several saves, or by other names, such as Sam to Joanna and Jo to Samuel. To change who goes first, start over.
 - **A hand** has up to five names that the partner liked, two at random, and the rest chosen to suit both tastes, all shuffled. When fresh names run out, it's filled with more of the partner's likes, and then with starter names that they said no to.
 - **Cards show no meanings,** since an added name has none and would stand out as the partner's.
 - **A name that your partner has vetoed stays among your own votes,** and can even be added. Refusing or hiding it would show you their veto. It goes no further.

@@ -1,16 +1,20 @@
-import test_tabs { css, role }
+import test_tabs { BrowserTab, css, open_tab, role }
 import ./app
-import ./playing { open_reveal, pass_to_jo, press }
+import ./playing { open_reveal, pass_to_jo, press, resume }
 import ./rules/samples { ballot_of }
 
 with test_tabs
 
+fn retype_names(tab: BrowserTab, for_sam: Str, for_jo: Str) {
+  tab.click("Settings")
+  tab.type("Who goes first", for_sam)
+  tab.type("Who goes second", for_jo)
+}
+
 test "exchanging the two names is refused, and each person keeps their own votes" {
   tab = open_reveal(ballot_of(love: "Otto", veto: "Ada"), ballot_of(love: "Hugo"))
   saved = tab.stored(:local, "names-we-both-like")
-  tab.click("Settings")
-  tab.type("Who goes first", "Jo")
-  tab.type("Who goes second", "Sam")
+  retype_names(tab, "Jo", "Sam")
   tab.type("Baby’s surname", "Reed")
   tab.type("Names to suggest", "Boys’ names")
   tab.click("Save")
@@ -27,4 +31,52 @@ test "exchanging the two names is refused, and each person keeps their own votes
   pass_to_jo(tab)
   tab.click("My votes")
   expect tab.texts(css(".voted-name")) == ["Hugo"]
+}
+
+test "in a turn, neither person can take the other's name, however it's typed" {
+  (for_sam, for_jo, reason) = each(
+    (" jo ", "Samuel", "Sam can’t take the name Jo, since Sam’s votes would then show as Jo’s."),
+    ("Joanna", "SAM", "Jo can’t take the name Sam, since Jo’s votes would then show as Sam’s."),
+    ("Alex", "alex", "Use two different names, so that you can tell whose turn it is."),
+    (" ", "Jo", "Please give both of your names."),
+  )
+
+  tab = resume(:first, "Ada")
+  retype_names(tab, for_sam, for_jo)
+  tab.click("Save")
+  expect tab.is_visible(reason)
+  tab.reload()
+  expect tab.is_visible("Over to Sam") and tab.is_visible("No peeking, Jo. These votes are secret.")
+}
+
+test "a person who corrects their name keeps their votes and their place" {
+  name = each("Samantha", "SAM")
+  tab = resume(:first, "Ada", sam: ballot_of(love: "Otto"), jo: ballot_of(love: "Hugo"))
+  retype_names(tab, name, "Jo")
+  tab.type("Baby’s surname", "Reed")
+  tab.click("Save")
+  expect tab.is_visible("{name}’s turn") and tab.texts(css("h2")) == ["Ada Reed"]
+  tab.click("My votes")
+  expect tab.texts(css(".voted-name")) == ["Otto"]
+}
+
+test "a save is checked against a name that another tab has just corrected" {
+  tab = resume(:first, "Ada")
+  retype_names(tab, "Alex", "Jo")
+  other = open_tab("/")
+  retype_names(other, "Sam", "Alex")
+  other.click("Save")
+  tab.click("Save")
+  expect tab.has_text(role(:alert), "Sam can’t take the name Alex")
+  tab.reload()
+  expect tab.is_visible("Over to Sam")
+}
+
+test "after starting over, the two can go in the other order" {
+  tab = resume(:first, "Ada")
+  for button in ["Settings", "Start over", "Erase everything"] { press(tab, button) }
+  tab.type("Who goes first", "Jo")
+  tab.type("Who goes second", "Sam")
+  press(tab, "Start the first round")
+  expect tab.is_visible("Over to Jo")
 }

@@ -58,7 +58,14 @@ pub fn begin(chosen: Couple) {
   if accept_press() { @saved.set(Saved { session: Session(chosen, new_seed()) }) }
 }
 
-pub fn set_couple(changed: Couple) { change(it => it.set_couple(changed)) }
+// Returns false if the change is refused.
+pub fn set_couple(changed: Couple) -> Bool {
+  @saved.change(it => if edit it.session is some(current) {
+    current.set_couple(changed)
+  } else {
+    false
+  })
+}
 
 pub fn erase() {
   @saved.set(Saved {})

@@ -33,6 +33,21 @@ pub fn Couple.problem(self) -> Text? {
   none
 }
 
+// Says why these details can't replace the saved ones, if they can't. A corrected name can't always
+// be told from another person, so nobody may take the name that their partner has now.
+pub fn Couple.problem_replacing(self, saved: Couple) -> Text? {
+  if @problem() is some(problem) { return problem }
+  for person in Person.all {
+    taken = saved.name(person.partner())
+    if unicode.name_key(@name(person)) == unicode.name_key(taken) {
+      own = saved.name(person)
+      return "{own} can’t take the name {taken}, since {own}’s votes would then show as {taken}’s."
+    }
+  }
+
+  none
+}
+
 pub fn Couple.full_name(self, given: Str) -> Text {
   if @surname.is_empty() { given } else { "{given} {@surname}" }
 }

@@ -63,7 +63,22 @@ fn Session.is_turn_of(self, person: Person) -> Bool {
   @stage is :turn(turn) and turn.voter == person
 }
 
-pub fn Session.set_couple(edit self, take couple: Couple) { @couple = couple }
+// Corrects the couple's details. Returns false if the change is refused.
+pub fn Session.set_couple(edit self, couple: Couple) -> Bool {
+  spec first = unicode.name_key(couple.first)
+  spec second = unicode.name_key(couple.second)
+  spec are_two_names = couple.first != "" and couple.second != "" and first != second
+  spec takes_partners_name =
+    first == unicode.name_key(old @couple.second) or second == unicode.name_key(old @couple.first)
+
+  claim result == (are_two_names and not takes_partners_name)
+  claim if result { identical(self, Session { ..old self, couple }) }
+  claim if not result { identical(self, old self) }
+
+  if couple.problem_replacing(@couple) is not none { return false }
+  @couple = couple
+  true
+}
 
 // Judges the card on top, adds a name, or changes an earlier vote. The caller says who is voting,
 // so that a tab that has fallen behind can't vote for the wrong person.

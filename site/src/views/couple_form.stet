@@ -1,8 +1,11 @@
 import unicode
 import ../rules/couple { Couple, Pool }
 
-pub view CoupleForm(initial: Couple, button: Str, on.save: Couple) {
-  var draft = initial
+const nobody = Couple { first: "", second: "", surname: "", pool: :everything }
+
+// `saved` is none until play has begun.
+pub view CoupleForm(saved: Couple?, button: Str, on.save: Couple) {
+  var draft = saved else nobody
   var was_submitted = false
   live tidied = Couple {
     first: unicode.trim(@draft.first),
@@ -11,9 +14,15 @@ pub view CoupleForm(initial: Couple, button: Str, on.save: Couple) {
     pool: @draft.pool,
   }
 
+  live problem = if saved is some(couple) {
+    @tidied.problem_replacing(couple)
+  } else {
+    @tidied.problem()
+  }
+
   fn submit() {
     @was_submitted = true
-    if @tidied.problem() is none { on.save(@tidied) }
+    if @problem is none { on.save(@tidied) }
   }
 
   <form on.submit={submit()}>
@@ -31,7 +40,7 @@ pub view CoupleForm(initial: Couple, button: Str, on.save: Couple) {
         for pool in Pool.all { <option value={pool.name}>{pool.label}</option> }
       </select>
     </label>
-    if @was_submitted and @tidied.problem() is some(problem) {
+    if @was_submitted and @problem is some(problem) {
       <p class="alert danger" role="alert">{problem}</p>
     }
     <button class="primary large">{button}</button>

@@ -8,8 +8,7 @@ pub view Settings(couple: Couple) {
   var is_open = false
 
   fn save(changed: Couple) {
-    state.set_couple(changed)
-    @is_open = false
+    if state.set_couple(changed) { @is_open = false }
   }
 
   <button class="ghost icon" aria-label="Settings" on.click={@is_open = true}>
@@ -23,7 +22,7 @@ pub view Settings(couple: Couple) {
           "New suggestions begin with the next turn. "
           "Your votes are kept, so a name that one of you has liked can still come up."
         </p>
-        <CoupleForm initial={couple} button="Save" on.save={save(value)}/>
+        <CoupleForm saved={couple} button="Save" on.save={save(value)}/>
         <div class="row">
           <button class="ghost danger" on.click={ask_to_erase()}>"Start over"</button>
           <button class="ghost end" on.click={@is_open = false}>"Cancel"</button>

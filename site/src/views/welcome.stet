@@ -1,8 +1,5 @@
-import ../rules/couple { Couple }
 import ../state
 import ./couple_form { CoupleForm }
-
-const nobody = Couple { first: "", second: "", surname: "", pool: :everything }
 
 pub view Welcome() {
   <main class="screen welcome">
@@ -21,7 +18,7 @@ pub view Welcome() {
           "The votes saved here couldn’t be read, so this is a fresh start."
         </p>
       }
-      <CoupleForm initial={nobody} button="Start the first round" on.save={state.begin(value)}/>
+      <CoupleForm saved={none} button="Start the first round" on.save={state.begin(value)}/>
       <small class="muted">"There’s no account. Your votes stay in this browser."</small>
     </section>
     <ol class="steps">
