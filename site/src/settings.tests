@@ -7,8 +7,8 @@ with test_tabs
 
 fn retype_names(tab: BrowserTab, for_sam: Str, for_jo: Str) {
   tab.click("Settings")
-  tab.type("Who goes first", for_sam)
-  tab.type("Who goes second", for_jo)
+  tab.type("Sam’s name", for_sam)
+  tab.type("Jo’s name", for_jo)
 }
 
 test "exchanging the two names is refused, and each person keeps their own votes" {
@@ -58,6 +58,29 @@ test "a person who corrects their name keeps their votes and their place" {
   expect tab.is_visible("{name}’s turn") and tab.texts(css("h2")) == ["Ada Reed"]
   tab.click("My votes")
   expect tab.texts(css(".voted-name")) == ["Otto"]
+  tab.click("Settings")
+  expect tab.value("{name}’s name") == name and tab.value("Jo’s name") == "Jo"
+}
+
+test "Settings says that the order is fixed, and its labels keep to the saved names" {
+  tab = resume(:second, "Ada")
+  retype_names(tab, "Alex", "Kim")
+  expect tab.value("Sam’s name") == "Alex" and tab.value("Jo’s name") == "Kim"
+  expect tab.screen().contains("The order of turns is fixed.")
+  expect not tab.screen().contains("Who goes")
+}
+
+test "long names fit Settings on a small phone" {
+  set_time_limit(120s)
+  long = "W".repeat(24)
+  tab = resume(:first, "Ada")
+  tab.resize(340, 640)
+  retype_names(tab, long, "Jo")
+  for button in ["Save", "Settings"] { press(tab, button) }
+  tab.type("{long}’s name", "Sam")
+  tab.type("Jo’s name", long)
+  tab.click("Save")
+  expect tab.has_text(role(:alert), long) and not tab.overflows_horizontally(css("form"))
 }
 
 test "a save is checked against a name that another tab has just corrected" {

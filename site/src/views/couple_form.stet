@@ -27,8 +27,14 @@ pub view CoupleForm(saved: Couple?, button: Str, on.save: Couple) {
 
   <form on.submit={submit()}>
     <div class="pair">
-      <label>"Who goes first" <input maxlength="24" value={edit @draft.first}/></label>
-      <label>"Who goes second" <input maxlength="24" value={edit @draft.second}/></label>
+      <label>
+        if saved is some(couple) { "{couple.first}’s name" } else { "Who goes first" }
+        <input maxlength="24" value={edit @draft.first}/>
+      </label>
+      <label>
+        if saved is some(couple) { "{couple.second}’s name" } else { "Who goes second" }
+        <input maxlength="24" value={edit @draft.second}/>
+      </label>
     </div>
     <label>
       "Baby’s surname"

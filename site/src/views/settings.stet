@@ -19,6 +19,9 @@ pub view Settings(couple: Couple) {
       <div class="stack">
         <h2>"Your details"</h2>
         <p class="muted">
+          "The order of turns is fixed. Changing a name here only corrects what that person is called."
+        </p>
+        <p class="muted">
           "New suggestions begin with the next turn. "
           "Your votes are kept, so a name that one of you has liked can still come up."
         </p>
