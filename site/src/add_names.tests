@@ -1,6 +1,7 @@
 import test_tabs { css }
 import ./app
 import ./playing { add_names, finish_round, judge_all, pass_to_jo, press, resume }
+import ./rules/samples { ballot_of }
 
 with test_tabs
 
@@ -61,4 +62,31 @@ test "a name can be added as only a maybe" {
   tab = resume(:first, "Ada")
   add_names(tab, "Tycho", "Add as maybe")
   expect tab.is_visible("Saved as “Maybe”: Tycho")
+}
+
+test "a name that will be folded into an earlier one gets a note, and the first is kept" {
+  (typed, notes, vote, kept) = each(
+    (
+      "Mary, Marie",
+      "Marie counts as a spelling of Mary. Mary is kept, since it comes first.",
+      "love",
+      "Mary",
+    ),
+    (
+      "Maria, Hugo, Mariah",
+      "Mariah counts as a spelling of Maria. Maria is kept, since it comes first.",
+      "maybe",
+      "Maria Hugo",
+    ),
+    ("Ada, ada", "", "love", "Ada"),
+  )
+
+  tab = resume(:first, "Iris")
+  tab.click("Add names")
+  tab.type("Names of your own", typed)
+  expect tab.texts(css(".alert")).join("\n") == notes
+  tab.click("Add as {vote}")
+  tab.click("My votes")
+  expect tab.texts(css(".voted-name")).reversed().join(" ") == kept
+  for name in kept.words() { expect tab.value("Vote on {name}") == vote }
 }
