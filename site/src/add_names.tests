@@ -90,3 +90,30 @@ test "a name that will be folded into an earlier one gets a note, and the first 
   expect tab.texts(css(".voted-name")).reversed().join(" ") == kept
   for name in kept.words() { expect tab.value("Vote on {name}") == vote }
 }
+
+// What someone might type, and how the page writes it. Most are spellings of the same few names.
+table Entry    | typed: Str | shown: Str {
+  mary         | "Mary"     | "Mary"
+  marie        | "Marie"    | "Marie"
+  small_marie  | " marie "  | "Marie"
+  mari         | "Mari"     | "Mari"
+  zoe          | "Zoe"      | "Zoe"
+  accented_zoe | "Zoë"      | "Zoë"
+  thiess       | "Thiess"   | "Thiess"
+  sharp_thiess | "Thieß"    | "Thieß"
+  hugo         | "hugo"     | "Hugo"
+}
+
+test "every name that's typed is saved, or has a note that says why not" (entries: List<Entry>) {
+  set_time_limit(120s)
+  tab = resume(:first, "Iris")
+  tab.click("Add names")
+  tab.type("Names of your own", entries.map(it => it.typed).join(","))
+  notes = tab.texts(css(".alert")).filter(note => note.contains(" is kept"))
+  if not entries.is_empty() { tab.click("Add as love") }
+  saved = tab.stored(:local, "names-we-both-like") else panic("a session is saved")
+  for entry in entries {
+    is_saved = saved.contains(`"spelling":"` + entry.shown + `"`)
+    expect notes.count(note => note.starts_with("{entry.shown} ")) == if is_saved { 0 } else { 1 }
+  }
+}

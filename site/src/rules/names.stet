@@ -71,12 +71,27 @@ pub fn read_name(typed: Str) -> Name? {
   name_of(if spelling == unicode.lower(spelling) { capitalized(spelling) } else { spelling })
 }
 
-pub data NameList { names: List<Name> = [], unreadable: List<Text> = [] }
+// A spelling that's left out, since another spelling of the same name came before it.
+pub data Fold { dropped: Name, kept: Name }
+
+pub data NameList { names: List<Name> = [], folds: List<Fold> = [], unreadable: List<Text> = [] }
+
+// Whether the text will be saved, or is listed under a reason why not. Capitals don't count.
+spec fn accounts_for(list: NameList, text: Str) -> Bool {
+  name = read_name(text) else return text.is_empty() or list.unreadable.has(text)
+  list.names.any(it => unicode.lower(it.spelling) == unicode.lower(name.spelling))
+    or list.folds.any(it => unicode.lower(it.dropped.spelling) == unicode.lower(name.spelling))
+}
 
 // Reads names that have commas or line breaks between them. Of two spellings, the first is kept.
 pub fn read_names(typed: Str) -> NameList {
+  claim every piece in split_list(typed) { accounts_for(result, unicode.trim(piece)) }
+  claim every fold in result.folds {
+    result.names.has(fold.kept) and fold.kept.key == fold.dropped.key
+  }
+
   var list = NameList {}
-  for piece in unicode.split_where(typed, c => c is ',' | ';' | '\n') {
+  for piece in split_list(typed) {
     text = unicode.trim(piece)
     match read_name(text) {
       some(name) => if not list.names.any(other => other.key == name.key) { list.names.push(name) }
@@ -86,6 +101,8 @@ pub fn read_names(typed: Str) -> NameList {
 
   list
 }
+
+fn split_list(typed: Str) -> List<Str> { unicode.split_where(typed, c => c is ',' | ';' | '\n') }
 
 fn capitalized(name: Str) -> Text {
   var text = "", starts_word = true
