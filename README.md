@@ -22,9 +22,9 @@ These are proved of the session (site/src/rules/session.stet), for calls that re
 - **Neither person's votes are shown in the other's turn.** Once the cards are dealt, the scene of a turn is the same however the partner has voted, and stays so after any vote or addition. Which cards are dealt does depend on the partner's votes, as the brief asks.
 - **No single save in Settings puts one person's votes under the name that the other had.** A save is refused only for that, for an empty name or for two names alike, so votes play no part in it. A refused save changes nothing, and an accepted one changes only the details on the form.
 
-It's also proved that Start over erases only after a question has been answered yes.
+It's also proved that Start over erases only after a question has been answered yes, and that reading a typed list loses no name: each is kept, or listed as folded into one that's kept, or listed as unreadable.
 
-**Only tested:** which spellings count as one name, which all three rules rest on; that the views draw what they're given; the curtain between turns; what's learned of a taste; that hands are full and well mixed; the order of the shared list and of the bouts; and saving. The starter list's origins and meanings are the commonly given ones, and weren't checked against a reference.
+**Only tested:** which spellings count as one name, which the first three rules rest on; that the views draw what they're given; how a typed list is split and tidied, that its kept names are all saved, and that its notes don't depend on the partner's votes; the curtain between turns; what's learned of a taste; that hands are full and well mixed; the order of the shared list and of the bouts; and saving. The starter list's origins and meanings are the commonly given ones, and weren't checked against a reference.
 
 ## Where the brief is silent
 
@@ -33,7 +33,7 @@ It's also proved that Start over erases only after a question has been answered 
 - **A hand** has up to five names that the partner liked, two at random, and the rest chosen to suit both tastes, all shuffled. When fresh names run out, it's filled with more of the partner's likes, and then with starter names that they said no to.
 - **Cards show no meanings,** since an added name has none and would stand out as the partner's.
 - **A name that your partner has vetoed stays among your own votes,** and can even be added. Refusing or hiding it would show you their veto. It goes no further.
-- **A vote covers every spelling.** Spellings are folded by the starter list and by rules of English sound, which can be wrong. The page says when a typed name will be folded into a starter name or one of your own. If you chose different spellings, the reveal shows both.
+- **A vote covers every spelling.** Spellings are folded by the starter list and by rules of English sound, which can be wrong. The page says when a typed name will be folded into a starter name, one of your own, or an earlier one in the same list. In a list, the first spelling is kept, and the same spelling twice is one name, whatever its capitals. If you chose different spellings, the reveal shows both.
 - **A veto teaches nothing about taste,** since it's usually about a person.
 - **With more than eight shared names,** the last winner enters the knockout first, then new matches, then names that you both love.
 

@@ -1,3 +1,4 @@
+import random
 import test_tabs { css }
 import ./app
 import ./playing { add_names, finish_round, judge_all, pass_to_jo, press, resume }
@@ -78,6 +79,12 @@ test "a name that will be folded into an earlier one gets a note, and the first 
       "maybe",
       "Maria Hugo",
     ),
+    (
+      "Zoe, Zoë",
+      "Zoë counts as a spelling of Zoe. Zoe is kept, since it comes first.",
+      "veto",
+      "Zoe",
+    ),
     ("Ada, ada", "", "love", "Ada"),
   )
 
@@ -104,16 +111,46 @@ table Entry    | typed: Str | shown: Str {
   hugo         | "hugo"     | "Hugo"
 }
 
-test "every name that's typed is saved, or has a note that says why not" (entries: List<Entry>) {
+// The lists are drawn in one tab, since opening a tab for each would take minutes.
+test "every name that's typed is saved, or has a note that says why not" {
   set_time_limit(120s)
   tab = resume(:first, "Iris")
   tab.click("Add names")
-  tab.type("Names of your own", entries.map(it => it.typed).join(","))
-  notes = tab.texts(css(".alert")).filter(note => note.contains(" is kept"))
-  if not entries.is_empty() { tab.click("Add as love") }
-  saved = tab.stored(:local, "names-we-both-like") else panic("a session is saved")
-  for entry in entries {
-    is_saved = saved.contains(`"spelling":"` + entry.shown + `"`)
-    expect notes.count(note => note.starts_with("{entry.shown} ")) == if is_saved { 0 } else { 1 }
+  var rng = random.new(1)
+  for _ in 0..60 {
+    entries = List.filled_by(1 + rng.below(8), _ => Entry.all[rng.below(Entry.all.size)])
+    tab.type("Names of your own", entries.map(it => it.typed).join(","))
+    notes = tab.texts(css(".alert")).filter(note => note.contains(" is kept"))
+    tab.click("Add as love")
+    saved = tab.stored(:local, "names-we-both-like") else panic("a session is saved")
+    for entry in entries {
+      is_saved = saved.contains(`"spelling":"` + entry.shown + `"`)
+      expect notes.count(note => note.starts_with("{entry.shown} ")) == if is_saved { 0 } else { 1 }
+    }
   }
+}
+
+test "a fold in a list is noted beside the warning that a vote will be replaced" {
+  tab = resume(:first, "Iris", sam: ballot_of(veto: "Marie"))
+  tab.click("Add names")
+  tab.type("Names of your own", "Mary, MARY, Marie, MARIE")
+  expect tab.texts(css(".alert")) == [
+    "You said “Veto” to Marie. Adding Mary replaces that.",
+    "Marie counts as a spelling of Mary. Mary is kept, since it comes first.",
+  ]
+}
+
+test "adding names looks the same however the partner has voted" {
+  var screens = Set<(Text, Text)>()
+  for jo in [ballot_of(), ballot_of(veto: "Mary Maria"), ballot_of(love: "Marie Mariah")] {
+    tab = resume(:first, "Iris", jo: jo)
+    tab.click("Add names")
+    tab.type("Names of your own", "Mary, Marie, Mariah")
+    before = tab.screen()
+    tab.click("Add as love")
+    _ = screens.add((before, tab.screen()))
+    tab.close()
+  }
+
+  expect screens.size == 1
 }

@@ -91,10 +91,13 @@ pub fn read_names(typed: Str) -> NameList {
   }
 
   var list = NameList {}
-  for piece in split_list(typed) {
+  pieces = split_list(typed)
+  for at, piece in pieces {
+    invariant every done in pieces[..at] { accounts_for(list, unicode.trim(done)) }
+
     text = unicode.trim(piece)
     match read_name(text) {
-      some(name) => if not list.names.any(other => other.key == name.key) { list.names.push(name) }
+      some(name) => list.add(name)
       none => if not text.is_empty() { list.unreadable.push(text) }
     }
   }
@@ -103,6 +106,20 @@ pub fn read_names(typed: Str) -> NameList {
 }
 
 fn split_list(typed: Str) -> List<Str> { unicode.split_where(typed, c => c is ',' | ';' | '\n') }
+
+fn NameList.add(edit self, name: Name) {
+  if @names.first_where(it => it.key == name.key) is some(kept) {
+    is_repeat = name.repeats(kept) or @folds.any(it => name.repeats(it.dropped))
+    if not is_repeat { @folds.push(Fold { dropped: name, kept }) }
+  } else {
+    @names.push(name)
+  }
+}
+
+// Only capitals are ignored. unicode.name_key would also take Thieß for Thiess.
+fn Name.repeats(self, other: Name) -> Bool {
+  @key == other.key and unicode.lower(@spelling) == unicode.lower(other.spelling)
+}
 
 fn capitalized(name: Str) -> Text {
   var text = "", starts_word = true

@@ -35,5 +35,8 @@ expect find_starter("~marigold") is none
 test "a list is split up, and names only once what it spells twice" {
   list = read_names("sara, Mary Jane,,\r\nR2D2; Sarah\n")
   expect list.names.map(name => name.spelling) == ["Sara", "Mary Jane"]
+  expect list.folds == [Fold { dropped: name_of("Sarah"), kept: name_of("Sara") }]
   expect list.unreadable == ["R2D2"]
 }
+
+expect read_names("Zoë, Zoe").folds == [Fold { dropped: name_of("Zoe"), kept: name_of("Zoë") }]

@@ -43,6 +43,12 @@ pub view AddNames(couple: Couple, voter: Person, ballot: Ballot, edit typed: Tex
     for name in @list.names key name.key {
       if note_on(name, ballot) is some(note) { <p class="alert">{note}</p> }
     }
+    for fold in @list.folds key fold.dropped.spelling {
+      <p class="alert">
+        "{fold.dropped.spelling} counts as a spelling of {fold.kept.spelling}. "
+        "{fold.kept.spelling} is kept, since it comes first."
+      </p>
+    }
     <div class="row">
       <button class="primary" disabled={not @is_ready} on.click={add(:love)}>"Add as love"</button>
       <button disabled={not @is_ready} on.click={add(:maybe)}>"Add as maybe"</button>
