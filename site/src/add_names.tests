@@ -154,3 +154,18 @@ test "adding names looks the same however the partner has voted" {
 
   expect screens.size == 1
 }
+
+test "the three buttons share one row evenly" {
+  set_time_limit(120s)
+  tab = resume(:first, "Iris")
+  tab.click("Add names")
+  for width in [340, 390, 1000] {
+    tab.resize(width, 800)
+    love = tab.bounding_box("Add as love")
+    for label in ["Add as maybe", "Add as veto"] {
+      box = tab.bounding_box(label)
+      expect box.y == love.y and box.height == love.height and (box.width - love.width).abs() < 1.0
+      expect not tab.overflows_horizontally(label)
+    }
+  }
+}

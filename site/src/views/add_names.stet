@@ -49,7 +49,7 @@ pub view AddNames(couple: Couple, voter: Person, ballot: Ballot, edit typed: Tex
         "{fold.kept.spelling} is kept, since it comes first."
       </p>
     }
-    <div class="row">
+    <div class="choices">
       <button class="primary" disabled={not @is_ready} on.click={add(:love)}>"Add as love"</button>
       <button disabled={not @is_ready} on.click={add(:maybe)}>"Add as maybe"</button>
       <button disabled={not @is_ready} on.click={add(:veto)}>"Add as veto"</button>
