@@ -24,3 +24,10 @@ test "there's no taste before the first vote" {
   tab.click("My taste")
   expect tab.is_visible("No clear pattern yet") and tab.count(css(".bar")) == 0
 }
+
+test "an ending that isn't in the spelling is explained" {
+  tab = resume(:first, "Ada", sam: ballot_of(love: "Isaac"))
+  tab.click("My taste")
+  expect tab.texts(css("li b")) == ["Mid-length", "-k", "I"]
+  expect tab.is_visible("Endings go by sound, not spelling, so a final c counts as -k.")
+}

@@ -5,6 +5,7 @@ const max_rows = 4
 
 pub view MyTaste(taste: Taste) {
   live ranked = taste.ranked()
+  live endings = @ranked.filter(it => it is :ending(_))
   live leanings = taste.leanings()
 
   <section class="paper stack">
@@ -21,7 +22,11 @@ pub view MyTaste(taste: Taste) {
         <span class="vote-love">"Love"</span><span class="vote-maybe">"Maybe"</span>
       </p>
       <Bars title="Lengths" taste={taste} traits={@ranked.filter(it => it is :length(_))}/>
-      <Bars title="Top endings" taste={taste} traits={@ranked.filter(it => it is :ending(_))}/>
+      <Bars title="Top endings" taste={taste} traits={@endings}/>
+      // The example isn't a name, since any name might have been vetoed.
+      if not @endings.is_empty() {
+        <small class="muted">"Endings go by sound, not spelling, so a final c counts as -k."</small>
+      }
       <Bars title="Top initials" taste={taste} traits={@ranked.filter(it => it is :initial(_))}/>
       <small class="muted">
         "Vetoes aren’t counted, since they’re seldom about how a name sounds."
