@@ -24,7 +24,7 @@ These are proved of the session (site/src/rules/session.stet), for calls that re
 
 It's also proved that Start over erases only after a question has been answered yes, and that reading a typed list loses no name: each is kept, or listed as folded into one that's kept, or listed as unreadable.
 
-**Only tested:** which spellings count as one name, which the first three rules rest on; that the views draw what they're given; how a typed list is split and tidied, that its kept names are all saved, and that its notes don't depend on the partner's votes; the curtain between turns; what's learned of a taste; that hands are full and well mixed; the order of the shared list and of the bouts; and saving. The starter list's origins and meanings are the commonly given ones, and weren't checked against a reference.
+**Only tested:** which spellings count as one name, which the first three rules rest on; that the views draw what they're given; how a typed list is split and tidied, which text can be a name, that its kept names are all saved, and that its notes don't depend on the partner's votes; the curtain between turns; what's learned of a taste; that hands are full and well mixed; the order of the shared list and of the bouts; and saving. The starter list's origins and meanings are the commonly given ones, and weren't checked against a reference.
 
 ## Where the brief is silent
 

@@ -40,6 +40,7 @@ pub type Session {
   }
   claim every method except [vote, undo_vote] { identical(@votes, old @votes) }
   // People know their turn by their name, so no step puts a ballot under the name the partner had.
+  // A name that's left alone passes, since a save that was edited by hand could have two alike.
   claim every method {
     every person: Person {
       unicode.name_key(@couple.name(person))
