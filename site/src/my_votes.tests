@@ -49,7 +49,7 @@ test "a veto removes even the knockout's winner, and the partner can't add it ba
   expect tab.texts(css(".short-list li")) == ["Ada"] and not tab.screen().contains("Ot")
 }
 
-// Every screen of Jo's turn, with two cards judged and a name added.
+// Every screen of Jo's turn, with two cards judged, a name added, and both cards taken back.
 fn what_jo_sees(sam: Ballot) -> List<Text> {
   tab = resume(:second, "Catherine Hugo", sam: sam)
   var screens: List<Text> = [tab.screen()]
@@ -58,6 +58,12 @@ fn what_jo_sees(sam: Ballot) -> List<Text> {
   screens.push(tab.screen())
   for part in tab.texts(css("[role=tab]")) {
     tab.click(part)
+    screens.push(tab.screen())
+  }
+
+  tab.click("Cards")
+  for _ in 0..2 {
+    press(tab, "Undo")
     screens.push(tab.screen())
   }
 

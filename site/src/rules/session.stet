@@ -105,6 +105,14 @@ pub fn Session.undo_vote(edit self, voter: Person) {
       or ((old @stage) is :turn(before) and before.judged.last()?.key == key)
   }
 
+  claim if (old @stage) is :turn(before)
+      and before.voter == voter
+      and before.judged.last() is some(card) {
+    @votes.by(voter, card.key) is none
+      and @stage is :turn(now)
+      and now.waiting == [card] + before.waiting
+  }
+
   if edit @stage is :turn(turn) and turn.voter == voter {
     name = turn.judged.pop() else return
     @votes.withdraw(voter, name.key)
@@ -182,10 +190,16 @@ pub proof fn a_turn_shows_nothing_of_the_partner(one: Session, other: Session, v
   claim identical(one.scene(), other.scene())
 }
 
-// This is only for the proof below, since a claim can't call a method that edits.
+// These are only for the proofs below, since a claim can't call a method that edits.
 fn after_vote(session: Session, voter: Person, name: Name, vote: Vote) -> Session {
   var after = session
   after.vote(voter, name, vote)
+  after
+}
+
+fn after_undo(session: Session, voter: Person) -> Session {
+  var after = session
+  after.undo_vote(voter)
   after
 }
 
@@ -203,4 +217,10 @@ pub proof fn a_vote_uncovers_nothing(
     after_vote(other, voter, name, vote),
     voter,
   )
+}
+
+// Nor is Undo: the card comes back whatever the partner has said about it.
+pub proof fn an_undo_uncovers_nothing(one: Session, other: Session, voter: Person) {
+  require differ_only_in_secrets(one, other, voter)
+  claim differ_only_in_secrets(after_undo(one, voter), after_undo(other, voter), voter)
 }
