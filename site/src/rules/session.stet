@@ -16,6 +16,18 @@ pub data Turn { voter: Person, waiting: List<Name>, judged: List<Name> = [] }
 
 type Stage = turn(Turn) | together | knockout(Knockout)
 
+// How far play has got. There's no voter in the reveal or the knockout, which both people watch.
+pub data Phase { round: Int, voter: Person? }
+
+// The order of play: the first person, the second, both together, and then the next round.
+spec fn follows(later: Phase, earlier: Phase) -> Bool {
+  match earlier.voter {
+    some(:first) => later.round == earlier.round and later.voter == :second
+    some(:second) => later.round == earlier.round and later.voter is none
+    none => later.round == earlier.round + 1 and later.voter == :first
+  }
+}
+
 pub type Session {
   pub readonly couple: Couple,
   pub readonly round: Int,
@@ -48,10 +60,23 @@ pub type Session {
         or @couple.name(person) == (old @couple).name(person)
     }
   }
+  // Play never skips a phase or goes back to one, and only two steps move it on.
+  claim every method {
+    @phase() == (old self).phase() or follows(@phase(), (old self).phase())
+  }
+  claim every method except [end_turn, next_round] { @phase() == (old self).phase() }
+  // A knockout comes only after the reveal.
+  claim every method {
+    if (old @stage) is :turn(_) { @stage is not :knockout(_) }
+  }
 
 pub Session is Json
 
 pub fn Session.new(take couple: Couple, seed: Int) -> Session {
+  claim result.phase() == Phase { round: 1, voter: :first }
+  claim result.couple == couple
+  claim every person: Person { result.votes.ballot(person).is_empty() }
+
   stage = new_turn(Votes {}, :first, couple, seed)
   Session { couple, round: 1, votes: Votes {}, stage }
 }
@@ -62,6 +87,13 @@ fn new_turn(votes: Votes, voter: Person, couple: Couple, seed: Int) -> Stage {
 
 fn Session.is_turn_of(self, person: Person) -> Bool {
   @stage is :turn(turn) and turn.voter == person
+}
+
+pub fn Session.phase(self) -> Phase {
+  claim result.round == @round
+  claim every person: Person { (result.voter == person) == @is_turn_of(person) }
+
+  Phase { round: @round, voter: if @stage is :turn(turn) { turn.voter } else { none } }
 }
 
 // Corrects the couple's details. Returns false if the change is refused.
@@ -122,6 +154,12 @@ pub fn Session.undo_vote(edit self, voter: Person) {
 
 // A turn can end early. Its remaining names may be dealt again.
 pub fn Session.end_turn(edit self, voter: Person, seed: Int) {
+  claim if (old self).is_turn_of(voter) {
+    follows(@phase(), (old self).phase())
+  } else {
+    identical(self, old self)
+  }
+
   if not @is_turn_of(voter) { return }
   @stage = if voter == :first { new_turn(@votes, :second, @couple, seed) } else { :together }
 }
@@ -144,6 +182,12 @@ pub fn Session.undo_pick(edit self) {
 }
 
 pub fn Session.next_round(edit self, seed: Int) {
+  claim if (old self).phase().voter is none {
+    follows(@phase(), (old self).phase())
+  } else {
+    identical(self, old self)
+  }
+
   if @stage is :turn(_) { return }
   if @stage is :knockout(knockout) and knockout.champion() is some(key) { @favorite = key }
   @revealed = @votes.shared()
@@ -158,6 +202,14 @@ pub type Scene =
   | knockout(Knockout, List<Match>)
 
 pub fn Session.scene(self) -> Scene {
+  // A turn shows its voter's ballot, and nothing is revealed until both turns are over.
+  claim match result {
+    :turn(turn, ballot) => @phase().voter == turn.voter
+      and identical(ballot, if turn.voter == :first { @votes.first } else { @votes.second })
+    :together(_, _) => @stage is :together
+    :knockout(_, _) => @stage is :knockout(_)
+  }
+
   // Nothing that's offered has been vetoed, and only names that both like are shown as shared.
   claim match result {
     :turn(turn, _) => every name in turn.waiting { not @votes.is_vetoed(name.key) }

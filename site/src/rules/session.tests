@@ -58,7 +58,7 @@ type Step = judge(Vote) | add(Typed, Vote) | undo | move_on | pick
 
 test "any play agrees with a plain record of the votes, and survives saving" (steps: List<Step>) {
   set_time_limit(120s)
-  var session = start(), voter: Person? = :first
+  var session = start(), round = 1, voter: Person? = :first
   var record = Map<(Person, Key), Vote>(), judged = List<Key>()
   for seed, step in steps {
     match (step, voter) {
@@ -84,6 +84,7 @@ test "any play agrees with a plain record of the votes, and survives saving" (st
       }
       (:move_on, none) => {
         session.next_round(seed)
+        round += 1
         voter = :first
       }
       (:undo, none) => session.undo_pick()
@@ -95,6 +96,7 @@ test "any play agrees with a plain record of the votes, and survives saving" (st
       }
     }
 
+    expect session.phase() == Phase { round, voter }
     expect_agreement(session.scene(), voter, record)
   }
 
