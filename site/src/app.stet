@@ -1,9 +1,10 @@
 import widgets/dialog
 import widgets/toasts
 import ./rules/couple { Couple }
-import ./rules/session { Scene }
+import ./rules/privacy { Curtain }
+import ./rules/session { Scene, Session }
 import ./state
-import ./views/curtain { RevealCurtain }
+import ./views/curtain { RevealCurtain, TurnCurtain }
 import ./views/keys
 import ./views/private_turn { PrivateTurn }
 import ./views/settings { Settings }
@@ -13,6 +14,13 @@ import ./views/welcome { Welcome }
 
 claim before state.erase() { dialog.confirm returned true }
 
+// Nothing on the page goes around the curtain, and only the curtain's own screens lift it.
+claim never uses Session.scene except [Curtain.scene]
+claim never uses Session.vote except [Curtain.vote]
+claim never uses Session.undo_vote except [Curtain.undo_vote]
+claim never uses Session.end_turn except [Curtain.end_turn]
+claim never uses Curtain.lift except [TurnCurtain, RevealCurtain]
+
 view Page() {
   <div class="app for-{state.voter?.name else "both"}" on.keydown={keys.hear(event)}>
     <header class="masthead">
@@ -20,8 +28,8 @@ view Page() {
       <strong>"Names We Both Like"</strong>
       if state.couple is some(couple) { <Settings couple={couple}/> }
     </header>
-    if state.couple is some(couple) and state.scene is some(scene) {
-      <Stage couple={couple} scene={scene}/>
+    if state.couple is some(couple) {
+      <Stage couple={couple} scene={state.scene}/>
     } else {
       <Welcome/>
     }
@@ -30,17 +38,15 @@ view Page() {
   </div>
 }
 
-view Stage(couple: Couple, scene: Scene) {
-  match scene {
+view Stage(couple: Couple, scene: Scene?) {
+  if state.voter is some(voter) {
     // The key makes each turn start afresh, with nothing left over from the partner's.
-    :turn(turn, ballot) => <PrivateTurn
-      key={(state.round, turn.voter)}
-      couple={couple}
-      turn={turn}
-      ballot={ballot}
-    />
-    :together(_, _) if state.is_covered => <RevealCurtain couple={couple}/>
-    :together(shared, traits) => <Reveal couple={couple} shared={shared} common_ground={traits}/>
-    :knockout(knockout, shared) => <Tournament couple={couple} knockout={knockout} shared={shared}/>
+    <PrivateTurn key={(state.round, voter)} couple={couple} voter={voter} scene={scene}/>
+  } else if scene is some(:together(shared, traits)) {
+    <Reveal couple={couple} shared={shared} common_ground={traits}/>
+  } else if scene is some(:knockout(knockout, shared)) {
+    <Tournament couple={couple} knockout={knockout} shared={shared}/>
+  } else {
+    <RevealCurtain couple={couple}/>
   }
 }

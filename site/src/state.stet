@@ -2,8 +2,9 @@
 import json { Json }
 import storage
 import ./rules/couple { Couple }
+import ./rules/privacy { Curtain }
 import ./rules/names { Name }
-import ./rules/session { Scene, Session }
+import ./rules/session { Phase, Scene, Session }
 import ./rules/votes { Person, Vote }
 
 data Saved is Json { session: Session? = none }
@@ -13,18 +14,23 @@ live saved = storage.slot("names-we-both-like", Saved {}, on.outside_change: cov
 pub live is_unreadable = @saved.is_unreadable
 pub live couple: Couple? = @saved.value.session?.couple
 pub live round = @saved.value.session?.round else 0
-pub live scene: Scene? = @saved.value.session?.scene()
-pub live voter: Person? = if @scene is some(:turn(turn, _)) { turn.voter } else { none }
+pub live voter: Person? = @saved.value.session?.phase().voter
 
-// The round and the voter that the curtain was lifted for, so it falls by itself when either
-// changes. This isn't saved, since anyone might be holding the device after a reload.
-var uncovered_for: (Int, Person?)? = none
-pub live is_covered = @uncovered_for != some((@round, @voter))
+// This isn't saved, since anyone might be holding the device after a reload.
+var curtain = Curtain()
 
-pub fn cover() { @uncovered_for = none }
+// There's no scene while the curtain is down, so a view has nothing to give away.
+pub live scene: Scene? = if @saved.value.session is some(current) {
+  @curtain.scene(current)
+} else {
+  none
+}
 
-pub fn uncover() {
-  if accept_press() { @uncovered_for = (@round, @voter) }
+pub fn cover() { @curtain.lower() }
+
+// Takes the word of whoever is holding the device. With no person, they're both here.
+pub fn uncover(person: Person?) {
+  if accept_press() { @curtain.lift(Phase { round: @round, voter: person }) }
 }
 
 task cover_when_put_away {
@@ -52,6 +58,11 @@ fn change(make_change: pure fn(edit Session)) {
   @saved.change(it => if edit it.session is some(current) { make_change(edit current) })
 }
 
+fn change_in_turn(make_change: pure fn(Curtain, edit Session)) {
+  lifted = copy @curtain
+  change(it => make_change(lifted, edit it))
+}
+
 fn new_seed() -> Int { Random.below(1_000_000_000) }
 
 pub fn begin(chosen: Couple) {
@@ -73,19 +84,23 @@ pub fn erase() {
 }
 
 // Votes on the top card. Returns false if the press was ignored.
-pub fn judge(person: Person, name: Name, vote: Vote) -> Bool {
+pub fn judge(name: Name, vote: Vote) -> Bool {
   if not accept_press() { return false }
-  cast(person, name, vote)
+  cast(name, vote)
   true
 }
 
-pub fn cast(person: Person, name: Name, vote: Vote) { change(it => it.vote(person, name, vote)) }
+pub fn cast(name: Name, vote: Vote) {
+  change_in_turn((through, it) => through.vote(edit it, name, vote))
+}
 
-pub fn undo_vote(person: Person) { change(it => it.undo_vote(person)) }
+pub fn undo_vote() { change_in_turn((through, it) => through.undo_vote(edit it)) }
 
-pub fn end_turn(person: Person) {
+pub fn end_turn() {
   seed = new_seed()
-  if accept_press() { change(it => it.end_turn(person, seed)) }
+  if accept_press() {
+    change_in_turn((through, it) => through.end_turn(edit it, seed))
+  }
 }
 
 pub fn start_knockout() {

@@ -1,6 +1,7 @@
 // The whole game: two private turns, a reveal and a knockout, round after round.
 //
-// The votes are private to this file. The page learns about them only through `scene`.
+// The votes are private to this file. The page learns about them only through `scene`, by way of
+// the curtain in privacy.stet.
 import json { Json }
 import unicode
 import ./couple { Couple }
@@ -94,6 +95,11 @@ pub fn Session.phase(self) -> Phase {
   claim every person: Person { (result.voter == person) == @is_turn_of(person) }
 
   Phase { round: @round, voter: if @stage is :turn(turn) { turn.voter } else { none } }
+}
+
+// This lets other files make claims about a ballot, though their code can't read one.
+pub spec fn Session.ballot(self, person: Person) -> Ballot {
+  if person == :first { @votes.first } else { @votes.second }
 }
 
 // Corrects the couple's details. Returns false if the change is refused.
@@ -204,8 +210,7 @@ pub type Scene =
 pub fn Session.scene(self) -> Scene {
   // A turn shows its voter's ballot, and nothing is revealed until both turns are over.
   claim match result {
-    :turn(turn, ballot) => @phase().voter == turn.voter
-      and identical(ballot, if turn.voter == :first { @votes.first } else { @votes.second })
+    :turn(turn, ballot) => @phase().voter == turn.voter and identical(ballot, @ballot(turn.voter))
     :together(_, _) => @stage is :together
     :knockout(_, _) => @stage is :knockout(_)
   }

@@ -12,7 +12,7 @@ pub view AddNames(couple: Couple, voter: Person, ballot: Ballot, edit typed: Tex
   fn add(vote: Vote) {
     if not @is_ready { return }
     added = copy @list.names
-    for name in added { state.cast(voter, name, vote) }
+    for name in added { state.cast(name, vote) }
     @receipt = "Saved as “{vote.label}”: {added.map(name => name.spelling).join(", ")}"
     @typed = ""
     Window.focus("own-names")

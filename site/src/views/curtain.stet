@@ -9,7 +9,9 @@ pub view TurnCurtain(couple: Couple, voter: Person) {
     <p class="eyebrow">"Round {state.round}"</p>
     <h1 tabindex="-1" autofocus>"Over to {couple.name(voter)}"</h1>
     <p class="lede">"No peeking, {couple.name(voter.partner())}. These votes are secret."</p>
-    <button class="primary large" on.click={state.uncover()}>"I’m {couple.name(voter)}"</button>
+    <button class="primary large" on.click={state.uncover(voter)}>
+      "I’m {couple.name(voter)}"
+    </button>
   </main>
 }
 
@@ -19,7 +21,7 @@ pub view RevealCurtain(couple: Couple) {
     <p class="eyebrow">"Round {state.round}"</p>
     <h1 tabindex="-1" autofocus>"The votes are in"</h1>
     <p class="lede">"Call {couple.first} back, and look at this part together."</p>
-    <button class="primary large" on.click={state.uncover()}>"We’re both here"</button>
+    <button class="primary large" on.click={state.uncover(none)}>"We’re both here"</button>
   </main>
 }
 

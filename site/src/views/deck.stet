@@ -29,7 +29,7 @@ pub view Deck(couple: Couple, turn: Turn) {
 
   fn judge(vote: Vote, was_swiped: Bool = false) {
     name = copy (@top else return)
-    if state.judge(turn.voter, name, vote) { send_off(Departure { name, vote, was_swiped }) }
+    if state.judge(name, vote) { send_off(Departure { name, vote, was_swiped }) }
   }
 
   // The vote is already saved. This only shows its card flying away.
@@ -90,7 +90,7 @@ view Progress(turn: Turn) {
       class="ghost"
       aria-keyshortcuts="u"
       disabled={turn.judged.is_empty()}
-      on.click={state.undo_vote(turn.voter)}
+      on.click={state.undo_vote()}
     >
       <Icon name={icons.undo_2}/>"Undo"
     </button>
@@ -100,7 +100,7 @@ view Progress(turn: Turn) {
       </div>
       <small class="muted">"{turn.judged.size} of {@total} done"</small>
     </div>
-    <button class="ghost" disabled={turn.waiting.is_empty()} on.click={state.end_turn(turn.voter)}>
+    <button class="ghost" disabled={turn.waiting.is_empty()} on.click={state.end_turn()}>
       "End turn"
     </button>
   </footer>
@@ -116,7 +116,7 @@ view Finished(couple: Couple, turn: Turn) {
       }
     </h2>
     <p class="lede">"You can still add names of your own, or change a vote."</p>
-    <button class="primary large" on.click={state.end_turn(turn.voter)}>
+    <button class="primary large" on.click={state.end_turn()}>
       if turn.voter == :first { "Pass to {couple.second}" } else { "Finish the round" }
     </button>
   </div>

@@ -1,13 +1,13 @@
 import fields
 import extra/data_table
 import ../rules/names { Key, Name }
-import ../rules/votes { Ballot, Person, Vote }
+import ../rules/votes { Ballot, Vote }
 import ../state
 
 pub data VoteRow { key: Key, spelling: Text, vote: Vote }
 pub VoteRow is fields.Fields
 
-pub view MyVotes(voter: Person, ballot: Ballot) {
+pub view MyVotes(ballot: Ballot) {
   live latest_first =
     ballot.map((key, mark) => VoteRow { key, spelling: mark.spelling, vote: mark.vote }).reversed()
 
@@ -32,7 +32,7 @@ pub view MyVotes(voter: Person, ballot: Ballot) {
               class="vote-{row.vote.name}"
               aria-label="Vote on {row.spelling}"
               value={row.vote}
-              on.change={state.cast(voter, Name { key: row.key, spelling: row.spelling }, value)}
+              on.change={state.cast(Name { key: row.key, spelling: row.spelling }, value)}
             >
               for vote in Vote.all { <option value={vote.name}>{vote.label}</option> }
             </select>

@@ -1,9 +1,9 @@
 import icons { Icon }
 import widgets/tabs
 import ../rules/couple { Couple }
-import ../rules/session { Turn }
+import ../rules/session { Scene }
 import ../rules/taste { Taste }
-import ../rules/votes { Ballot }
+import ../rules/votes { Person }
 import ../state
 import ./add_names { AddNames }
 import ./curtain { TurnCurtain }
@@ -18,21 +18,20 @@ table Part | label: Str {
   taste    | "My taste"
 }
 
-pub view PrivateTurn(couple: Couple, turn: Turn, ballot: Ballot) {
+pub view PrivateTurn(couple: Couple, voter: Person, scene: Scene?) {
   // These outlast the curtain, which falls whenever someone goes to look a name up in another app.
   var part = Part.cards
   var typed = ""
 
-  if state.is_covered {
-    <TurnCurtain couple={couple} voter={turn.voter}/>
-    return
-  }
+  if scene is none { <TurnCurtain couple={couple} voter={voter}/> }
+
+  some(:turn(turn, ballot)) = scene else return
 
   <main class="screen">
     <header>
       <div>
         <p class="eyebrow">"Round {state.round}"</p>
-        <h1 tabindex="-1" autofocus>"{couple.name(turn.voter)}’s turn"</h1>
+        <h1 tabindex="-1" autofocus>"{couple.name(voter)}’s turn"</h1>
       </div>
       <button class="ghost" on.click={state.cover()}><Icon name={icons.eye_off}/>"Hide"</button>
     </header>
@@ -48,8 +47,8 @@ pub view PrivateTurn(couple: Couple, turn: Turn, ballot: Ballot) {
     <tabs.Panel id="turn">
       match @part {
         :cards => <Deck couple={couple} turn={turn}/>
-        :add => <AddNames couple={couple} voter={turn.voter} ballot={ballot} typed={edit @typed}/>
-        :votes => <MyVotes voter={turn.voter} ballot={ballot}/>
+        :add => <AddNames couple={couple} voter={voter} ballot={ballot} typed={edit @typed}/>
+        :votes => <MyVotes ballot={ballot}/>
         :taste => <MyTaste taste={Taste(ballot)}/>
       }
     </tabs.Panel>

@@ -1,0 +1,88 @@
+// The curtain stands between the session and the page. A turn is seen and played only through it.
+import ./names { Key, Name }
+import ./session { Phase, Scene, Session }
+import ./votes { Person, Vote }
+
+// It's lifted for one phase of one round, so it falls by itself when play moves on.
+pub type Curtain { lifted_for: Phase? }
+  claim every method except [lift] { @lifted_for is none or @lifted_for == old @lifted_for }
+
+pub fn Curtain.new() -> Curtain {
+  claim result.lifted_for is none
+
+  Curtain { lifted_for: none }
+}
+
+pub fn Curtain.lift(edit self, phase: Phase) {
+  claim @lifted_for == phase
+
+  @lifted_for = phase
+}
+
+pub fn Curtain.lower(edit self) {
+  claim @lifted_for is none
+
+  @lifted_for = none
+}
+
+// It's this person's turn, and they lifted the curtain in this round.
+spec fn Curtain.admits(self, person: Person, session: Session) -> Bool {
+  session.phase().voter == person
+    and @lifted_for is some(lifted)
+    and lifted.voter == person
+    and lifted.round == session.round
+}
+
+fn Curtain.is_up(self, session: Session) -> Bool { @lifted_for == session.phase() }
+
+fn Curtain.voter(self, session: Session) -> Person? {
+  if @is_up(session) { session.phase().voter } else { none }
+}
+
+// What the page may show, or none while that's covered. A knockout has no secrets to cover.
+pub fn Curtain.scene(self, session: Session) -> Scene? {
+  claim if result is some(shown) { identical(shown, session.scene()) }
+  claim (result is not none) == match session.scene() {
+    :turn(turn, _) => @admits(turn.voter, session)
+    :together(_, _) => @lifted_for == Phase { round: session.round, voter: none }
+    :knockout(_, _) => true
+  }
+
+  // Whoever lifted the curtain is shown no ballot but their own.
+  claim if result is some(:turn(_, ballot)) {
+    @lifted_for?.voter is some(lifter) and identical(ballot, session.ballot(lifter))
+  }
+
+  scene = session.scene()
+  if @is_up(session) or scene is :knockout(_, _) { scene } else { none }
+}
+
+pub fn Curtain.vote(self, edit session: Session, name: Name, vote: Vote) {
+  claim every person: Person {
+    if @admits(person, old session) {
+      session.ballot(person).get(name.key)?.vote == vote
+    } else {
+      identical(session.ballot(person), (old session).ballot(person))
+    }
+  }
+
+  if @voter(session) is some(voter) { session.vote(voter, name, vote) }
+}
+
+pub fn Curtain.undo_vote(self, edit session: Session) {
+  claim every person: Person {
+    @admits(person, old session) or identical(session.ballot(person), (old session).ballot(person))
+  }
+
+  if @voter(session) is some(voter) { session.undo_vote(voter) }
+}
+
+pub fn Curtain.end_turn(self, edit session: Session, seed: Int) {
+  claim (session.phase() != (old session).phase())
+    == any person: Person { @admits(person, old session) }
+
+  // The device is always handed over covered.
+  claim if session.phase() != (old session).phase() { @scene(session) is none }
+
+  if @voter(session) is some(voter) { session.end_turn(voter, seed) }
+}

@@ -1,0 +1,26 @@
+import ./couple { Couple }
+import ./names { name_of }
+
+test "a curtain that was lifted for an earlier turn shows nothing, and does nothing" {
+  var session = Session(Couple { first: "Sam", second: "Jo", surname: "", pool: :everything }, 1)
+  var curtain = Curtain()
+  curtain.lift(session.phase())
+  curtain.vote(edit session, name_of("Ada"), :love)
+  expect curtain.scene(session) is some(:turn(_, ballot)) and ballot.keys() == ["Ada"]
+
+  // Another tab plays on, to Jo's turn or to Sam's next, and judges a card there.
+  session.end_turn(:first, 1)
+  if each(false, true) {
+    session.end_turn(:second, 1)
+    session.next_round(1)
+  }
+
+  :turn(turn, _) = session.scene() else panic("it's somebody's turn")
+  session.vote(turn.voter, turn.waiting[0], :maybe)
+
+  before = copy session
+  curtain.vote(edit session, name_of("Ada"), :veto)
+  curtain.undo_vote(edit session)
+  curtain.end_turn(edit session, 1)
+  expect session == before and curtain.scene(session) is none
+}
