@@ -83,17 +83,42 @@ spec fn accounts_for(list: NameList, text: Str) -> Bool {
     or list.folds.any(it => unicode.lower(it.dropped.spelling) == unicode.lower(name.spelling))
 }
 
-// Reads names that have commas or line breaks between them. Of two spellings, the first is kept.
+spec fn spells(piece: Str, key: Str) -> Bool { read_name(unicode.trim(piece))?.key == key }
+
+// Whether a typed list has this name, in any spelling.
+pub spec fn mentions(typed: Str, key: Str) -> Bool {
+  any piece in split_list(typed) { spells(piece, key) }
+}
+
+pub spec fn are_different(names: [Name]) -> Bool {
+  every later in 0..names.size {
+    every earlier in 0..later { names[earlier].key != names[later].key }
+  }
+}
+
+// Reads names that have commas, semicolons or line breaks between them. Of two spellings, the first
+// is kept.
 pub fn read_names(typed: Str) -> NameList {
   claim every piece in split_list(typed) { accounts_for(result, unicode.trim(piece)) }
   claim every fold in result.folds {
     result.names.has(fold.kept) and fold.kept.key == fold.dropped.key
   }
 
+  // The names are exactly those that were typed, each once, and no good name is called unreadable.
+  claim every key: Key {
+    result.names.any(it => it.key == key) == mentions(typed, key)
+  }
+
+  claim are_different(result.names)
+  claim every text in result.unreadable { not text.is_empty() and read_name(text) is none }
+
   var list = NameList {}
   pieces = split_list(typed)
   for at, piece in pieces {
     invariant every done in pieces[..at] { accounts_for(list, unicode.trim(done)) }
+    invariant every key: Key {
+      list.names.any(it => it.key == key) == any done in pieces[..at] { spells(done, key) }
+    }
 
     text = unicode.trim(piece)
     match read_name(text) {
@@ -105,7 +130,22 @@ pub fn read_names(typed: Str) -> NameList {
   list
 }
 
-fn split_list(typed: Str) -> List<Str> { unicode.split_where(typed, c => c is ',' | ';' | '\n') }
+fn split_list(typed: Str) -> List<Str> {
+  // The pieces are all that was typed, in order, cut at every separator and nowhere else.
+  claim result.join(",").bytes == typed.bytes.map(c => if c is ';' | '\n' { ',' } else { c })
+  claim every piece in result { not piece.bytes.has(',') }
+
+  var pieces = List<Str>(), start = 0
+  for at, byte in typed.bytes {
+    if byte is ',' | ';' | '\n' {
+      pieces.push(typed[start..at])
+      start = at + 1
+    }
+  }
+
+  pieces.push(typed[start..])
+  pieces
+}
 
 fn NameList.add(edit self, name: Name) {
   if @names.first_where(it => it.key == name.key) is some(kept) {

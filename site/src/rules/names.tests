@@ -40,3 +40,4 @@ test "a list is split up, and names only once what it spells twice" {
 }
 
 expect read_names("Zoë, Zoe").folds == [Fold { dropped: name_of("Zoe"), kept: name_of("Zoë") }]
+expect split_list("Zoë;美咲\n,É") == ["Zoë", "美咲", "", "É"]
