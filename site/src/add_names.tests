@@ -31,6 +31,16 @@ test "a veto covers every spelling, and isn't replaced without a warning" {
   expect judge_all(tab, _ => "Love") == ["Ada"]
 }
 
+test "a whole list is saved, whatever is between its names, and outlasts a reload" {
+  tab = resume(:second, "Ada", jo: ballot_of(no: "Iris Hugo"))
+  add_names(tab, "tycho;Zoë\nmary  jane,, Hugo", "Add as maybe")
+  expect tab.is_visible("Saved as “Maybe”: Tycho, Zoë, Mary Jane, Hugo")
+  tab.reload()
+  for button in ["I’m Jo", "My votes"] { press(tab, button) }
+  expect tab.texts(css(".voted-name")).map(name => "{name}: {tab.value("Vote on {name}")}")
+    == ["Mary Jane: maybe", "Zoë: maybe", "Tycho: maybe", "Hugo: maybe", "Iris: no"]
+}
+
 test "a list with a slip in it waits to be corrected" {
   tab = resume(:first, "Ada")
   tab.click("Add names")

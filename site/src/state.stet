@@ -94,6 +94,16 @@ pub fn cast(name: Name, vote: Vote) {
   change_in_turn((through, it) => through.vote(edit it, name, vote))
 }
 
+// Returns the names that were saved.
+pub fn add_names(typed: Text, vote: Vote) -> List<Name> {
+  lifted = copy @curtain
+  @saved.change(it => if edit it.session is some(current) {
+    lifted.add_names(edit current, typed, vote)
+  } else {
+    List<Name>()
+  })
+}
+
 pub fn undo_vote() { change_in_turn((through, it) => through.undo_vote(edit it)) }
 
 pub fn end_turn() {

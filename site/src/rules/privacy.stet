@@ -1,7 +1,7 @@
 // The curtain stands between the session and the page. A turn is seen and played only through it.
-import ./names { Key, Name }
+import ./names { Key, Name, mentions, read_names }
 import ./session { Phase, Scene, Session }
-import ./votes { Person, Vote }
+import ./votes { Mark, Person, Vote }
 
 // It's lifted for one phase of one round, so it falls by itself when play moves on.
 pub type Curtain { lifted_for: Phase? }
@@ -60,13 +60,63 @@ pub fn Curtain.scene(self, session: Session) -> Scene? {
 pub fn Curtain.vote(self, edit session: Session, name: Name, vote: Vote) {
   claim every person: Person {
     if @admits(person, old session) {
-      session.ballot(person).get(name.key)?.vote == vote
+      every key: Key {
+        session.ballot(person).get(key)
+          == if key == name.key {
+            Mark { vote, spelling: name.spelling }
+          } else {
+            (old session).ballot(person).get(key)
+          }
+      }
     } else {
       identical(session.ballot(person), (old session).ballot(person))
     }
   }
 
   if @voter(session) is some(voter) { session.vote(voter, name, vote) }
+}
+
+// Votes on every name in a typed list, or on none, and returns those that were saved.
+pub fn Curtain.add_names(self, edit session: Session, typed: Str, vote: Vote) -> List<Name> {
+  claim every person: Person {
+    if @admits(person, old session) and read_names(typed).unreadable.is_empty() {
+      every key: Key {
+        if mentions(typed, key) {
+          session.ballot(person).get(key)?.vote == vote
+        } else {
+          session.ballot(person).get(key) == (old session).ballot(person).get(key)
+        }
+      }
+    } else {
+      identical(session.ballot(person), (old session).ballot(person))
+    }
+  }
+
+  // A name is reported as saved only if it's on the ballot, in that spelling.
+  claim every name in result {
+    @lifted_for?.voter is some(lifter)
+      and session.ballot(lifter).get(name.key) == Mark { vote, spelling: name.spelling }
+  }
+
+  list = read_names(typed)
+  if @voter(session) is none or not list.unreadable.is_empty() { return [] }
+  spec voter = session.phase().voter else never
+  for at, name in list.names {
+    invariant session.phase() == (old session).phase()
+    invariant identical(session.ballot(voter.partner()), (old session).ballot(voter.partner()))
+    invariant every done in list.names[..at] {
+      session.ballot(voter).get(done.key) == Mark { vote, spelling: done.spelling }
+    }
+
+    invariant every key: Key {
+      list.names.any(it => it.key == key)
+        or session.ballot(voter).get(key) == (old session).ballot(voter).get(key)
+    }
+
+    @vote(edit session, name, vote)
+  }
+
+  list.names
 }
 
 pub fn Curtain.undo_vote(self, edit session: Session) {

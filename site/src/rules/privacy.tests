@@ -20,6 +20,7 @@ test "a curtain that was lifted for an earlier turn shows nothing, and does noth
 
   before = copy session
   curtain.vote(edit session, name_of("Ada"), :veto)
+  expect curtain.add_names(edit session, "Hugo, Iris", :love).is_empty()
   curtain.undo_vote(edit session)
   curtain.end_turn(edit session, 1)
   expect session == before and curtain.scene(session) is none

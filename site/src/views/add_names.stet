@@ -10,9 +10,8 @@ pub view AddNames(couple: Couple, voter: Person, ballot: Ballot, edit typed: Tex
   live is_ready = not @list.names.is_empty() and @list.unreadable.is_empty()
 
   fn add(vote: Vote) {
-    if not @is_ready { return }
-    added = copy @list.names
-    for name in added { state.cast(name, vote) }
+    added = state.add_names(copy @typed, vote)
+    if added.is_empty() { return }
     @receipt = "Saved as “{vote.label}”: {added.map(name => name.spelling).join(", ")}"
     @typed = ""
     Window.focus("own-names")
