@@ -1,5 +1,6 @@
 import ../rules/couple { Couple }
-import ../rules/names { Name, find_starter, max_name_length, read_names }
+import ../rules/names { max_name_length, read_names }
+import ../rules/notes { Note, notes_on }
 import ../rules/votes { Ballot, Person, Vote }
 import ../state
 
@@ -34,19 +35,8 @@ pub view AddNames(couple: Couple, voter: Person, ballot: Ballot, edit typed: Tex
         value={edit @typed}
       ></textarea>
     </label>
-    for i, text in @list.unreadable key i {
-      <p class="alert danger">
-        "“{text}” can’t be added. Use up to {max_name_length} letters, with no digits or symbols."
-      </p>
-    }
-    for name in @list.names key name.key {
-      if note_on(name, ballot) is some(note) { <p class="alert">{note}</p> }
-    }
-    for fold in @list.folds key fold.dropped.spelling {
-      <p class="alert">
-        "{fold.dropped.spelling} counts as a spelling of {fold.kept.spelling}. "
-        "{fold.kept.spelling} is kept, since it comes first."
-      </p>
+    for i, note in notes_on(@list, ballot) key i {
+      <p class="alert" class.danger={note is :unreadable(_)}>{in_words(note)}</p>
     }
     <div class="choices">
       <button class="primary" disabled={not @is_ready} on.click={add(:love)}>"Add as love"</button>
@@ -57,12 +47,14 @@ pub view AddNames(couple: Couple, voter: Person, ballot: Ballot, edit typed: Tex
   </section>
 }
 
-// Warns that a name will be folded into another, or will replace a vote.
-fn note_on(name: Name, ballot: Ballot) -> Text? {
-  if ballot.get(name.key) is some(mark) {
-    return "You said “{mark.vote.label}” to {mark.spelling}. Adding {name.spelling} replaces that."
+fn in_words(note: Note) -> Text {
+  match note {
+    :unreadable(text) =>
+      "“{text}” can’t be added. Use up to {max_name_length} letters, with no digits or symbols."
+    :replaces(name, mark) =>
+      "You said “{mark.vote.label}” to {mark.spelling}. Adding {name.spelling} replaces that."
+    :joins_starter(name, usual) => "{name.spelling} counts as a spelling of {usual}."
+    :folded(fold) => "{fold.dropped.spelling} counts as a spelling of {fold.kept.spelling}. "
+      + "{fold.kept.spelling} is kept, since it comes first."
   }
-
-  usual = (try find_starter(name.key)).name().spelling
-  if usual == name.spelling { none } else { "{name.spelling} counts as a spelling of {usual}." }
 }

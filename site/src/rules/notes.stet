@@ -1,0 +1,43 @@
+// What the page says about a typed list before it's added. Only the voter's own ballot goes in.
+import ./names { Fold, Name, NameList, find_starter }
+import ./votes { Ballot, Mark }
+
+pub type Note =
+  | unreadable(Text)
+  | replaces(Name, Mark)
+  | joins_starter(Name, usual: Text)
+  | folded(Fold)
+
+pub fn notes_on(list: NameList, ballot: Ballot) -> List<Note> {
+  // Nothing is left out, and no vote is replaced, without a note.
+  claim every text in list.unreadable { result.has(:unreadable(text)) }
+  claim every fold in list.folds { result.has(:folded(fold)) }
+  claim every name in list.names {
+    if ballot.get(name.key) is some(mark) {
+      result.has(:replaces(name, mark))
+    } else if find_starter(name.key) is some(starter) and starter.spellings[0] != name.spelling {
+      result.has(:joins_starter(name, starter.spellings[0]))
+    }
+  }
+
+  // Every note is true.
+  claim every note in result {
+    match note {
+      :unreadable(text) => list.unreadable.has(text)
+      :replaces(name, mark) => list.names.has(name) and ballot.get(name.key) == mark
+      :joins_starter(name, usual) =>
+        list.names.has(name) and find_starter(name.key)?.spellings[0] == usual
+      :folded(fold) => list.folds.has(fold)
+    }
+  }
+
+  list.unreadable.map(text => Note.unreadable(text))
+    + list.names.filter_map(name => note_on(name, ballot))
+    + list.folds.map(fold => Note.folded(fold))
+}
+
+fn note_on(name: Name, ballot: Ballot) -> Note? {
+  if ballot.get(name.key) is some(mark) { return :replaces(name, mark) }
+  usual = (try find_starter(name.key)).name().spelling
+  if usual == name.spelling { none } else { :joins_starter(name, usual) }
+}
