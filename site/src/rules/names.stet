@@ -85,6 +85,13 @@ spec fn accounts_for(list: NameList, text: Str) -> Bool {
 
 spec fn spells(piece: Str, key: Str) -> Bool { read_name(unicode.trim(piece))?.key == key }
 
+spec fn comes_first(name: Name, pieces: [Str]) -> Bool {
+  any at in 0..pieces.size {
+    read_name(unicode.trim(pieces[at])) == name
+      and every earlier in pieces[..at] { not spells(earlier, name.key) }
+  }
+}
+
 // Whether a typed list has this name, in any spelling.
 pub spec fn mentions(typed: Str, key: Str) -> Bool {
   any piece in split_list(typed) { spells(piece, key) }
@@ -112,6 +119,8 @@ pub fn read_names(typed: Str) -> NameList {
   claim are_different(result.names)
   claim every text in result.unreadable { not text.is_empty() and read_name(text) is none }
 
+  claim every name in result.names { comes_first(name, split_list(typed)) }
+
   var list = NameList {}
   pieces = split_list(typed)
   for at, piece in pieces {
@@ -119,6 +128,8 @@ pub fn read_names(typed: Str) -> NameList {
     invariant every key: Key {
       list.names.any(it => it.key == key) == any done in pieces[..at] { spells(done, key) }
     }
+
+    invariant every name in list.names { comes_first(name, pieces) }
 
     text = unicode.trim(piece)
     match read_name(text) {
