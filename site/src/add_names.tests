@@ -49,6 +49,17 @@ test "a list with a slip in it waits to be corrected" {
   expect tab.is_disabled("Add as love")
 }
 
+// These come from a half-deleted emoji, a PDF's ligature and a Japanese keyboard.
+test "a vetoed name can't be added back in letters that only look the same" {
+  typed = each("Sofia\u{fe0f}", "So\u{fb01}a", "Ｓｏｆｉａ")
+  tab = resume(:first, "Iris", jo: ballot_of(veto: each("Sofia", "")))
+  tab.click("Add names")
+  tab.type("Names of your own", typed)
+  expect tab.is_disabled("Add as love")
+  expect tab.texts(css(".alert"))
+    == ["“{typed}” has a hidden or styled character. Please retype it in plain letters."]
+}
+
 test "nothing typed or saved is left behind for the partner" {
   tab = resume(:first, "Ada")
   add_names(tab, "Tycho", "Add as veto")

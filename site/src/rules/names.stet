@@ -68,7 +68,16 @@ pub fn read_name(typed: Str) -> Name? {
   if spelling.char_count() > max_name_length { return none }
   if not spelling.chars.any(unicode.is_letter) { return none }
   if not spelling.chars.all(c => is_written(c) or c is ' ' | '-' | '\'' | '’' | '.') { return none }
+  if spelling.chars.any(is_disguised) { return none }
   name_of(if spelling == unicode.lower(spelling) { capitalized(spelling) } else { spelling })
+}
+
+// Whether a character is invisible, or only a styled form of plain letters, as a ligature is. A
+// name with one would look like another without folding into it, and so would get past a veto.
+pub fn is_disguised(c: Char) -> Bool {
+  if c <= '\u{7f}' { return false }
+  unicode.is_default_ignorable(c)
+    or (unicode.is_letter(c) and unicode.nfkc("{c}").bytes.all(byte => byte <= 0x7f))
 }
 
 // A spelling that's left out, since another spelling of the same name came before it.

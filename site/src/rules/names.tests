@@ -29,6 +29,17 @@ test "what can't be a name is refused" {
   expect read_name("a".repeat(25)) is none
 }
 
+test "no invisible or styled letter makes a name count as another" {
+  for code in 0..0xe1000 {
+    c = Char.of(code) else continue
+    if not is_written(c) { continue }
+    seen_as = if unicode.is_default_ignorable(c) { "" } else { unicode.nfkc("{c}") }
+    if seen_as.bytes.all(byte => byte < 128) and read_name("Ad{c}a") is some(name) {
+      expect name.key == name_of("Ad{seen_as}a").key
+    }
+  }
+}
+
 expect find_starter("Iris")?.meaning == "rainbow"
 expect find_starter("~marigold") is none
 
