@@ -8,6 +8,7 @@ pub const max_name_length = 24
 // Identifies a name, whichever way it's spelled. A starter name's key is its usual spelling, such
 // as "Catherine". Any other name's key is its sound, such as "~marigold".
 pub type Key = Text
+type StarterKey = Key where not it.starts_with("~")
 
 // A name in one of its spellings.
 pub data Name is Json { key: Key, spelling: Text }
@@ -36,8 +37,8 @@ fn parse_starter(line: Str) -> Starter {
   }
 }
 
-fn index_spellings(simplify: fn(Str) -> Text) -> Map<Text, Key> {
-  var index = Map<Text, Key>()
+fn index_spellings(simplify: fn(Str) -> Text) -> Map<Text, StarterKey> {
+  var index = Map<Text, StarterKey>()
   for starter in starters {
     for spelling in starter.spellings { index[simplify(spelling)] = starter.name().key }
   }
@@ -57,13 +58,42 @@ pub fn Name.spellings(self) -> List<Text> {
 
 // A listed spelling goes before a sound, which keeps Noa and Noah apart.
 pub fn name_of(spelling: Str) -> Name {
+  claim result.spelling == spelling
+
   sound = sound_of(spelling)
   key = key_by_letters.get(letters(spelling)) else key_by_sound.get(sound) else "~{sound}"
   Name { key, spelling }
 }
 
+pub proof fn capitals_never_count(one: Str, other: Str) {
+  require unicode.lower(one) == unicode.lower(other)
+  claim name_of(one).key == name_of(other).key
+}
+
+pub proof fn only_letters_count(one: Str, other: Str) {
+  require letters(one) == letters(other)
+  claim name_of(one).key == name_of(other).key
+}
+
+// Only the starter list can part two spellings that sound alike.
+pub proof fn one_sound_is_one_name(one: Str, other: Str) {
+  require sound_of(one) == sound_of(other)
+  require not key_by_letters.has(letters(one)), not key_by_letters.has(letters(other))
+  claim name_of(one).key == name_of(other).key
+}
+
+// And only it can join two that don't, so a vote on an added name never lands on another sound.
+pub proof fn two_sounds_are_two_names(one: Str, other: Str) {
+  require sound_of(one) != sound_of(other)
+  require name_of(one).key.starts_with("~")
+  claim name_of(one).key != name_of(other).key
+}
+
 // Tidies what someone typed. Returns none if it can't be a name.
 pub fn read_name(typed: Str) -> Name? {
+  // A typed name is folded by the spelling that's shown for it.
+  claim if result is some(name) { name.key == name_of(name.spelling).key }
+
   spelling = unicode.nfc(unicode.words(typed).join(" "))
   if spelling.char_count() > max_name_length { return none }
   if not spelling.chars.any(unicode.is_letter) { return none }

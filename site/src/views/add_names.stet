@@ -49,7 +49,8 @@ pub view AddNames(couple: Couple, voter: Person, ballot: Ballot, edit typed: Tex
 
 fn in_words(note: Note) -> Text {
   match note {
-    :unreadable(text) if text.chars.any(is_disguised) => "“{text}” has a hidden or styled character. Please retype it in plain letters."
+    :unreadable(text) if text.chars.any(is_disguised) =>
+      "“{text}” has a hidden or styled character. Please retype it in plain letters."
     :unreadable(text) =>
       "“{text}” can’t be added. Use up to {max_name_length} letters, with no digits or symbols."
     :replaces(name, mark) =>
