@@ -110,6 +110,7 @@ fn expect_agreement(scene: Scene, voter: Person?, record: Map<(Person, Key), Vot
       expect ballot.size == record.keys().count(it => it.0 == voter)
       for key, mark in ballot { expect record.get((turn.voter, key)) == mark.vote }
       for name in turn.waiting {
+        expect name_of(name.spelling).key == name.key
         expect not record.any((it, vote) => it.1 == name.key and (vote == :veto or it.0 == voter))
       }
     }
