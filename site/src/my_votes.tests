@@ -32,6 +32,22 @@ test "a vetoed name returns when its vetoer relents" {
   expect tab.texts(css(".fresh .given")) == ["Otto"]
 }
 
+test "changing a vote changes it for the name, whichever spelling it was cast on" {
+  tab = resume(
+    :second,
+    "",
+    sam: ballot_of(love: "Catherine Marigold"),
+    jo: ballot_of(love: "Kathryn", veto: "Marygold"),
+  )
+  tab.click("My votes")
+  tab.type("Vote on Kathryn", "Veto")
+  tab.type("Vote on Marygold", "Maybe")
+  expect tab.is_visible("2 votes so far")
+  tab.click("Cards")
+  finish_round(tab)
+  expect tab.texts(css(".fresh .given")) == ["Marigold"]
+}
+
 test "a veto removes even the knockout's winner, and the partner can't add it back" {
   tab = resume(:second, "", sam: ballot_of(love: "Ada Otto"), jo: ballot_of(love: "Ada Otto"))
   finish_round(tab)
