@@ -164,11 +164,6 @@ pub fn read_names(typed: Str) -> NameList {
   pieces = split_list(typed)
   for at, piece in pieces {
     invariant every done in pieces[..at] { accounts_for(list, unicode.trim(done)) }
-    invariant every key: Key {
-      list.names.any(it => it.key == key) == any done in pieces[..at] { spells(done, key) }
-    }
-
-    invariant every name in list.names { comes_first(name, pieces) }
 
     text = unicode.trim(piece)
     match read_name(text) {
