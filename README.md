@@ -15,16 +15,26 @@ stet release        # writes the site to site/dist
 
 ## The rules, and what's proved
 
-These are proved of the session (site/src/rules/session.stet), for calls that return. The votes are private to that file, and the views get only what its `scene` gives them.
+The proofs are in site/src/rules, and are for calls that return. The votes are private to session.stet. The page sees and plays a turn only through the curtain in privacy.stet, and the compiler refuses a call that goes around it, or a view that reads the storage. No claim can say what a view draws.
+
+### The brief's three rules
 
 - **A name is shared only when both have said love or maybe.** The shared list has exactly those names, and a knockout's entrants and winner are among them.
 - **A vetoed name never returns unless its vetoer relents.** It's on no card that's waiting, on no shared list and in no knockout. A person's votes change only in their own turn, when they vote on that name or undo its card.
-- **Neither person's votes are shown in the other's turn.** Once the cards are dealt, the scene of a turn is the same however the partner has voted, and stays so after any vote or addition. Which cards are dealt does depend on the partner's votes, as the brief asks.
+- **Neither person's votes are shown in the other's turn.** Once the cards are dealt, the scene of a turn is the same however the partner has voted, and stays so after any vote, addition or Undo. Which cards are dealt does depend on the partner's votes, as the brief asks.
+
+### What those rest on
+
+- **The page is given a ballot only for the person who lifted the curtain,** in their turn and in that round. Only their votes can be cast or undone, and only their turn ended, which leaves the curtain down. The reveal has to be uncovered too, and only the two curtain screens can lift it. Only tested: that their buttons lift it for the person they name, and that it falls on Hide, on a reload, when the page is put away and when another tab saves.
+- **Play goes first person, second person, reveal, and then the next round.** It starts with the first person, no step skips a phase or goes back, and ending a turn or a round does move it on. A knockout comes only after the reveal. Starting over replaces the session, and is outside this proof, as is a save that's edited by hand.
+- **Spellings fold by their letters and their sound.** Two spellings are one name if they're the same in lower case, or have the same letters, or have the same sound and neither is on the starter list. A name from outside that list never covers a spelling with another sound. Only tested: working out a spelling's letters and sound, and that each listed spelling leads to its starter name. Those tests try every listed spelling, every name that a set of syllables makes, and generated capitals, accents and punctuation.
+- **A typed list loses no name.** It's cut at every comma, semicolon and line break, and nowhere else. Each entry that isn't blank is kept, or folded into the first spelling of its name, or unreadable. Each fold, unreadable entry, vote to be replaced and other spelling of a starter name gets a note, though a name gets just one of the last two. If nothing is unreadable, adding the list gives the vote to every name in it and changes no other vote. Otherwise no vote changes. Only tested: which text can be a name, how it's tidied, and how the notes are worded and drawn.
 - **No single save in Settings puts one person's votes under the name that the other had.** A save is refused only for that, for an empty name or for two names alike, so votes play no part in it. A refused save changes nothing, and an accepted one changes only the details on the form.
+- **Start over erases only after a question has been answered yes.**
 
-It's also proved that Start over erases only after a question has been answered yes, and that reading a typed list loses no name: each is kept, or listed as folded into one that's kept, or listed as unreadable.
+**Checked at run time:** a saved session isn't opened if it has a vetoed name waiting in a hand, or an unshared one in a knockout.
 
-**Only tested:** which spellings count as one name, which the first three rules rest on; that the views draw what they're given; how a typed list is split and tidied, which text can be a name, that its kept names are all saved, and that its notes don't depend on the partner's votes; the curtain between turns; what's learned of a taste; that hands are full and well mixed; the order of the shared list and of the bouts; and saving. The starter list's origins and meanings are the commonly given ones, and weren't checked against a reference.
+**Also only tested:** that the views draw what they're given, and pass on the name and the vote that were pressed; what's learned of a taste; that hands are full and well mixed; the order of the shared list and of the bouts; and keeping the session in the browser. The starter list's origins and meanings are the commonly given ones, and weren't checked against a reference.
 
 ## Where the brief is silent
 
@@ -34,12 +44,13 @@ It's also proved that Start over erases only after a question has been answered 
 - **Cards show no meanings,** since an added name has none and would stand out as the partner's.
 - **A name that your partner has vetoed stays among your own votes,** and can even be added. Refusing or hiding it would show you their veto. It goes no further.
 - **A vote covers every spelling.** Spellings are folded by the starter list and by rules of English sound, which can be wrong. The page says when a typed name will be folded into a starter name, one of your own, or an earlier one in the same list. In a list, the first spelling is kept, and the same spelling twice is one name, whatever its capitals. If you chose different spellings, the reveal shows both.
+- **A name can't have an invisible character or a styled letter,** such as a ligature or a full-width A, since it would look like a vetoed name without counting as it. The page asks for it to be retyped. A look-alike from another alphabet, such as a Cyrillic А, still makes a different name, and so does an apostrophe that Unicode counts as a letter, such as the ʻokina.
 - **A veto teaches nothing about taste,** since it's usually about a person.
 - **With more than eight shared names,** the last winner enters the knockout first, then new matches, then names that you both love.
 
 ## The code
 
-site/src/rules has the rules, with no vars or views. state.stet saves the session and keeps the curtain, and views/ draws. Page tests are in site/src. Votes are saved under a starter name's first spelling, or an added name's sound, so changing either of those needs a migration.
+site/src/rules has the rules, with no vars or views. state.stet saves the session and keeps the curtain, and views/ draws. Page tests are in site/src. Votes are saved under a starter name's first spelling, or an added name's sound, so changing either of those needs a migration, as does adding a starter name. A digest in folding.tests pins the keys of the starter list and of about 2,000 made-up names.
 
 The page uses Stet's look, icons, tabs, dialog, toasts, shortcuts, data_table and gestures. It leaves out:
 
