@@ -1,4 +1,5 @@
 import ./names { name_of }
+import ./samples { ballot_of }
 
 fn start() -> Session {
   Session(Couple { first: "Sam", second: "Jo", surname: "Reed", pool: :everything }, 1)
@@ -120,4 +121,26 @@ fn expect_agreement(scene: Scene, voter: Person?, record: Map<(Person, Key), Vot
       expect voter is none and found.size == twice.size and found.all(it => twice.has(it.key))
     }
   }
+}
+
+test "a save isn't read if it has a vetoed name in a hand or a knockout" {
+  stage = each(
+    `{"turn": {"voter": "first", "waiting": [{"key": "Iris", "spelling": "Iris"}]}}`,
+    `{"knockout": {"entrants": ["Ada", "Hugo"], "winners": []}}`,
+  )
+
+  has_vetoes = each(false, true)
+  votes = Votes {
+    first: ballot_of(love: "Ada Hugo"),
+    second: ballot_of(love: "Ada Hugo", veto: if has_vetoes { "Hugo Iris" } else { "" }),
+  }
+
+  saved = `{"couple": `
+    + json.encode(start().couple)
+    + `, "round": 1, "votes": `
+    + json.encode(votes)
+    + `, "stage": `
+    + stage
+    + `}`
+  expect (json.try_decode<Session>(saved) is none) == has_vetoes
 }
