@@ -47,3 +47,43 @@ test "an old reveal neither skips a later one nor gives its names away" {
   press(tab, each("Start the knockout", "Play round 2"))
   expect tab.texts(css("h1")) == ["The votes are in"]
 }
+
+// Every button that saves: those that lead to it from the start of Jo's turn, and then itself.
+const ways_to_save = [
+  "Love",
+  "Maybe",
+  "No",
+  "Veto",
+  "Love/Undo",
+  "End turn",
+  "Love/Finish the round",
+  "Add names/Add as love",
+  "Add names/Add as maybe",
+  "Add names/Add as veto",
+  "Settings/Save",
+  "End turn/We’re both here/Play round 2",
+  "End turn/We’re both here/Start the knockout",
+  "End turn/We’re both here/Start the knockout/Back to the list",
+  "End turn/We’re both here/Start the knockout/Skip to round 2",
+  "End turn/We’re both here/Start the knockout/Can’t agree? Toss a coin",
+  "End turn/We’re both here/Start the knockout/Keep Ada",
+  "End turn/We’re both here/Start the knockout/Keep Ada/Undo",
+  "End turn/We’re both here/Start the knockout/Keep Ada/Play round 2",
+]
+
+test "no press changes a session that its tab wasn't showing, and the tab then catches up" {
+  set_time_limit(120s)
+  var buttons = ways_to_save[each(0..ways_to_save.size)].split('/').list()
+  last = buttons.pop() else panic("each way has a button")
+  tab = resume(:second, "Iris", sam: ballot_of(love: "Ada Hugo"), jo: ballot_of(love: "Ada Hugo"))
+  for button in buttons { press(tab, button) }
+  if tab.is_visible("Names of your own") { tab.type("Names of your own", "Tycho") }
+
+  newer = saved_in(tab).replace(`"first":"Sam","second":"Jo"`, `"first":"Alex","second":"Kim"`)
+  save_unheard(tab, newer)
+  press(tab, last)
+  expect saved_in(tab) == newer
+  expect not tab.is_visible("Kim’s turn")
+  if not tab.is_visible("Your details") { press(tab, "Settings") }
+  expect tab.is_visible("Kim’s name")
+}
