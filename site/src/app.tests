@@ -30,6 +30,14 @@ test "a damaged save is explained" {
   expect tab.is_visible("The votes saved here couldn’t be read, so this is a fresh start.")
 }
 
+test "a fresh start replaces a damaged save, and keeps a copy of it" {
+  open_tab("/").store(:local, "names-we-both-like", "nonsense")
+  tab = begin()
+  tab.reload()
+  expect tab.is_visible("Over to Sam")
+  expect tab.stored(:local, "names-we-both-like.unread") == "nonsense"
+}
+
 test "a new surname shows on the cards, and the votes are kept" {
   tab = resume(:first, "Ada Hugo")
   press(tab, "Love")

@@ -54,28 +54,34 @@ action settle() {
   await sleep(300ms)
 }
 
-fn change(make_change: pure fn(edit Session)) {
-  @saved.change(it => if edit it.session is some(current) { make_change(edit current) })
+// A press is about what was on the screen. If this tab has missed another's save, as a frozen one
+// can, the press changes nothing and gives none. The tab then catches up, with its curtain down.
+fn change<R: Owned>(make_change: pure fn(edit Session) -> R) -> ignorable R? {
+  shown = copy @saved.value.session
+  @saved.change(it => if edit it.session is some(newest) and newest == shown {
+    some(make_change(edit newest))
+  } else {
+    none
+  })
 }
 
-fn change_in_turn(make_change: pure fn(Curtain, edit Session)) {
+fn change_in_turn<R: Owned>(make_change: pure fn(Curtain, edit Session) -> R) -> ignorable R? {
   lifted = copy @curtain
   change(it => make_change(lifted, edit it))
 }
 
 fn new_seed() -> Int { Random.below(1_000_000_000) }
 
+// If another tab has begun a session meanwhile, that one is kept.
 pub fn begin(chosen: Couple) {
-  if accept_press() { @saved.set(Saved { session: Session(chosen, new_seed()) }) }
+  if not accept_press() { return }
+  fresh = Session(chosen, new_seed())
+  @saved.change(it => if it.session is none { it.session = fresh })
 }
 
 // Returns false if the change is refused.
 pub fn set_couple(changed: Couple) -> Bool {
-  @saved.change(it => if edit it.session is some(current) {
-    current.set_couple(changed)
-  } else {
-    false
-  })
+  change(it => it.set_couple(changed)) else false
 }
 
 pub fn erase() {
@@ -96,12 +102,7 @@ pub fn cast(name: Name, vote: Vote) {
 
 // Returns the names that were saved.
 pub fn add_names(typed: Text, vote: Vote) -> List<Name> {
-  lifted = copy @curtain
-  @saved.change(it => if edit it.session is some(current) {
-    lifted.add_names(edit current, typed, vote)
-  } else {
-    List<Name>()
-  })
+  change_in_turn((through, it) => through.add_names(edit it, typed, vote)) else []
 }
 
 pub fn undo_vote() { change_in_turn((through, it) => through.undo_vote(edit it)) }
@@ -119,9 +120,7 @@ pub fn start_knockout() {
 
 // Returns false if the press was ignored.
 pub fn pick(key: Text) -> Bool {
-  if not accept_press() { return false }
-  change(it => it.pick(key))
-  true
+  accept_press() and change(it => it.pick(key)) is not none
 }
 
 pub fn undo_pick() { change(it => it.undo_pick()) }
