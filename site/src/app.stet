@@ -19,6 +19,8 @@ claim never uses Session.scene except [Curtain.scene]
 claim never uses Session.vote except [Curtain.vote]
 claim never uses Session.undo_vote except [Curtain.undo_vote]
 claim never uses Session.end_turn except [Curtain.end_turn]
+claim never uses Session.start_knockout except [Curtain.start_knockout]
+claim never uses Session.next_round except [Curtain.next_round]
 claim never uses Curtain.lift except [TurnCurtain, RevealCurtain]
 
 view Page() {

@@ -65,7 +65,7 @@ fn change<R: Owned>(make_change: pure fn(edit Session) -> R) -> ignorable R? {
   })
 }
 
-fn change_in_turn<R: Owned>(make_change: pure fn(Curtain, edit Session) -> R) -> ignorable R? {
+fn change_if_uncovered<R: Owned>(make_change: pure fn(Curtain, edit Session) -> R) -> ignorable R? {
   lifted = copy @curtain
   change(it => make_change(lifted, edit it))
 }
@@ -97,25 +97,25 @@ pub fn judge(name: Name, vote: Vote) -> Bool {
 }
 
 pub fn cast(name: Name, vote: Vote) {
-  change_in_turn((through, it) => through.vote(edit it, name, vote))
+  change_if_uncovered((through, it) => through.vote(edit it, name, vote))
 }
 
 // Returns the names that were saved.
 pub fn add_names(typed: Text, vote: Vote) -> List<Name> {
-  change_in_turn((through, it) => through.add_names(edit it, typed, vote)) else []
+  change_if_uncovered((through, it) => through.add_names(edit it, typed, vote)) else []
 }
 
-pub fn undo_vote() { change_in_turn((through, it) => through.undo_vote(edit it)) }
+pub fn undo_vote() { change_if_uncovered((through, it) => through.undo_vote(edit it)) }
 
 pub fn end_turn() {
   seed = new_seed()
   if accept_press() {
-    change_in_turn((through, it) => through.end_turn(edit it, seed))
+    change_if_uncovered((through, it) => through.end_turn(edit it, seed))
   }
 }
 
 pub fn start_knockout() {
-  if accept_press() { change(it => it.start_knockout()) }
+  if accept_press() { change_if_uncovered((through, it) => through.start_knockout(edit it)) }
 }
 
 // Returns false if the press was ignored.
@@ -127,5 +127,5 @@ pub fn undo_pick() { change(it => it.undo_pick()) }
 
 pub fn next_round() {
   seed = new_seed()
-  if accept_press() { change(it => it.next_round(seed)) }
+  if accept_press() { change_if_uncovered((through, it) => through.next_round(edit it, seed)) }
 }

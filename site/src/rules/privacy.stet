@@ -136,3 +136,22 @@ pub fn Curtain.end_turn(self, edit session: Session, seed: Int) {
 
   if @voter(session) is some(voter) { session.end_turn(voter, seed) }
 }
+
+// A knockout is never covered, so it can start only from a reveal that's been uncovered.
+pub fn Curtain.start_knockout(self, edit session: Session) {
+  claim @lifted_for == Phase { round: session.round, voter: none }
+    or identical(session, old session)
+
+  if @is_up(session) { session.start_knockout() }
+}
+
+// A round ends from its uncovered reveal or its knockout, so no reveal is skipped unseen.
+pub fn Curtain.next_round(self, edit session: Session, seed: Int) {
+  claim if @scene(old session) is some(:together(_, _) | :knockout(_, _)) {
+    session.round == (old session).round + 1
+  } else {
+    identical(session, old session)
+  }
+
+  if @scene(session) is not none { session.next_round(seed) }
+}

@@ -25,3 +25,25 @@ test "a curtain that was lifted for an earlier turn shows nothing, and does noth
   curtain.end_turn(edit session, 1)
   expect session == before and curtain.scene(session) is none
 }
+
+test "a reveal that's still covered can't be skipped, or shown by starting the knockout" {
+  var session = Session(Couple { first: "Sam", second: "Jo", surname: "", pool: :everything }, 1)
+  var curtain = Curtain()
+  for _ in Person.all {
+    curtain.lift(session.phase())
+    _ = curtain.add_names(edit session, "Ada, Hugo", :love)
+    curtain.end_turn(edit session, 1)
+  }
+
+  before = copy session
+  curtain.start_knockout(edit session)
+  curtain.next_round(edit session, 1)
+  expect session == before
+
+  curtain.lift(session.phase())
+  curtain.start_knockout(edit session)
+  curtain.lower()
+  expect curtain.scene(session) is some(:knockout(_, _))
+  curtain.next_round(edit session, 1)
+  expect session.round == 2
+}
