@@ -1,6 +1,6 @@
 // The shared list, as it's revealed after a round.
 import ./names { Key }
-import ./votes { Votes }
+import ./votes { Person, Votes }
 
 pub const max_contenders = 8
 
@@ -16,6 +16,13 @@ pub data Match {
 // The reigning favorite comes first, then what's new, and then what both love.
 pub fn matches(votes: Votes, revealed: [Key], favorite: Key?) -> List<Match> {
   claim every key: Key { result.any(it => it.key == key) == votes.is_shared(key) }
+
+  // What's read out is what the two voted on, and nobody's maybe is called a love.
+  claim every it in result {
+    votes.first.get(it.key)?.spelling == it.spelling
+      and votes.second.get(it.key)?.spelling == (it.other_spelling else it.spelling)
+      and it.is_loved_by_both == (every person: Person { votes.by(person, it.key) == :love })
+  }
 
   found = votes.shared().map(key => describe(key, votes, revealed, favorite))
   found.sorted_by(it => (not it.is_favorite, not it.is_new, not it.is_loved_by_both))
