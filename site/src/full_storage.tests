@@ -2,6 +2,7 @@
 import test_tabs { css, role }
 import ./app
 import ./playing { add_names, press, resume }
+import ./rules/samples { ballot_of }
 
 with test_tabs
 
@@ -19,4 +20,30 @@ test "Jo is warned that votes aren't being saved, whatever Sam did with the warn
   if tab.is_visible("Dismiss") { press(tab, "Dismiss") }
   for button in ["End turn", "I’m Jo", "Veto"] { press(tab, button) }
   expect tab.screen().contains("be saved on this device")
+}
+
+test "on every screen, there's a warning exactly when the latest change isn't stored" {
+  set_time_limit(120s)
+  buttons = [
+    "Love", "Undo", "End turn", "I’m Jo", "Veto", "End turn", "We’re both here",
+    "Start the knockout", "Keep Ada", "Play round 2",
+  ]
+
+  tab = resume(:first, "Iris", sam: ballot_of(love: "Ada Hugo"), jo: ballot_of(love: "Ada Hugo"))
+  fills_at = each(0..buttons.size)
+  var is_behind = false
+  for at, button in buttons {
+    tab.set_storage_full(fills_at <= at < fills_at + 3)
+    before = tab.stored(:local, "names-we-both-like")
+    press(tab, button)
+    if button is not ("I’m Jo" | "We’re both here") {
+      is_behind = tab.stored(:local, "names-we-both-like") == before
+    }
+
+    if tab.is_visible("Dismiss") { press(tab, "Dismiss") }
+    expect tab.screen().contains("be saved on this device") == is_behind
+  }
+
+  tab.reload()
+  expect tab.is_visible("Round 2") == not is_behind
 }
