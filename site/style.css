@@ -39,7 +39,7 @@ h2 { font-size: 1.5rem }
   --primary-foreground: var(--paper);
   --ring: var(--holder);
   display: grid;
-  grid-template: auto 1fr / minmax(0, 1fr);
+  grid-template: auto auto 1fr / minmax(0, 1fr);
   min-height: 100dvh;
   overflow-x: clip;
   background: radial-gradient(70rem 34rem at 50% -4rem, color-mix(in srgb, var(--wash) 26%, transparent), transparent);
@@ -47,8 +47,10 @@ h2 { font-size: 1.5rem }
 
 .masthead { display: flex; align-items: center; gap: 0.6rem; min-height: 3.5rem; padding: 0 1rem }
 .masthead strong { margin-inline-end: auto; font: 500 1.2rem var(--font-heading) }
+.unsaved { width: min(100% - 2rem, 36rem); margin: 0 auto 0.5rem }
 
 .screen {
+  grid-row: 3;
   display: flex;
   flex-direction: column;
   gap: 1.25rem;

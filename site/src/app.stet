@@ -30,6 +30,12 @@ view Page() {
       <strong>"Names We Both Like"</strong>
       if state.couple is some(couple) { <Settings couple={couple}/> }
     </header>
+    // This can't be dismissed, since the partner has to see it too.
+    if state.is_unsaved {
+      <p class="alert danger unsaved" role="alert">
+        "Your changes can’t be saved on this device. They’ll be lost if this page is closed or reloaded."
+      </p>
+    }
     if state.couple is some(couple) {
       <Stage couple={couple} scene={state.scene}/>
     } else {

@@ -47,3 +47,15 @@ test "on every screen, there's a warning exactly when the latest change isn't st
   tab.reload()
   expect tab.is_visible("Round 2") == not is_behind
 }
+
+test "a tab that can't save plays on, and doesn't erase what another has saved since" {
+  tab = resume(:first, "Ada Hugo Iris")
+  newer = tab.stored(:local, "names-we-both-like").map(saved => saved.replace("Okafor", "Reed"))
+  tab.set_storage_full(true)
+  press(tab, "Love")
+  tab.set_storage_full(false)
+  tab.store(:local, "names-we-both-like", newer)
+  press(tab, "Love")
+  expect tab.is_visible("2 of 3 done") and tab.has_text(role(:alert), "can’t be saved")
+  expect tab.stored(:local, "names-we-both-like") == newer
+}

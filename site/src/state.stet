@@ -9,9 +9,10 @@ import ./rules/votes { Person, Vote }
 
 data Saved is Json { session: Session? = none }
 
-live saved = storage.slot("names-we-both-like", Saved {}, on.outside_change: cover())
+live saved = storage.slot("names-we-both-like", Saved {}, shows_notice: false, on.outside_change: cover())
 
 pub live is_unreadable = @saved.is_unreadable
+pub live is_unsaved = @saved.has_failed
 pub live couple: Couple? = @saved.value.session?.couple
 pub live round = @saved.value.session?.round else 0
 pub live voter: Person? = @saved.value.session?.phase().voter

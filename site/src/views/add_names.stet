@@ -13,7 +13,13 @@ pub view AddNames(couple: Couple, voter: Person, ballot: Ballot, edit typed: Tex
   fn add(vote: Vote) {
     added = state.add_names(copy @typed, vote)
     if added.is_empty() { return }
-    @receipt = "Saved as “{vote.label}”: {added.map(name => name.spelling).join(", ")}"
+    spellings = added.map(name => name.spelling).join(", ")
+    @receipt = if state.is_unsaved {
+      "Added as “{vote.label}”, but not saved: {spellings}"
+    } else {
+      "Saved as “{vote.label}”: {spellings}"
+    }
+
     @typed = ""
     Window.focus("own-names")
   }
