@@ -60,6 +60,31 @@ test "a vetoed name can't be added back in letters that only look the same" {
     == ["“{typed}” has a hidden or styled character. Please retype it in plain letters."]
 }
 
+// A Cyrillic A, a Greek O, a Latin i, half-width kana, and Arabic as it's copied from a PDF.
+test "a vetoed name can't be added back with a look-alike from another alphabet, or in its styled letters" {
+  (vetoed, typed, problem) = each(
+    ("Ada", "\u{410}da", "mixes two alphabets. Please retype it in one."),
+    ("Otto", "\u{39f}tto", "mixes two alphabets. Please retype it in one."),
+    ("Марія", "Мар\u{69}я", "mixes two alphabets. Please retype it in one."),
+    (
+      "ユキ",
+      "\u{ff95}\u{ff77}",
+      "has a hidden or styled character. Please retype it in plain letters.",
+    ),
+    (
+      "\u{639}\u{644}\u{64a}",
+      "\u{fecb}\u{fee0}\u{fef2}",
+      "has a hidden or styled character. Please retype it in plain letters.",
+    ),
+  )
+
+  tab = resume(:first, "Iris", jo: ballot_of(veto: vetoed))
+  tab.click("Add names")
+  tab.type("Names of your own", typed)
+  expect tab.is_disabled("Add as love")
+  expect tab.texts(css(".alert")) == ["“{typed}” {problem}"]
+}
+
 test "nothing typed or saved is left behind for the partner" {
   tab = resume(:first, "Ada")
   add_names(tab, "Tycho", "Add as veto")
