@@ -40,6 +40,45 @@ test "no invisible or styled letter makes a name count as another" {
   }
 }
 
+test "in every script, a styled letter is refused, apart from five that are in everyday use" {
+  set_time_limit(120s)
+  var accepted = ""
+  for code in 0..0x30000 {
+    c = Char.of(code) else continue
+    if not unicode.is_letter(c) or unicode.nfkd("{c}") == unicode.nfd("{c}") { continue }
+    if read_name("{c}") is not none { accepted.push_char(c) }
+  }
+
+  expect accepted == "\u{587}\u{e33}\u{eb3}\u{edc}\u{edd}"
+}
+
+test "two letters make a name exactly when they're from the same alphabet" {
+  set_time_limit(120s)
+  alphabets = [
+    "abcdefghijklmnopqrstuvwxyzëïABEHKMOPTX", "αβγδεζηθικλμνξοπρστυφχψωόΑΒΕΗΚΜΟΡΤΧ",
+    "абвгдеёжзиіїјклмнопрстуфхцчшщыэюяАВЕНКМОРТХ",
+  ]
+
+  for one in alphabets {
+    for other in alphabets {
+      for first in one.chars {
+        for second in other.chars {
+          expect (read_name("{first}{second}") is not none) == (one == other)
+        }
+      }
+    }
+  }
+}
+
+test "everyday names are read in any script" {
+  for name in [
+    "Nguyễn", "Kaʻiulani", "Þóra", "Марʼяна", "Σοφία", "Արևիկ", "น้ำฝน", "ຄຳໃໝ່", "प्रिया", "민준",
+    "さくら子", "ユーキ", "\u{639}\u{644}\u{64a}", "\u{5e9}\u{5e8}\u{5d4}", "Misaki 美咲",
+  ] {
+    expect read_name(name)?.spelling == name
+  }
+}
+
 expect find_starter("Iris")?.meaning == "rainbow"
 expect find_starter("~marigold") is none
 
