@@ -98,16 +98,26 @@ pub fn read_name(typed: Str) -> Name? {
   if spelling.char_count() > max_name_length { return none }
   if not spelling.chars.any(unicode.is_letter) { return none }
   if not spelling.chars.all(c => is_written(c) or c is ' ' | '-' | '\'' | '’' | '.') { return none }
-  if spelling.chars.any(is_disguised) { return none }
+  if spelling.chars.any(is_disguised) or mixes_alphabets(spelling) { return none }
   name_of(if spelling == unicode.lower(spelling) { capitalized(spelling) } else { spelling })
 }
+
+// Unicode counts these as styled, but Armenian, Thai and Lao names are normally typed with them.
+const everyday_ligatures = ['\u{587}', '\u{e33}', '\u{eb3}', '\u{edc}', '\u{edd}']
 
 // Whether a character is invisible, or only a styled form of plain letters, as a ligature is. A
 // name with one would look like another without folding into it, and so would get past a veto.
 pub fn is_disguised(c: Char) -> Bool {
-  if c <= '\u{7f}' { return false }
+  if c <= '\u{7f}' or everyday_ligatures.has(c) { return false }
   unicode.is_default_ignorable(c)
-    or (unicode.is_letter(c) and unicode.nfkc("{c}").bytes.all(byte => byte <= 0x7f))
+    or (unicode.is_letter(c) and unicode.nfkc("{c}") != unicode.nfc("{c}"))
+}
+
+// These three have letters that look the same, so a name that mixes them would get past a veto too.
+pub fn mixes_alphabets(text: Str) -> Bool {
+  [unicode.Script.latin, unicode.Script.greek, unicode.Script.cyrillic].count(
+    alphabet => text.chars.any(c => unicode.script(c) == alphabet)
+  ) > 1
 }
 
 // A spelling that's left out, since another spelling of the same name came before it.

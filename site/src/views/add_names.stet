@@ -1,5 +1,5 @@
 import ../rules/couple { Couple }
-import ../rules/names { is_disguised, max_name_length, read_names }
+import ../rules/names { is_disguised, max_name_length, mixes_alphabets, read_names }
 import ../rules/notes { Note, notes_on }
 import ../rules/votes { Ballot, Person, Vote }
 import ../state
@@ -57,6 +57,8 @@ fn in_words(note: Note) -> Text {
   match note {
     :unreadable(text) if text.chars.any(is_disguised) =>
       "“{text}” has a hidden or styled character. Please retype it in plain letters."
+    :unreadable(text) if mixes_alphabets(text) =>
+      "“{text}” mixes two alphabets. Please retype it in one."
     :unreadable(text) =>
       "“{text}” can’t be added. Use up to {max_name_length} letters, with no digits or symbols."
     :replaces(name, mark) =>
