@@ -41,6 +41,15 @@ test "a whole list is saved, whatever is between its names, and outlasts a reloa
     == ["Mary Jane: maybe", "Zoë: maybe", "Tycho: maybe", "Hugo: maybe", "Iris: no"]
 }
 
+// Notes apps and word processors put these between lines that aren't separate paragraphs.
+test "a pasted list with soft line breaks vetoes each of its names" {
+  tab = resume(:first, "Ada Hugo Iris")
+  add_names(tab, "Ada{each("\u{2028}", "\u{b}")}Hugo", "Add as veto")
+  expect tab.is_visible("Saved as “Veto”: Ada, Hugo")
+  tab.click("Cards")
+  expect judge_all(tab, _ => "Love") == ["Iris"]
+}
+
 test "a list with a slip in it waits to be corrected" {
   tab = resume(:first, "Ada")
   tab.click("Add names")
