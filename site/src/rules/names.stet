@@ -134,7 +134,7 @@ spec fn accounts_for(list: NameList, text: Str) -> Bool {
 
 spec fn spells(piece: Str, key: Str) -> Bool { read_name(unicode.trim(piece))?.key == key }
 
-spec fn comes_first(name: Name, pieces: [Str]) -> Bool {
+spec fn comes_first(name: Name, pieces: [Text]) -> Bool {
   any at in 0..pieces.size {
     read_name(unicode.trim(pieces[at])) == name
       and every earlier in pieces[..at] { not spells(earlier, name.key) }
@@ -185,20 +185,32 @@ pub fn read_names(typed: Str) -> NameList {
   list
 }
 
-fn split_list(typed: Str) -> List<Str> {
-  // The pieces are all that was typed, in order, cut at every separator and nowhere else.
-  claim result.join(",").bytes == typed.bytes.map(c => if c is ';' | '\n' { ',' } else { c })
-  claim every piece in result { not piece.bytes.has(',') }
+// A pasted list may have any of Unicode's line breaks.
+spec fn as_comma(code: Int) -> Int {
+  if code is ';' | 0xa..=0xd | 0x85 | 0x2028 | 0x2029 { ',' } else { code }
+}
 
-  var pieces = List<Str>(), start = 0
-  for at, byte in typed.bytes {
-    if byte is ',' | ';' | '\n' {
-      pieces.push(typed[start..at])
-      start = at + 1
+fn split_list(typed: Str) -> List<Text> {
+  // The pieces are all that was typed, in order, cut at every separator and nowhere else.
+  claim result.flat_map(piece => utf8_chars(piece) + [','])
+    == utf8_chars(typed).map(as_comma) + [',']
+  claim every piece in result { not utf8_chars(piece).has(',') }
+
+  var pieces = List<Text>(), piece = ""
+  for c in typed.chars {
+    invariant pieces.flat_map(done => utf8_chars(done) + [','])
+        + utf8_chars(piece)
+        + utf8_chars(_rest).map(as_comma)
+      == utf8_chars(typed).map(as_comma)
+
+    if c is ',' | ';' | '\n' | '\u{b}' | '\u{c}' | '\r' | '\u{85}' | '\u{2028}' | '\u{2029}' {
+      pieces.push(replace(edit piece, ""))
+    } else {
+      piece.push_char(c)
     }
   }
 
-  pieces.push(typed[start..])
+  pieces.push(piece)
   pieces
 }
 
