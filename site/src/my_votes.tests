@@ -21,6 +21,14 @@ test "a person's own votes are listed, latest first, and can be searched" {
   expect tab.texts(css(".voted-name")) == ["Hugo"]
 }
 
+test "Undo leaves the other votes in their order" {
+  tab = resume(:first, "Ada Hugo")
+  press(tab, "Love")
+  add_names(tab, "Tycho, Marigold, Otto", "Add as love")
+  for button in ["Cards", "Undo", "My votes"] { press(tab, button) }
+  expect tab.texts(css(".voted-name")) == ["Otto", "Marigold", "Tycho"]
+}
+
 test "a vetoed name returns when its vetoer relents" {
   tab = resume(:first, "", sam: ballot_of(veto: "Otto"))
   tab.click("My votes")
