@@ -70,6 +70,14 @@ pub fn Votes.cast(edit self, voter: Person, name: Name, vote: Vote) {
 
   claim identical(@ballot(voter.partner()), (old self).ballot(voter.partner()))
 
+  // A ballot is in the order that its names were first voted on.
+  claim @ballot(voter).keys()
+    == if (old self).by(voter, name.key) is none {
+      (old self).ballot(voter).keys() + [name.key]
+    } else {
+      (old self).ballot(voter).keys()
+    }
+
   edit ballot = if voter == :first { @first } else { @second }
   ballot[name.key] = Mark { vote, spelling: name.spelling }
 }
@@ -81,6 +89,7 @@ pub fn Votes.withdraw(edit self, voter: Person, key: Str) {
   }
 
   claim identical(@ballot(voter.partner()), (old self).ballot(voter.partner()))
+  claim @ballot(voter).keys() == (old self).ballot(voter).keys().filter(other => other != key)
 
   edit ballot = if voter == :first { @first } else { @second }
   _ = ballot.swap_remove(key)
