@@ -92,5 +92,5 @@ pub fn Votes.withdraw(edit self, voter: Person, key: Str) {
   claim @ballot(voter).keys() == (old self).ballot(voter).keys().filter(other => other != key)
 
   edit ballot = if voter == :first { @first } else { @second }
-  _ = ballot.swap_remove(key)
+  ballot.retain((other, _) => other != key)
 }
