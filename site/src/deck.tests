@@ -41,6 +41,12 @@ test "a name's spellings share one card" {
   expect top_card(tab) == "Hugo" and tab.count(css(".spellings button")) == 0
 }
 
+test "a spelling that's been chosen waits behind the curtain" {
+  tab = resume(:first, "Catherine Hugo")
+  for button in ["Kathryn", "Hide", "I’m Sam"] { press(tab, button) }
+  expect top_card(tab) == "Kathryn"
+}
+
 test "a double tap neither votes twice nor lifts the partner's curtain" {
   tab = resume(:first, "Ada Hugo Iris")
   tab.double_click("Love")
