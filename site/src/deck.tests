@@ -1,6 +1,6 @@
 import test_tabs { css, open_tab, wait }
 import ./app
-import ./playing { begin, press, resume, top_card }
+import ./playing { begin, judge_all, pass_to_jo, press, resume, top_card }
 
 with test_tabs
 
@@ -45,6 +45,29 @@ test "a spelling that's been chosen waits behind the curtain" {
   tab = resume(:first, "Catherine Hugo")
   for button in ["Kathryn", "Hide", "I’m Sam"] { press(tab, button) }
   expect top_card(tab) == "Kathryn"
+}
+
+test "a card is just as it was left, after any look at something else" {
+  set_time_limit(120s)
+
+  // The second is a partner's own spelling, which isn't on the starter list.
+  tab = resume(:first, "{each("Catherine", "Kathrin")} Hugo")
+  tab.click("Kathryn")
+  before = tab.screen()
+  for (away, back) in [
+    ("Hide", "I’m Sam"), ("Add names", "Cards"), ("My votes", "Cards"), ("My taste", "Cards"),
+    ("Settings", "Cancel"), ("Love", "Undo"),
+  ] {
+    for button in [away, back] { press(tab, button) }
+    expect tab.screen() == before
+  }
+}
+
+test "a spelling that Sam chose isn't left on Jo's card" {
+  tab = resume(:first, "Catherine")
+  for button in ["Kathryn", "Love"] { press(tab, button) }
+  pass_to_jo(tab)
+  expect judge_all(tab, _ => "No").has("Catherine")
 }
 
 test "a double tap neither votes twice nor lifts the partner's curtain" {
