@@ -9,7 +9,7 @@ import ./keys { Hints }
 import ./name_card { NameCard }
 import ./swipe { Swipe }
 
-data Departure { name: Name, vote: Vote, was_swiped: Bool }
+data Departure { name: Name, spellings: List<Text>, vote: Vote, was_swiped: Bool }
 
 table icon_for(vote: Vote) -> icons.Drawing {
   :love  => icons.heart
@@ -18,8 +18,7 @@ table icon_for(vote: Vote) -> icons.Drawing {
   :veto  => icons.ban
 }
 
-pub view Deck(couple: Couple, turn: Turn) {
-  var respelled: Name? = none
+pub view Deck(couple: Couple, turn: Turn, edit respelled: Name?) {
   var leaving: Departure? = none
 
   live top: Name? = turn.waiting.first().map(dealt => match @respelled {
@@ -27,9 +26,12 @@ pub view Deck(couple: Couple, turn: Turn) {
     else => dealt
   })
 
+  // These go by the name as it was dealt, so choosing one doesn't change which are offered.
+  live offered = turn.waiting.first()?.spellings() else []
+
   fn judge(vote: Vote, was_swiped: Bool = false) {
-    name = copy (@top else return)
-    if state.judge(name, vote) { send_off(Departure { name, vote, was_swiped }) }
+    departure = Departure { name: @top else return, spellings: @offered, vote, was_swiped }
+    if state.judge(departure.name, vote) { send_off(departure) }
   }
 
   // The vote is already saved. This only shows its card flying away.
@@ -49,6 +51,7 @@ pub view Deck(couple: Couple, turn: Turn) {
           view card(vote) {
             <NameCard
               name={name}
+              spellings={@offered}
               surname={couple.surname}
               stamp={vote}
               on.respell={@respelled = value}
@@ -58,9 +61,9 @@ pub view Deck(couple: Couple, turn: Turn) {
       } else {
         <Finished couple={couple} turn={turn}/>
       }
-      if @leaving is some(Departure { name, vote, was_swiped }) {
+      if @leaving is some(Departure { name, spellings, vote, was_swiped }) {
         <div key={name.key} class="leaving leaving-{vote.name}" class.swiped={was_swiped} inert>
-          <NameCard name={name} surname={couple.surname} stamp={vote}/>
+          <NameCard name={name} spellings={spellings} surname={couple.surname} stamp={vote}/>
         </div>
       }
     </div>

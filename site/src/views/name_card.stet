@@ -4,16 +4,13 @@ import ../rules/names { Name }
 import ../rules/surname { remark_on }
 import ../rules/votes { Vote }
 
-pub view NameCard(name: Name, surname: Str, stamp: Vote? = none, on.respell: Name) {
-  // This is a var so that choosing a spelling doesn't change which ones are offered.
-  var spellings = name.spellings()
-
+pub view NameCard(name: Name, spellings: List<Text>, surname: Str, stamp: Vote? = none, on.respell: Name) {
   <article class="paper centered name-card">
     if stamp is some(vote) { <span class="stamp vote-{vote.name}">{vote.label}</span> }
     <h2><FullName given={name.spelling} surname={surname}/></h2>
-    if @spellings.size > 1 {
+    if spellings.size > 1 {
       <div class="spellings" role="group" aria-label="Spelling">
-        for spelling in @spellings {
+        for spelling in spellings {
           <button
             class="small"
             aria-pressed={spelling == name.spelling}

@@ -1,6 +1,7 @@
 import icons { Icon }
 import widgets/tabs
 import ../rules/couple { Couple }
+import ../rules/names { Name }
 import ../rules/session { Scene }
 import ../rules/taste { Taste }
 import ../rules/votes { Person }
@@ -22,6 +23,7 @@ pub view PrivateTurn(couple: Couple, voter: Person, scene: Scene?) {
   // These outlast the curtain, which falls whenever someone goes to look a name up in another app.
   var part = Part.cards
   var typed = ""
+  var respelled: Name? = none
 
   if scene is none { <TurnCurtain couple={couple} voter={voter}/> }
 
@@ -46,7 +48,7 @@ pub view PrivateTurn(couple: Couple, voter: Person, scene: Scene?) {
     </tabs.Tabs>
     <tabs.Panel id="turn">
       match @part {
-        :cards => <Deck couple={couple} turn={turn}/>
+        :cards => <Deck couple={couple} turn={turn} respelled={edit @respelled}/>
         :add => <AddNames couple={couple} voter={voter} ballot={ballot} typed={edit @typed}/>
         :votes => <MyVotes ballot={ballot}/>
         :taste => <MyTaste taste={Taste(ballot)}/>
