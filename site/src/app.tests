@@ -84,6 +84,31 @@ test "every screen fits a small phone, even with long names" {
   }
 }
 
+test "the longest names that the form takes fit a small phone, from hand-over to winner" {
+  set_time_limit(120s)
+  (sam, jo) = ("W".repeat(24), "M".repeat(24))
+  tab = resume(:first, "Iris", sam: ballot_of(love: "Ada Hugo"), jo: ballot_of(love: "Ada Hugo"))
+  tab.resize(340, 640)
+  tab.click("Settings")
+  for (field, text) in [
+    ("Sam’s name", sam),
+    ("Jo’s name", jo),
+    ("Baby’s surname", "W".repeat(40)),
+  ] {
+    tab.type(field, text)
+  }
+
+  buttons: List<Text> = [
+    "Save", "Add names", "Cards", "No", "Pass to {jo}", "I’m {jo}", "End turn", "We’re both here",
+    "Start the knockout", "Keep Ada",
+  ]
+
+  for button in buttons {
+    press(tab, button)
+    expect not tab.overflows_horizontally(css("main"))
+  }
+}
+
 test "random use never breaks the page" {
   set_time_limit(120s)
   ballot = ballot_of(love: "Ada Hugo Iris")
