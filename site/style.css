@@ -18,6 +18,7 @@
 }
 
 h1, h2, h3, p { margin: 0 }
+h1, p, button.large { overflow-wrap: anywhere }
 h1, h2 { font-family: var(--font-heading); font-weight: 500; text-wrap: balance }
 h1 { font-size: clamp(2rem, 7vw, 3rem); line-height: 1.08; letter-spacing: -0.015em }
 h2 { font-size: 1.5rem }
