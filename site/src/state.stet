@@ -9,7 +9,8 @@ import ./rules/votes { Person, Vote }
 
 data Saved is Json { session: Session? = none }
 
-live saved = storage.slot("names-we-both-like", Saved {}, shows_notice: false, on.outside_change: cover())
+live saved =
+  storage.slot("names-we-both-like", Saved {}, shows_notice: false, on.outside_change: cover())
 
 pub live is_unreadable = @saved.is_unreadable
 pub live is_unsaved = @saved.has_failed
@@ -81,9 +82,7 @@ pub fn begin(chosen: Couple) {
 }
 
 // Returns false if the change is refused.
-pub fn set_couple(changed: Couple) -> Bool {
-  change(it => it.set_couple(changed)) else false
-}
+pub fn set_couple(changed: Couple) -> Bool { change(it => it.set_couple(changed)) else false }
 
 pub fn erase() {
   @saved.set(Saved {})
@@ -106,7 +105,9 @@ pub fn add_names(typed: Text, vote: Vote) -> List<Name> {
   change_if_uncovered((through, it) => through.add_names(edit it, typed, vote)) else []
 }
 
-pub fn undo_vote() { change_if_uncovered((through, it) => through.undo_vote(edit it)) }
+pub fn undo_vote() {
+  change_if_uncovered((through, it) => through.undo_vote(edit it))
+}
 
 pub fn end_turn() {
   seed = new_seed()
@@ -116,17 +117,19 @@ pub fn end_turn() {
 }
 
 pub fn start_knockout() {
-  if accept_press() { change_if_uncovered((through, it) => through.start_knockout(edit it)) }
+  if accept_press() {
+    change_if_uncovered((through, it) => through.start_knockout(edit it))
+  }
 }
 
 // Returns false if the press was ignored.
-pub fn pick(key: Text) -> Bool {
-  accept_press() and change(it => it.pick(key)) is not none
-}
+pub fn pick(key: Text) -> Bool { accept_press() and change(it => it.pick(key)) is not none }
 
 pub fn undo_pick() { change(it => it.undo_pick()) }
 
 pub fn next_round() {
   seed = new_seed()
-  if accept_press() { change_if_uncovered((through, it) => through.next_round(edit it, seed)) }
+  if accept_press() {
+    change_if_uncovered((through, it) => through.next_round(edit it, seed))
+  }
 }

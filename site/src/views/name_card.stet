@@ -4,7 +4,13 @@ import ../rules/names { Name }
 import ../rules/surname { remark_on }
 import ../rules/votes { Vote }
 
-pub view NameCard(name: Name, spellings: List<Text>, surname: Str, stamp: Vote? = none, on.respell: Name) {
+pub view NameCard(
+  name: Name,
+  spellings: List<Text>,
+  surname: Str,
+  stamp: Vote? = none,
+  on.respell: Name,
+) {
   <article class="paper centered name-card">
     if stamp is some(vote) { <span class="stamp vote-{vote.name}">{vote.label}</span> }
     <h2><FullName given={name.spelling} surname={surname}/></h2>
