@@ -13,28 +13,40 @@ stet prove
 stet release        # writes the site to site/dist
 ```
 
+## Questions for the owner
+
+The first three bear on the brief's own rules, and should be answered before a release.
+
+1. **Should more spellings count as one name?** Someone who has vetoed Catherine, Chloe, Phoebe, Ka'iulani or Max is still dealt Katharine, Cloe, Phœbe, Kaʻiulani with an ʻokina, or an all-Cyrillic Мах, if their partner adds it. Ellen and Elin, on the other hand, count as one name, so a like for each makes a match. Changing this needs a migration of saved votes, and a rule for when two of one person's votes become one.
+2. **Should Undo lift a veto that was given somewhere else?** Say maybe to Ada's card, veto Ada in Add names or My votes, and then undo back to that card. The veto is gone, and Ada is on top again. Undo could skip such a card, or ask first.
+3. **Should Settings refuse any name that the partner has ever had?** Three saves (Sam to X, Jo to Sam, X to Jo) put Sam's votes under Jo's name. Stopping that means saving earlier names.
+4. **Should every shared name get into a knockout in the end?** With ten names that are liked equally, the same two are left out in every round. The page could put names that haven't played first, or let the couple choose.
+5. **Should a copied list have both spellings?** The reveal shows "Kathryn, or spelled Catherine", but the copy has only the first person's.
+6. **Should a list that's typed but not added outlast a reload?** It's lost now. Keeping it means storing a draft for each person.
+7. **Should Start over also erase the copy of a save that couldn't be read?** That stays in the browser, where the page never shows it, and is the only way to recover those votes.
+
 ## The rules, and what's proved
 
 The proofs are in site/src/rules, and are for calls that return. The votes are private to session.stet. The page sees and plays a turn only through the curtain in privacy.stet, and the compiler refuses a call that goes around it, or a view that reads the storage. No claim can say what a view draws.
 
 ### The brief's three rules
 
-- **A name is shared only when both have said love or maybe.** The shared list has exactly those names, and a knockout's entrants and winner are among them.
+- **A name is shared only when both have said love or maybe.** The shared list has exactly those names, in the spellings that the two voted on, and marks one as loved by both only if it is. A knockout's entrants and winner are among them.
 - **A vetoed name never returns unless its vetoer relents.** It's on no card that's waiting, on no shared list and in no knockout. A person's votes change only in their own turn, when they vote on that name or undo its card.
 - **Neither person's votes are shown in the other's turn.** Once the cards are dealt, the scene of a turn is the same however the partner has voted, and stays so after any vote, addition or Undo. Which cards are dealt does depend on the partner's votes, as the brief asks.
 
 ### What those rest on
 
-- **The page is given a ballot only for the person who lifted the curtain,** in their turn and in that round. Only their votes can be cast or undone, and only their turn ended, which leaves the curtain down. The reveal has to be uncovered too, and only the two curtain screens can lift it. Only tested: that their buttons lift it for the person they name, and that it falls on Hide, on a reload, when the page is put away and when another tab saves.
+- **The page is given a ballot only for the person who lifted the curtain,** in their turn and in that round. Only their votes can be cast or undone, and only their turn ended, which leaves the curtain down. The reveal has to be uncovered too, before it's shown or left for a knockout or the next round. Only the two curtain screens can lift the curtain. Only tested: that their buttons lift it for the person they name, and that it falls on Hide, on a reload, when the page is put away and when another tab saves.
 - **Play goes first person, second person, reveal, and then the next round.** It starts with the first person, no step skips a phase or goes back, and ending a turn or a round does move it on. A knockout comes only after the reveal. Starting over replaces the session, and is outside this proof, as is a save that's edited by hand.
 - **Spellings fold by their letters and their sound.** Two spellings are one name if they're the same in lower case, or have the same letters, or have the same sound and neither is on the starter list. A name from outside that list never covers a spelling with another sound. Only tested: working out a spelling's letters and sound, and that each listed spelling leads to its starter name. Those tests try every listed spelling, every name that a set of syllables makes, and generated capitals, accents and punctuation.
 - **A typed list loses no name.** It's cut at every comma, semicolon and line break, and nowhere else. Each entry that isn't blank is kept, or folded into the first spelling of its name, or unreadable. Each fold, unreadable entry, vote to be replaced and other spelling of a starter name gets a note, though a name gets just one of the last two. If nothing is unreadable, adding the list gives the vote to every name in it and changes no other vote. Otherwise no vote changes. Only tested: which text can be a name, how it's tidied, and how the notes are worded and drawn.
 - **No single save in Settings puts one person's votes under the name that the other had.** A save is refused only for that, for an empty name or for two names alike, so votes play no part in it. A refused save changes nothing, and an accepted one changes only the details on the form.
-- **Start over erases only after a question has been answered yes.**
+- **Start over erases only after a question has been answered yes.** Only tested: that starting from the welcome screen never replaces a session that can be read.
 
 **Checked at run time:** a saved session isn't opened if it has a vetoed name waiting in a hand, or an unshared one in a knockout.
 
-**Also only tested:** that the views draw what they're given, and pass on the name and the vote that were pressed; what's learned of a taste; that hands are full and well mixed; the order of the shared list and of the bouts; and keeping the session in the browser. The starter list's origins and meanings are the commonly given ones, and weren't checked against a reference.
+**Also only tested:** that the views draw what they're given, and pass on the name and the vote that were pressed; what's learned of a taste; that hands are full, well mixed and without repeats; the order of the shared list; that a knockout starts, and that its bouts go in order and to the name that's picked; keeping the session in the browser, and the warning when that fails; and that a tab which has missed a save changes nothing. The starter list's origins and meanings are the commonly given ones, and weren't checked against a reference.
 
 ## Where the brief is silent
 
@@ -44,7 +56,9 @@ The proofs are in site/src/rules, and are for calls that return. The votes are p
 - **Cards show no meanings,** since an added name has none and would stand out as the partner's.
 - **A name that your partner has vetoed stays among your own votes,** and can even be added. Refusing or hiding it would show you their veto. It goes no further.
 - **A vote covers every spelling.** Spellings are folded by the starter list and by rules of English sound, which can be wrong. The page says when a typed name will be folded into a starter name, one of your own, or an earlier one in the same list. In a list, the first spelling is kept, and the same spelling twice is one name, whatever its capitals. If you chose different spellings, the reveal shows both.
-- **A name can't have an invisible character or a styled letter,** such as a ligature or a full-width A, since it would look like a vetoed name without counting as it. The page asks for it to be retyped. A look-alike from another alphabet, such as a Cyrillic А, still makes a different name, and so does an apostrophe that Unicode counts as a letter, such as the ʻokina.
+- **A name can't have an invisible character or a styled letter, or mix Latin, Greek and Cyrillic,** since it would look like a vetoed name without counting as it. The page asks for it to be retyped. A styled letter is one such as a ligature or a half-width kana, apart from five that Armenian, Thai and Lao are normally typed with. Other look-alikes still make a different name (question 1).
+- **If a save fails, play goes on,** under a warning that stays until a later save works. A reload before then loses what wasn't saved.
+- **In a tab that has missed another's save,** a press that would save only brings it up to date, with the curtain down. Start over still erases everything.
 - **A veto teaches nothing about taste,** since it's usually about a person.
 - **With more than eight shared names,** the last winner enters the knockout first, then new matches, then names that you both love.
 
