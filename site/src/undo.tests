@@ -1,0 +1,43 @@
+// Undo is for the cards. It leaves alone whatever was said in Add names or My votes.
+import test_tabs { BrowserTab, css }
+import ./app
+import ./playing { add_names, press, resume, top_card }
+
+with test_tabs
+
+// Reads My votes, latest first, and goes back to the cards.
+fn my_votes(tab: BrowserTab) -> List<Text> {
+  tab.click("My votes")
+  rows = tab.texts(css(".voted-name")).map(name => "{name}: {tab.value("Vote on {name}")}")
+  tab.click("Cards")
+  rows
+}
+
+test "Undo passes over a card that was vetoed somewhere else, even after a reload" {
+  tab = resume(:first, "Otto Ada Hugo")
+  for vote in ["No", "Maybe"] { press(tab, vote) }
+  if each(true, false) {
+    add_names(tab, "Ada", "Add as veto")
+  } else {
+    tab.click("My votes")
+    tab.type("Vote on Ada", "Veto")
+  }
+
+  tab.reload()
+  for button in ["I’m Sam", "Undo"] { press(tab, button) }
+  expect top_card(tab) == "Otto" and tab.is_visible("1 of 3 done") and tab.is_disabled("Undo")
+  before = tab.screen()
+  tab.press("u")
+  expect tab.screen() == before
+  expect my_votes(tab) == ["Ada: veto"]
+}
+
+test "a veto can be undone if it was given on the card, and not if it was typed" {
+  tab = resume(:first, "Ada Hugo")
+  add_names(tab, "Ada", "Add as veto")
+  tab.click("Cards")
+  expect top_card(tab) == "Hugo" and tab.is_disabled("Undo")
+  for button in ["Veto", "Undo"] { press(tab, button) }
+  expect top_card(tab) == "Hugo" and tab.is_visible("1 of 2 done")
+  expect my_votes(tab) == ["Ada: veto"]
+}
