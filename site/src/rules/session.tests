@@ -144,3 +144,50 @@ test "a save isn't read if it has a vetoed name in a hand or a knockout" {
     + `}`
   expect (json.try_decode<Session>(saved) is none) == has_vetoes
 }
+
+// A vote from elsewhere is on one of the first few names that were dealt, so it often meets a card.
+type Dealt = Int where 0 <= it < 5
+type TurnStep = on_card(Vote) | elsewhere(Dealt, Vote) | undo | reload
+
+test "Undo takes back the latest card whose own vote still stands, and nothing else" (
+  steps: List<TurnStep>,
+) {
+  set_time_limit(120s)
+  var session = start()
+  :turn(dealt, _) = session.scene() else panic("a session starts with a turn")
+
+  // The votes that stand, oldest first, and whether each was given on a card.
+  var standing = List<(Name, Vote, Bool)>()
+  var hand = copy dealt.waiting, done = 0
+  for step in steps {
+    match step {
+      :on_card(vote) => if not hand.is_empty() {
+        card = hand.remove(0)
+        session.vote(:first, card, vote)
+        standing.push((card, vote, true))
+        done += 1
+      }
+      :elsewhere(at, vote) => {
+        name = dealt.waiting[at]
+        session.vote(:first, name, vote)
+        if hand.first() == name { done += 1 }
+        hand.retain(it => it != name)
+        standing.retain(it => it.0 != name)
+        standing.push((name, vote, false))
+      }
+      :undo => {
+        session.undo_vote(:first)
+        if standing.find_last_where(it => it.2) is some(at) {
+          hand.insert(0, standing.remove(at).0)
+          done -= 1
+        }
+      }
+      :reload => session = json.decode<Session>(json.encode(session))
+    }
+
+    :turn(turn, ballot) = session.scene() else panic("the turn hasn't ended")
+    expect ballot.size == standing.size
+    for (name, vote, _) in standing { expect ballot.get(name.key)?.vote == vote }
+    expect turn.waiting == hand and turn.judged.size == done
+  }
+}
