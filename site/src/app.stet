@@ -5,6 +5,7 @@ import ./rules/privacy { Curtain }
 import ./rules/session { Scene, Session }
 import ./state
 import ./views/curtain { RevealCurtain, TurnCurtain }
+import ./views/deck { Deck }
 import ./views/keys
 import ./views/private_turn { PrivateTurn }
 import ./views/settings { Settings }
@@ -16,12 +17,16 @@ claim before state.erase() { dialog.confirm returned true }
 
 // Nothing on the page goes around the curtain, and only the curtain's own screens lift it.
 claim never uses Session.scene except [Curtain.scene]
-claim never uses Session.vote except [Curtain.vote]
+claim never uses Session.judge except [Curtain.judge]
+claim never uses Session.vote except [Curtain.vote, Session.judge]
 claim never uses Session.undo_vote except [Curtain.undo_vote]
 claim never uses Session.end_turn except [Curtain.end_turn]
 claim never uses Session.start_knockout except [Curtain.start_knockout]
 claim never uses Session.next_round except [Curtain.next_round]
 claim never uses Curtain.lift except [TurnCurtain, RevealCurtain]
+
+// Only the cards give a vote that Undo can take back.
+claim never uses Curtain.judge except [Deck]
 
 view Page() {
   <div class="app for-{state.voter?.name else "both"}" on.keydown={keys.hear(event)}>

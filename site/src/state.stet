@@ -92,7 +92,7 @@ pub fn erase() {
 // Votes on the top card. Returns false if the press was ignored.
 pub fn judge(name: Name, vote: Vote) -> Bool {
   if not accept_press() { return false }
-  cast(name, vote)
+  change_if_uncovered((through, it) => through.judge(edit it, name, vote))
   true
 }
 

@@ -1,5 +1,5 @@
 // Undo is for the cards. It leaves alone whatever was said in Add names or My votes.
-import test_tabs { BrowserTab, css }
+import test_tabs { BrowserTab, css, open_tab }
 import ./app
 import ./playing { add_names, press, resume, top_card }
 
@@ -40,4 +40,23 @@ test "a veto can be undone if it was given on the card, and not if it was typed"
   for button in ["Veto", "Undo"] { press(tab, button) }
   expect top_card(tab) == "Hugo" and tab.is_visible("1 of 2 done")
   expect my_votes(tab) == ["Ada: veto"]
+}
+
+// Sam said no to Otto and maybe to Ada, and then vetoed Ada in Add names.
+const save_without_undoable =
+  `{"session":{"couple":{"first":"Sam","second":"Jo","surname":"Okafor","pool":"everything"},`
+    + `"round":1,"votes":{"first":{"Otto":{"vote":"no","spelling":"Otto"},`
+    + `"Ada":{"vote":"veto","spelling":"Ada"}},"second":{}},"stage":{"turn":{"voter":"first",`
+    + `"waiting":[{"key":"Hugo","spelling":"Hugo"}],"judged":[{"key":"Otto","spelling":"Otto"},`
+    + `{"key":"Ada","spelling":"Ada"}]}},"revealed":[]}}`
+
+test "a save that doesn't say where its votes were given opens, and only later cards are undone" {
+  tab = open_tab("/")
+  tab.store(:local, "names-we-both-like", save_without_undoable)
+  tab.reload()
+  press(tab, "I’m Sam")
+  expect tab.is_visible("2 of 3 done") and tab.is_disabled("Undo")
+  for button in ["Love", "Undo"] { press(tab, button) }
+  expect top_card(tab) == "Hugo" and tab.is_visible("2 of 3 done") and tab.is_disabled("Undo")
+  expect my_votes(tab) == ["Ada: veto", "Otto: no"]
 }

@@ -57,6 +57,27 @@ pub fn Curtain.scene(self, session: Session) -> Scene? {
   if @is_up(session) or scene is :knockout(_, _) { scene } else { none }
 }
 
+pub fn Curtain.judge(self, edit session: Session, name: Name, vote: Vote) {
+  claim every person: Person {
+    if @admits(person, old session)
+        and (old session).scene() is :turn(turn, _)
+        and turn.waiting.first()?.key == name.key {
+      every key: Key {
+        session.ballot(person).get(key)
+          == if key == name.key {
+            Mark { vote, spelling: name.spelling }
+          } else {
+            (old session).ballot(person).get(key)
+          }
+      }
+    } else {
+      identical(session.ballot(person), (old session).ballot(person))
+    }
+  }
+
+  if @voter(session) is some(voter) { session.judge(voter, name, vote) }
+}
+
 pub fn Curtain.vote(self, edit session: Session, name: Name, vote: Vote) {
   claim every person: Person {
     if @admits(person, old session) {
@@ -71,6 +92,10 @@ pub fn Curtain.vote(self, edit session: Session, name: Name, vote: Vote) {
     } else {
       identical(session.ballot(person), (old session).ballot(person))
     }
+  }
+
+  claim every person: Person {
+    if @admits(person, old session) { not session.can_undo(person, name.key) }
   }
 
   if @voter(session) is some(voter) { session.vote(voter, name, vote) }
@@ -92,10 +117,11 @@ pub fn Curtain.add_names(self, edit session: Session, typed: Str, vote: Vote) ->
     }
   }
 
-  // A name is reported as saved only if it's on the ballot, in that spelling.
+  // A name is reported as saved only if it's on the ballot, in that spelling, and safe from Undo.
   claim every name in result {
     @lifted_for?.voter is some(lifter)
       and session.ballot(lifter).get(name.key) == Mark { vote, spelling: name.spelling }
+      and not session.can_undo(lifter, name.key)
   }
 
   list = read_names(typed)
@@ -106,6 +132,7 @@ pub fn Curtain.add_names(self, edit session: Session, typed: Str, vote: Vote) ->
     invariant identical(session.ballot(voter.partner()), (old session).ballot(voter.partner()))
     invariant every done in list.names[..at] {
       session.ballot(voter).get(done.key) == Mark { vote, spelling: done.spelling }
+        and not session.can_undo(voter, done.key)
     }
 
     invariant every key: Key {

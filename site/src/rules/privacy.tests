@@ -16,9 +16,10 @@ test "a curtain that was lifted for an earlier turn shows nothing, and does noth
   }
 
   :turn(turn, _) = session.scene() else panic("it's somebody's turn")
-  session.vote(turn.voter, turn.waiting[0], :maybe)
+  session.judge(turn.voter, turn.waiting[0], :maybe)
 
   before = copy session
+  curtain.judge(edit session, turn.waiting[1], :veto)
   curtain.vote(edit session, name_of("Ada"), :veto)
   expect curtain.add_names(edit session, "Hugo, Iris", :love).is_empty()
   curtain.undo_vote(edit session)

@@ -11,9 +11,16 @@ import ./matches { Match, contenders, matches }
 import ./names { Key, Name }
 import ./taste { Taste, common_ground }
 import ./traits { Trait }
-import ./votes { Ballot, Person, Vote, Votes }
+import ./votes { Ballot, Mark, Person, Vote, Votes }
 
-pub data Turn { voter: Person, waiting: List<Name>, judged: List<Name> = [] }
+pub data Turn {
+  voter: Person,
+  waiting: List<Name>,
+  judged: List<Name> = [],
+  // The judged cards that still have the vote given on them, oldest first. A save from before this
+  // was kept has none, since any of its votes may have been replaced.
+  undoable: List<Name> = [],
+}
 
 type Stage = turn(Turn) | together | knockout(Knockout)
 
@@ -40,7 +47,7 @@ pub type Session {
   // No name in a hand is vetoed, and none would be if Undo put it back.
   claim if @stage is :turn(turn) {
     (every name in turn.waiting { @votes.is_open(turn.voter, name.key) })
-      and (every name in turn.judged { @votes.by(turn.voter.partner(), name.key) != :veto })
+      and (every name in turn.undoable { @votes.by(turn.voter.partner(), name.key) != :veto })
   }
   claim if @stage is :knockout(knockout) {
     every key in knockout.entrants { @votes.is_shared(key) }
@@ -51,7 +58,16 @@ pub type Session {
       (old self).is_turn_of(person) or identical(@votes.ballot(person), (old @votes).ballot(person))
     }
   }
-  claim every method except [vote, undo_vote] { identical(@votes, old @votes) }
+  claim every method except [judge, vote, undo_vote] { identical(@votes, old @votes) }
+  // A vote that's out of Undo's reach stays so, and only another from outside the cards changes it.
+  claim every method except [vote] {
+    every person: Person {
+      every key, mark in (old self).ballot(person) {
+        (old self).can_undo(person, key)
+          or (@ballot(person).get(key) == mark and not @can_undo(person, key))
+      }
+    }
+  }
   // People know their turn by their name, so no step puts a ballot under the name the partner had.
   // A name that's left alone passes, since a save that was edited by hand could have two alike.
   claim every method {
@@ -102,6 +118,11 @@ pub spec fn Session.ballot(self, person: Person) -> Ballot {
   if person == :first { @votes.first } else { @votes.second }
 }
 
+// Whether Undo, pressed often enough, would take back this person's vote on a name.
+pub spec fn Session.can_undo(self, person: Person, key: Str) -> Bool {
+  @stage is :turn(turn) and turn.voter == person and turn.undoable.any(card => card.key == key)
+}
+
 // Corrects the couple's details. Returns false if the change is refused.
 pub fn Session.set_couple(edit self, couple: Couple) -> Bool {
   spec first = unicode.name_key(couple.first)
@@ -119,8 +140,8 @@ pub fn Session.set_couple(edit self, couple: Couple) -> Bool {
   true
 }
 
-// Judges the card on top, adds a name, or changes an earlier vote. The caller says who is voting,
-// so that a tab that has fallen behind can't vote for the wrong person.
+// Adds a name, or changes an earlier vote, and Undo can't take that back. The caller says who is
+// voting, so that a tab that has fallen behind can't vote for the wrong person.
 pub fn Session.vote(edit self, voter: Person, name: Name, vote: Vote) {
   claim identical(@votes.ballot(voter.partner()), (old @votes).ballot(voter.partner()))
   claim if (old self).is_turn_of(voter) { @votes.by(voter, name.key) == vote }
@@ -128,31 +149,67 @@ pub fn Session.vote(edit self, voter: Person, name: Name, vote: Vote) {
     key == name.key or @votes.by(voter, key) == (old @votes).by(voter, key)
   }
 
+  claim every key: Key {
+    @can_undo(voter, key) == (key != name.key and (old self).can_undo(voter, key))
+  }
+
   if edit @stage is :turn(turn) and turn.voter == voter {
     if turn.waiting.first() is some(top) and top.key == name.key { turn.judged.push(top) }
     turn.waiting.retain(other => other.key != name.key)
+    turn.undoable.retain(other => other.key != name.key)
     @votes.cast(voter, name, vote)
   }
 }
 
-// Takes back the vote on the last card, which goes on top again.
+// Votes on the card on top, in any of its spellings. Does nothing for any other name.
+pub fn Session.judge(edit self, voter: Person, name: Name, vote: Vote) {
+  claim if (old @stage) is :turn(before)
+      and before.voter == voter
+      and before.waiting.first() is some(top)
+      and top.key == name.key {
+    @ballot(voter).get(name.key) == Mark { vote, spelling: name.spelling }
+      and @stage is :turn(now)
+      and now.undoable.last() == top
+  } else {
+    identical(self, old self)
+  }
+
+  claim every key: Key {
+    key == name.key
+      or (@ballot(voter).get(key) == (old self).ballot(voter).get(key)
+        and @can_undo(voter, key) == (old self).can_undo(voter, key))
+  }
+
+  card = @top_card(voter) else return
+  if card.key != name.key { return }
+  @vote(voter, name, vote)
+  if edit @stage is :turn(turn) { turn.undoable.push(card) }
+}
+
+fn Session.top_card(self, voter: Person) -> Name? {
+  if @stage is :turn(turn) and turn.voter == voter { turn.waiting.first() } else { none }
+}
+
+// Takes back the latest vote that was given on a card and still stands. That card goes on top
+// again.
 pub fn Session.undo_vote(edit self, voter: Person) {
   claim identical(@votes.ballot(voter.partner()), (old @votes).ballot(voter.partner()))
   claim every key: Key {
     @votes.by(voter, key) == (old @votes).by(voter, key)
-      or ((old @stage) is :turn(before) and before.judged.last()?.key == key)
+      or ((old @stage) is :turn(before) and before.undoable.last()?.key == key)
   }
 
   claim if (old @stage) is :turn(before)
       and before.voter == voter
-      and before.judged.last() is some(card) {
+      and before.undoable.last() is some(card) {
     @votes.by(voter, card.key) is none
       and @stage is :turn(now)
       and now.waiting == [card] + before.waiting
   }
 
   if edit @stage is :turn(turn) and turn.voter == voter {
-    name = turn.judged.pop() else return
+    name = turn.undoable.pop() else return
+    turn.judged.retain(other => other.key != name.key)
     @votes.withdraw(voter, name.key)
     turn.waiting.insert(0, name)
   }
@@ -254,6 +311,12 @@ fn after_vote(session: Session, voter: Person, name: Name, vote: Vote) -> Sessio
   after
 }
 
+fn after_card(session: Session, voter: Person, name: Name, vote: Vote) -> Session {
+  var after = session
+  after.judge(voter, name, vote)
+  after
+}
+
 fn after_undo(session: Session, voter: Person) -> Session {
   var after = session
   after.undo_vote(voter)
@@ -272,6 +335,12 @@ pub proof fn a_vote_uncovers_nothing(
   claim differ_only_in_secrets(
     after_vote(one, voter, name, vote),
     after_vote(other, voter, name, vote),
+    voter,
+  )
+
+  claim differ_only_in_secrets(
+    after_card(one, voter, name, vote),
+    after_card(other, voter, name, vote),
     voter,
   )
 }

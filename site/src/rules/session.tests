@@ -5,11 +5,6 @@ fn start() -> Session {
   Session(Couple { first: "Sam", second: "Jo", surname: "Reed", pool: :everything }, 1)
 }
 
-fn Session.top_card(self) -> Name? {
-  :turn(turn, _) = @scene() else return none
-  turn.waiting.first()
-}
-
 // Plays a round in which each person may vote on Ada, and returns what's then shared.
 fn Session.round_on_ada(edit self, first: Vote?, second: Vote?) -> List<Key> {
   @next_round(1)
@@ -64,13 +59,13 @@ test "any play agrees with a plain record of the votes, and survives saving" (st
   for seed, step in steps {
     match (step, voter) {
       (:judge(vote), some(person)) => {
-        card = session.top_card() else continue
-        session.vote(person, card, vote)
+        card = session.top_card(person) else continue
+        session.judge(person, card, vote)
         record[(person, card.key)] = vote
         judged.push(card.key)
       }
       (:add(typed, vote), some(person)) => {
-        if session.top_card()?.key == typed.key { judged.push(typed.key) }
+        judged.retain(key => key != typed.key)
         session.vote(person, name_of(typed.spelling), vote)
         record[(person, typed.key)] = vote
       }
@@ -163,7 +158,7 @@ test "Undo takes back the latest card whose own vote still stands, and nothing e
     match step {
       :on_card(vote) => if not hand.is_empty() {
         card = hand.remove(0)
-        session.vote(:first, card, vote)
+        session.judge(:first, card, vote)
         standing.push((card, vote, true))
         done += 1
       }

@@ -92,7 +92,7 @@ view Progress(turn: Turn) {
     <button
       class="ghost"
       aria-keyshortcuts="u"
-      disabled={turn.judged.is_empty()}
+      disabled={turn.undoable.is_empty()}
       on.click={state.undo_vote()}
     >
       <Icon name={icons.undo_2}/>"Undo"
