@@ -1,6 +1,6 @@
 import test_tabs { BrowserTab, css }
 import ./app
-import ./playing { finish_round, open_reveal, pass_to_jo, press }
+import ./playing { add_names, finish_round, open_reveal, pass_to_jo, press }
 import ./rules/samples { ballot_of }
 
 with test_tabs
@@ -57,4 +57,67 @@ test "a long list still makes a short knockout, which can be skipped" {
   expect tab.is_visible("Quarterfinal · 1 of 7")
   press(tab, "Skip to round 2")
   expect tab.is_visible("Over to Sam") and tab.is_visible("Round 2")
+}
+
+// Starts the knockout, and returns its names in alphabetical order.
+fn enter(tab: BrowserTab) -> Text {
+  press(tab, "Start the knockout")
+  tab.texts(css(".place:not(.open)")).sorted().join(" ")
+}
+
+fn play_out(tab: BrowserTab, winner: Str) {
+  while tab.texts(css(".bout .given")) is [left, right] {
+    press(tab, "Keep {if right == winner { right } else { left }}")
+  }
+}
+
+// Plays from Sam's curtain to the reveal. Both may say maybe to a name.
+fn play_round(tab: BrowserTab, maybe: Str? = none) {
+  for person in ["Sam", "Jo"] {
+    press(tab, "I’m {person}")
+    if maybe is some(name) { add_names(tab, name, "Add as maybe") }
+    for button in ["Cards", "End turn"] { press(tab, button) }
+  }
+
+  press(tab, "We’re both here")
+}
+
+const ten_names = "Ada Eve Ida Ivy Kai Leo Max Mia Uma Zoe"
+
+test "the names that one knockout left out play in the next" {
+  tab = open_reveal(ballot_of(love: ten_names), ballot_of(love: ten_names))
+  expect enter(tab) == "Ada Eve Ida Ivy Kai Leo Max Mia"
+  play_out(tab, "Mia")
+  if each(true, false) { tab.reload() }
+  press(tab, "Play round 2")
+  tab.reload()
+  play_round(tab)
+  expect tab.texts(css(".short-list li")).join(" ") == "Mia Ada Eve Ida Ivy Kai Leo Max Uma Zoe"
+  expect enter(tab) == "Ada Eve Ida Ivy Kai Mia Uma Zoe"
+}
+
+test "a knockout doesn't count if it has no winner when the next round begins" {
+  tab = open_reveal(ballot_of(love: ten_names), ballot_of(love: ten_names))
+  entrants = enter(tab)
+  if each(true, false) {
+    press(tab, "Keep Mia")
+  } else {
+    play_out(tab, "Mia")
+    press(tab, "Undo")
+  }
+
+  press(tab, "Skip to round 2")
+  play_round(tab)
+  expect enter(tab) == entrants
+}
+
+test "a maybe that hasn't played goes in before a love that has, though it isn't new" {
+  ballot = ballot_of(love: "Ada Eve Ida Ivy Kai Leo Max Mia", maybe: "Hugo")
+  tab = open_reveal(ballot, ballot)
+  expect enter(tab) == "Ada Eve Ida Ivy Kai Leo Max Mia"
+  play_out(tab, "Mia")
+  press(tab, "Play round 2")
+  play_round(tab, maybe: "Wren")
+  expect tab.texts(css(".fresh .given")) == ["Wren"]
+  expect enter(tab) == "Ada Eve Hugo Ida Ivy Kai Mia Wren"
 }
