@@ -186,3 +186,67 @@ test "Undo takes back the latest card whose own vote still stands, and nothing e
     expect turn.waiting == hand and turn.judged.size == done
   }
 }
+
+const field = [
+  "Ada", "Eve", "Hugo", "Ida", "Ivy", "Kai", "Leo", "Max", "Mia", "Otto", "Uma", "Wren", "Zoe",
+]
+
+type InField = Int where 0 <= it < field.size
+type Ending = won_from_left | won_from_right | left_before_the_final | not_held
+data Round { changes: List<(Person, InField, Vote)>, ending: Ending } where changes.size <= 4
+type Rounds = List<Round> where 2 <= it.size <= 5
+
+// Fills the places a group at a time.
+fn due_a_place(shared: [Match], last_winner: Key?, have_played: [Key]) -> List<Key> {
+  var due = shared.filter(it => it.key == last_winner)
+  others = shared.filter(it => it.key != last_winner)
+  for has_played in [false, true] {
+    group = others.filter(it => have_played.has(it.key) == has_played)
+    due += group.filter(it => it.is_loved_by_both) + group.filter(it => not it.is_loved_by_both)
+  }
+
+  due.truncate(8)
+  due.map(it => it.key)
+}
+
+test "over any rounds, a knockout has the names that are due a place" (rounds: Rounds) {
+  set_time_limit(120s)
+  var session = start(), have_played = List<Key>(), last_winner: Key? = none
+  for index, round in rounds {
+    for voter in Person.all {
+      if index == 0 {
+        for name in field { session.vote(voter, name_of(name), :love) }
+      }
+
+      for (person, at, vote) in round.changes {
+        if person == voter { session.vote(voter, name_of(field[at]), vote) }
+      }
+
+      session.end_turn(voter, 1)
+    }
+
+    :together(shared, _) = session.scene() else panic("a round ends together")
+    if round.ending != :not_held {
+      session.start_knockout()
+
+      // The bracket is drawn from the shared list, whose top gets any byes.
+      due = due_a_place(shared, last_winner, have_played)
+      expect session.scene() is :knockout(knockout, _)
+        and knockout.entrants.reversed() == shared.map(it => it.key).filter(key => due.has(key))
+
+      is_finished = round.ending != :left_before_the_final
+      for _ in 0..(if is_finished { 7 } else { 6 }) {
+        :knockout(playing, _) = session.scene() else panic("the knockout has started")
+        (left, right) = playing.bout() else panic("eight names take seven bouts")
+        winner = if round.ending == :won_from_left { left } else { right }
+        session.pick(winner)
+        if is_finished { last_winner = winner }
+      }
+
+      if is_finished { have_played += due }
+    }
+
+    session.next_round(1)
+    session = json.decode<Session>(json.encode(session))
+  }
+}
