@@ -40,6 +40,7 @@ The proofs are in site/src/rules, and are for calls that return. The votes are p
 - **The page is given a ballot only for the person who lifted the curtain,** in their turn and in that round. Only their votes can be cast or undone, and only their turn ended, which leaves the curtain down. The reveal has to be uncovered too, before it's shown or left for a knockout or the next round. Only the two curtain screens can lift the curtain. Only tested: that their buttons lift it for the person they name, and that it falls on Hide, on a reload, when the page is put away and when another tab saves.
 - **Undo never changes a vote that was given in Add names or My votes.** It takes back only a vote that was given on a card and not replaced since, and puts that card on top. Only tested: that it's the latest such card, that those it passes over still count as done, that it's disabled with none, and that a reload changes none of this.
 - **Play goes first person, second person, reveal, and then the next round.** It starts with the first person, no step skips a phase or goes back, and ending a turn or a round does move it on. A knockout comes only after the reveal. Starting over replaces the session, and is outside this proof, as is a save that's edited by hand.
+- **Apart from the last winner, no name that has played takes a knockout's place while a shared name that hasn't is left out.** The last winner has a place if it's still shared, and a name counts as having played exactly when it's been in a finished knockout. Only tested: the order within each group.
 - **Spellings fold by their letters and their sound.** Two spellings are one name if they're the same in lower case, or have the same letters, or have the same sound and neither is on the starter list. A name from outside that list never covers a spelling with another sound. Only tested: working out a spelling's letters and sound, and that each listed spelling leads to its starter name. Those tests try every listed spelling, every name that a set of syllables makes, and generated capitals, accents and punctuation.
 - **A typed list loses no name.** It's cut at every comma, semicolon and line break, and nowhere else. Each entry that isn't blank is kept, or folded into the first spelling of its name, or unreadable. Each fold, unreadable entry, vote to be replaced and other spelling of a starter name gets a note, though a name gets just one of the last two. If nothing is unreadable, adding the list gives the vote to every name in it and changes no other vote. Otherwise no vote changes. Only tested: which text can be a name, how it's tidied, and how the notes are worded and drawn.
 - **No single save in Settings puts one person's votes under the name that the other had.** A save is refused only for that, for an empty name or for two names alike, so votes play no part in it. A refused save changes nothing, and an accepted one changes only the details on the form.
@@ -62,7 +63,7 @@ The proofs are in site/src/rules, and are for calls that return. The votes are p
 - **In a tab that has missed another's save,** a press that would save only brings it up to date, with the curtain down. Start over still erases everything.
 - **In a turn that an earlier version saved, the cards already done can't be undone,** since that save doesn't say where their votes were given. My votes can still change them.
 - **A veto teaches nothing about taste,** since it's usually about a person.
-- **With more than eight shared names,** the last winner enters the knockout first, then new matches, then names that you both love.
+- **With more than eight shared names,** the knockout's places go to the last winner, then to names that have never played in a finished knockout, and then to the rest. In each group, names that you both love go first, and the shared list's order breaks ties. A knockout is finished if it has a winner when the next round begins. Those that an earlier version finished aren't counted, though their last winner keeps its place. The bracket is drawn in the shared list's order.
 
 ## The code
 

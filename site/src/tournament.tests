@@ -1,7 +1,10 @@
-import test_tabs { BrowserTab, css }
+import json
+import test_tabs { BrowserTab, css, open_tab }
 import ./app
 import ./playing { add_names, finish_round, open_reveal, pass_to_jo, press }
+import ./rules/couple { Couple }
 import ./rules/samples { ballot_of }
+import ./rules/votes { Votes }
 
 with test_tabs
 
@@ -52,7 +55,11 @@ test "a knockout needs two names" {
 
 test "a long list still makes a short knockout, which can be skipped" {
   tab = share("Ada Eve Ida Ivy Kai Leo Max Mia Uma Zoe")
-  expect tab.screen().contains("8 of your 10 names go in")
+  expect tab.is_visible(
+    "8 of your 10 names go in: the last winner, then names that have never played in a finished "
+      + "knockout, then the rest. In each group, those you both love go first."
+  )
+
   press(tab, "Start the knockout")
   expect tab.is_visible("Quarterfinal · 1 of 7")
   press(tab, "Skip to round 2")
@@ -120,4 +127,20 @@ test "a maybe that hasn't played goes in before a love that has, though it isn't
   play_round(tab, maybe: "Wren")
   expect tab.texts(css(".fresh .given")) == ["Wren"]
   expect enter(tab) == "Ada Eve Hugo Ida Ivy Kai Mia Wren"
+}
+
+test "a save that doesn't say who has played opens, with its winner and no knockout counted" {
+  ballot = ballot_of(love: ten_names)
+  saved = json.fill(
+    `{"session": {"couple": ?, "round": 2, "votes": ?, "stage": "together", "revealed": ?, "favorite": "Zoe"}}`,
+    Couple { first: "Sam", second: "Jo", surname: "Okafor", pool: :everything },
+    Votes { first: ballot, second: ballot },
+    ballot.keys(),
+  )
+
+  tab = open_tab("/")
+  tab.store(:local, "names-we-both-like", saved)
+  tab.reload()
+  press(tab, "We’re both here")
+  expect enter(tab) == "Ada Eve Ida Ivy Kai Leo Max Zoe"
 }

@@ -24,6 +24,8 @@ pub fn matches(votes: Votes, revealed: [Key], favorite: Key?) -> List<Match> {
       and it.is_loved_by_both == (every person: Person { votes.by(person, it.key) == :love })
   }
 
+  claim every it in result { it.is_favorite == (favorite == it.key) }
+
   found = votes.shared().map(key => describe(key, votes, revealed, favorite))
   found.sorted_by(it => (not it.is_favorite, not it.is_new, not it.is_loved_by_both))
 }
@@ -42,11 +44,32 @@ fn describe(key: Key, votes: Votes, revealed: [Key], favorite: Key?) -> Match {
   }
 }
 
-// The top of the list, in reverse, since the back of a knockout's queue gets the byes.
-pub fn contenders(found: [Match]) -> List<Key> {
+// The names that get a place. They're in the list's order reversed, since the back of a knockout's
+// queue gets the byes.
+pub fn contenders(found: [Match], played: [Key]) -> List<Key> {
   claim result.size == min(found.size, 8)
+  claim every key: Key {
+    result.has(key) == given_places(found, played).any(it => it.key == key)
+  }
 
-  found[..min(found.size, max_contenders)].map(it => it.key).reversed()
+  chosen = given_places(found, played)
+  seeded = chosen.sorted_by(it => found.find(it) else panic("it was chosen from the list"))
+  prove every it in seeded { given_places(found, played).has(it) }
+  seeded.map(it => it.key).reversed()
+}
+
+fn given_places(found: [Match], played: [Key]) -> List<Match> {
+  claim result.size == min(found.size, 8)
+  claim every it in result { found.has(it) }
+  claim result.any(it => it.is_favorite) == found.any(it => it.is_favorite)
+  claim every waiting in found {
+    if not result.has(waiting) and not played.has(waiting.key) {
+      every it in result { it.is_favorite or not played.has(it.key) }
+    }
+  }
+
+  ranked = found.sorted_by(it => (not it.is_favorite, played.has(it.key), not it.is_loved_by_both))
+  ranked[..min(ranked.size, max_contenders)]
 }
 
 pub fn match_for(key: Str, found: [Match]) -> Match {

@@ -24,5 +24,5 @@ test "a match keeps both people's spellings" {
 test "only the top eight contend" {
   ballot = ballot_of(love: "Ada Eve Ida Ivy Kai Leo Max Mia Uma Zoe")
   found = matches(Votes { first: ballot, second: ballot }, ["Ada"], "Zoe")
-  expect contenders(found) == ["Mia", "Max", "Leo", "Kai", "Ivy", "Ida", "Eve", "Zoe"]
+  expect contenders(found, []) == ["Mia", "Max", "Leo", "Kai", "Ivy", "Ida", "Eve", "Zoe"]
 }

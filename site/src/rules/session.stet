@@ -43,6 +43,7 @@ pub type Session {
   stage: Stage,
   revealed: List<Key> = [],  // What was shared at the end of the round before.
   favorite: Key? = none,     // The winner of the last knockout that was finished.
+  played: List<Key> = [],    // Every name that has been in a knockout that was finished.
 }
   // No name in a hand is vetoed, and none would be if Undo put it back.
   claim if @stage is :turn(turn) {
@@ -82,6 +83,8 @@ pub type Session {
     @phase() == (old self).phase() or follows(@phase(), (old self).phase())
   }
   claim every method except [end_turn, next_round] { @phase() == (old self).phase() }
+  // A knockout counts only once the next round begins, since until then its picks can be undone.
+  claim every method except [next_round] { @played == old @played and @favorite == old @favorite }
   // A knockout comes only after the reveal.
   claim every method {
     if (old @stage) is :turn(_) { @stage is not :knockout(_) }
@@ -228,8 +231,19 @@ pub fn Session.end_turn(edit self, voter: Person, seed: Int) {
 }
 
 pub fn Session.start_knockout(edit self) {
+  // The last winner isn't left out, and no other name plays again while one has yet to play.
+  claim if (old @stage) is :together and @stage is :knockout(knockout) {
+    every left_out: Key {
+      if @votes.is_shared(left_out) and not knockout.entrants.has(left_out) {
+        @favorite != left_out
+          and (@played.has(left_out)
+            or every key in knockout.entrants { @favorite == key or not @played.has(key) })
+      }
+    }
+  }
+
   if @stage is not :together { return }
-  entrants = contenders(matches(@votes, @revealed, @favorite))
+  entrants = contenders(matches(@votes, @revealed, @favorite), @played)
   if entrants.size >= 2 { @stage = :knockout(Knockout(entrants)) }
 }
 
@@ -251,8 +265,20 @@ pub fn Session.next_round(edit self, seed: Int) {
     identical(self, old self)
   }
 
+  claim if (old @stage) is :knockout(knockout) and knockout.champion() is some(winner) {
+    @favorite == winner and every key: Key {
+      @played.has(key) == ((old @played).has(key) or knockout.entrants.has(key))
+    }
+  } else {
+    @favorite == old @favorite and @played == old @played
+  }
+
   if @stage is :turn(_) { return }
-  if @stage is :knockout(knockout) and knockout.champion() is some(key) { @favorite = key }
+  if @stage is :knockout(knockout) and knockout.champion() is some(winner) {
+    @favorite = winner
+    @played += knockout.entrants.filter(key => not @played.has(key))
+  }
+
   @revealed = @votes.shared()
   @round += 1
   @stage = new_turn(@votes, :first, @couple, seed)

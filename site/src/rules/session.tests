@@ -226,7 +226,7 @@ test "over any rounds, a knockout has the names that are due a place" (rounds: R
     }
 
     :together(shared, _) = session.scene() else panic("a round ends together")
-    if round.ending != :not_held {
+    if round.ending != :not_held and shared.size >= 2 {
       session.start_knockout()
 
       // The bracket is drawn from the shared list, whose top gets any byes.
@@ -235,9 +235,9 @@ test "over any rounds, a knockout has the names that are due a place" (rounds: R
         and knockout.entrants.reversed() == shared.map(it => it.key).filter(key => due.has(key))
 
       is_finished = round.ending != :left_before_the_final
-      for _ in 0..(if is_finished { 7 } else { 6 }) {
+      for _ in 0..(due.size - (if is_finished { 1 } else { 2 })) {
         :knockout(playing, _) = session.scene() else panic("the knockout has started")
-        (left, right) = playing.bout() else panic("eight names take seven bouts")
+        (left, right) = playing.bout() else panic("each name but the winner loses a bout")
         winner = if round.ending == :won_from_left { left } else { right }
         session.pick(winner)
         if is_finished { last_winner = winner }

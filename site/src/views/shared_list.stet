@@ -65,7 +65,8 @@ view WhatNext(shared_count: Int) {
   } else if shared_count > max_contenders {
     <small class="muted">
       "{max_contenders} of your {shared_count} names go in: "
-      "the last winner first, then new matches, then those you both love."
+      "the last winner, then names that have never played in a finished knockout, then the rest. "
+      "In each group, those you both love go first."
     </small>
   }
 }
