@@ -1,0 +1,55 @@
+// Lists as people write them in a message or a notes app.
+import test_tabs { BrowserTab, css }
+import ./app
+import ./playing { add_names, judge_all, pass_to_jo, resume }
+import ./rules/samples { ballot_of }
+
+with test_tabs
+
+fn notes_for(tab: BrowserTab, typed: Str) -> List<Text> {
+  tab.click("Add names")
+  tab.type("Names of your own", typed)
+  tab.texts(css(".alert"))
+}
+
+test "a list with “and” or “&” vetoes each of its names" {
+  // Jo would be dealt any of these that Sam still loved.
+  tab = resume(:first, "Ada", sam: ballot_of(love: "Otto Hugo Wren"))
+  typed = each("Otto, Hugo and Wren", "Otto, Hugo, AND Wren.", "Otto & Hugo & Wren")
+  add_names(tab, typed, "Add as veto")
+  expect tab.is_visible("Saved as “Veto”: Otto, Hugo, Wren")
+  tab.click("Cards")
+  pass_to_jo(tab)
+  expect judge_all(tab, _ => "No").filter(name => name is "Otto" | "Hugo" | "Wren") == []
+}
+
+test "a list's markers and shouted capitals are tidied away, and its names are left whole" {
+  (typed, saved) = each(
+    ("Andrea, Roland, Mary Jane", "Andrea, Roland, Mary Jane"),
+    (
+      "1. Otto\n12) Hugo\n• Wren\n* Iris\n- MARIGOLD\n-\n– mary-jane",
+      "Otto, Hugo, Wren, Iris, Marigold, Mary-Jane",
+    ),
+    ("ADA, AJ, T.J., DeShawn", "Ada, AJ, T.J., DeShawn"),
+  )
+
+  tab = resume(:first, "Leo")
+  expect notes_for(tab, typed) == []
+  tab.click("Add as love")
+  expect tab.is_visible("Saved as “Love”: {saved}")
+}
+
+test "Jo's card doesn't show how Sam typed the name" {
+  tab = resume(:first, "Ada")
+  add_names(tab, each("- MARIGOLD", "- Marigold", "MARIGOLD"), "Add as love")
+  tab.click("Cards")
+  pass_to_jo(tab)
+  expect judge_all(tab, _ => "No").has("Marigold")
+}
+
+test "a list with other digits is still refused whole" {
+  tab = resume(:first, "Ada")
+  expect notes_for(tab, each("Otto, R2D2", "1. Otto\n2. R2D2"))
+    == ["“R2D2” can’t be added. Use up to 24 letters, with no digits or symbols."]
+  expect tab.is_disabled("Add as love")
+}
