@@ -1,0 +1,48 @@
+// These tests write known names out as a list, in every everyday style, and read them back.
+import unicode
+import ./names { NameList, name_of, read_names }
+
+// Several of these have "and", a hyphen or full stops of their own.
+const known = [
+  "Otto", "Andrea", "Roland", "Sandy", "Mary Jane", "Roland Andre", "Mary-Jane", "Rock-And-Roll",
+  "Zoë", "Νίκος", "Марія", "美咲", "AJ", "T.J.", "DeShawn", "Maximiliana Wilhelminahs",
+]
+
+// These three would be tidied into another spelling, if they were typed in other capitals.
+const have_own_capitals = ["AJ", "T.J.", "DeShawn"]
+
+const markers = ["", "-", "- ", "– ", "* ", "•\t", "•\u{a0} ", "1.", "1. ", "12) ", "  300.  "]
+
+const separators = [
+  ",", "; ", "\n", "\r\n", "&", " & ", " and ", " AND ", ", and ", ",aNd,", "\nAnd\n",
+  "\u{a0}and\t", " and and ", "\n- and ", "\n•and ", " and.\n", "\n-\n", "\n7.\n",
+]
+
+type Known = Int where 0 <= it < known.size
+type Marker = Int where 0 <= it < markers.size
+type Separator = Int where 0 <= it < separators.size
+type Capitals = usual | lower | upper
+data Item { name: Known, marker: Marker, capitals: Capitals, has_stop: Bool, after: Separator }
+
+fn Item.typed(self) -> Text {
+  name = known[@name]
+  written = match if have_own_capitals.has(name) { Capitals.usual } else { @capitals } {
+    :usual => "{name}"
+    :lower => unicode.lower(name)
+    :upper => unicode.upper(name)
+  }
+
+  "{markers[@marker]}{written}{if @has_stop and not name.has('.') { "." } else { "" }}"
+}
+
+test "a list reads back as exactly its names, however it's written" (items: List<Item>) {
+  var typed = "", expected = NameList {}
+  for at, item in items {
+    typed.add(item.typed())
+    if at + 1 < items.size { typed.add(separators[item.after]) }
+    name = name_of(known[item.name])
+    if not expected.names.has(name) { expected.names.push(name) }
+  }
+
+  expect read_names(typed) == expected
+}
