@@ -53,3 +53,11 @@ test "a list with other digits is still refused whole" {
     == ["“R2D2” can’t be added. Use up to 24 letters, with no digits or symbols."]
   expect tab.is_disabled("Add as love")
 }
+
+test "spellings that are already saved stay as they are" {
+  tab = resume(:first, "Ada", sam: ballot_of(love: "MARIGOLD -Tycho."))
+  add_names(tab, "Otto", "Add as love")
+  tab.click("My votes")
+  tab.type("Vote on MARIGOLD", "Maybe")
+  expect tab.texts(css(".voted-name")) == ["Otto", "-Tycho.", "MARIGOLD"]
+}

@@ -122,9 +122,17 @@ test "capitals, accents, spaces and punctuation never make another name" (word: 
 }
 
 test "tidying changes only a name's capitals and spaces" (word: Word) {
-  [name] = read_names(" {as_typed(word)} ").names else panic("it's one name")
+  name = read_name(" {as_typed(word)} ") else panic("it's a name")
   expect unicode.nfd(unicode.lower(name.spelling))
     == as_typed(word).lower_ascii().replace("\u{a0}", " ").trim()
+}
+
+test "a list takes nothing more from a name than a lone final full stop" (word: Word) {
+  typed = as_typed(word)
+  if unicode.words(typed.lower_ascii()).any(it => it is "and" | "and.") { return }
+  has_lone_stop = word.find_where(it => it.gap == :period) == word.size - 1
+  [name] = read_names(" {typed} ").names else panic("it's one name")
+  expect name == read_name(if has_lone_stop { typed.replace(".", "") } else { typed })
 }
 
 // The consonants that English has only one way to write, each run of them once.

@@ -4,7 +4,7 @@ import ./names { NameList, name_of, read_names }
 
 // Several of these have "and", a hyphen or full stops of their own.
 const known = [
-  "Otto", "Andrea", "Roland", "Sandy", "Mary Jane", "Roland Andre", "Mary-Jane", "Rock-And-Roll",
+  "Otto", "Andrea", "Roland", "Sandy", "Mary Jane", "Roland Andre", "Anna-Lena", "Rock-And-Roll",
   "Zoë", "Νίκος", "Марія", "美咲", "AJ", "T.J.", "DeShawn", "Maximiliana Wilhelminahs",
 ]
 
@@ -45,4 +45,29 @@ test "a list reads back as exactly its names, however it's written" (items: List
   }
 
   expect read_names(typed) == expected
+}
+
+// The names, and then each entry that's refused.
+fn outcome(typed: Str) -> Text {
+  list = read_names(typed)
+  (list.names.map(name => name.spelling) + list.unreadable.map(text => "not {text}")).join("|")
+}
+
+test outcome {
+  "and & AND"                       => ""
+  "-, –, *, •, 3., 4), ."           => ""
+  "Otto and"                        => "Otto"
+  "And-Marie, D'and, Andé"          => "And-Marie|D'and|Andé"
+  "1. Otto., Hugo ."                => "Otto|Hugo"
+  "St. John, 2. St. Ives., Wren.."  => "St. John|St. Ives.|Wren.."
+  "1. 2. Otto, - * Hugo, --"        => "not 2. Otto|not * Hugo|not -"
+  "1 Otto, Hugo 2., 12, (1) Wren"   => "not 1 Otto|not Hugo 2|not 12|not (1) Wren"
+  "+ Otto, — Hugo, ) Iris, 1- Wren" => "not + Otto|not — Hugo|not ) Iris|not 1- Wren"
+  "Otto and/or Hugo"                => "not Otto and/or Hugo"
+}
+
+test "the length limit is on what remains of an entry" {
+  longest = "A{"b".repeat(23)}"
+  expect outcome("100.   {longest}. and Otto") == "{longest}|Otto"
+  expect outcome("1. {longest}b.") == "not {longest}b"
 }

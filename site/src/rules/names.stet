@@ -99,7 +99,19 @@ pub fn read_name(typed: Str) -> Name? {
   if not spelling.chars.any(unicode.is_letter) { return none }
   if not spelling.chars.all(c => is_written(c) or c is ' ' | '-' | '\'' | '’' | '.') { return none }
   if spelling.chars.any(is_disguised) or mixes_alphabets(spelling) { return none }
-  name_of(if spelling == unicode.lower(spelling) { capitalized(spelling) } else { spelling })
+  name_of(with_tidy_capitals(spelling))
+}
+
+// Mixed capitals stay as typed, and so do two initials.
+fn with_tidy_capitals(spelling: Str) -> Text {
+  lower = unicode.lower(spelling)
+  if spelling == lower { return capitalized(spelling) }
+  if spelling.chars.any(unicode.is_lower) or spelling.char_list().count(unicode.is_upper) < 3 {
+    return spelling
+  }
+
+  // Lowering a Turkish İ leaves its dot as a separate mark, which only a capital needs.
+  unicode.nfc(capitalized(lower).replace("i\u{307}", "i"))
 }
 
 // Unicode counts these as styled, but Armenian, Thai and Lao names are normally typed with them.
@@ -132,18 +144,18 @@ spec fn accounts_for(list: NameList, text: Str) -> Bool {
     or list.folds.any(it => unicode.lower(it.dropped.spelling) == unicode.lower(name.spelling))
 }
 
-spec fn spells(piece: Str, key: Str) -> Bool { read_name(unicode.trim(piece))?.key == key }
+spec fn spells(entry: Str, key: Str) -> Bool { read_name(entry)?.key == key }
 
-spec fn comes_first(name: Name, pieces: [Text]) -> Bool {
-  any at in 0..pieces.size {
-    read_name(unicode.trim(pieces[at])) == name
-      and every earlier in pieces[..at] { not spells(earlier, name.key) }
+spec fn comes_first(name: Name, entries: [Text]) -> Bool {
+  any at in 0..entries.size {
+    read_name(entries[at]) == name
+      and every earlier in entries[..at] { not spells(earlier, name.key) }
   }
 }
 
 // Whether a typed list has this name, in any spelling.
 pub spec fn mentions(typed: Str, key: Str) -> Bool {
-  any piece in split_list(typed) { spells(piece, key) }
+  any entry in entries_of(typed) { spells(entry, key) }
 }
 
 pub spec fn are_different(names: [Name]) -> Bool {
@@ -152,10 +164,10 @@ pub spec fn are_different(names: [Name]) -> Bool {
   }
 }
 
-// Reads names that have commas, semicolons or line breaks between them. Of two spellings, the first
-// is kept.
+// Reads names that have commas, semicolons, line breaks, "&" or "and" between them. Of two
+// spellings, the first is kept.
 pub fn read_names(typed: Str) -> NameList {
-  claim every piece in split_list(typed) { accounts_for(result, unicode.trim(piece)) }
+  claim every entry in entries_of(typed) { accounts_for(result, entry) }
   claim every fold in result.folds {
     result.names.has(fold.kept) and fold.kept.key == fold.dropped.key
   }
@@ -168,14 +180,13 @@ pub fn read_names(typed: Str) -> NameList {
   claim are_different(result.names)
   claim every text in result.unreadable { not text.is_empty() and read_name(text) is none }
 
-  claim every name in result.names { comes_first(name, split_list(typed)) }
+  claim every name in result.names { comes_first(name, entries_of(typed)) }
 
   var list = NameList {}
-  pieces = split_list(typed)
-  for at, piece in pieces {
-    invariant every done in pieces[..at] { accounts_for(list, unicode.trim(done)) }
+  entries = entries_of(typed)
+  for at, text in entries {
+    invariant every done in entries[..at] { accounts_for(list, done) }
 
-    text = unicode.trim(piece)
     match read_name(text) {
       some(name) => list.add(name)
       none => if not text.is_empty() { list.unreadable.push(text) }
@@ -185,9 +196,54 @@ pub fn read_names(typed: Str) -> NameList {
   list
 }
 
+fn entries_of(typed: Str) -> List<Text> {
+  claim every piece in split_list(typed) {
+    every words in split_at_and(piece) { result.has(bare(words.join(" "))) }
+  }
+
+  split_list(typed).flat_map(split_at_and).map(words => bare(words.join(" ")))
+}
+
+// An entry without its list marker, and then without a final full stop that's the only one left.
+fn bare(entry: Str) -> Text {
+  rest = without_marker(entry)
+  unicode.trim(if rest.count(".") == 1 { rest.trim_suffix(".") } else { rest })
+}
+
+fn without_marker(entry: Str) -> Str {
+  (digits, rest) = unicode.split_prefix_where(entry, unicode.is_digit)
+  sign = rest.first_chars(1)
+  is_marker = if digits.is_empty() { sign is "-" | "–" | "*" | "•" } else { sign is "." | ")" }
+  if is_marker { rest.trim_prefix(sign) } else { entry }
+}
+
+// It's a word of its own in "•and" or "and.", but not in "Rock-and-Roll".
+fn is_and(word: Str) -> Bool { bare(word).equals_no_case_ascii("and") }
+
+fn split_at_and(piece: Str) -> List<List<Text>> {
+  // The runs are all of the words, in order, cut at every "and" and nowhere else.
+  claim result.flat_map(run => run + ["and"]) == unicode.words(piece).map(as_and) + ["and"]
+  claim every run in result { not run.any(word => is_and(word)) }
+
+  var runs = List<List<Text>>(), run = List<Text>()
+  words = unicode.words(piece)
+  for at, word in words {
+    invariant runs.flat_map(done => done + ["and"]) + run == words[..at].map(as_and)
+
+    if is_and(word) { runs.push(replace(edit run, [])) } else { run.push(word) }
+  }
+
+  runs.push(run)
+  runs
+}
+
+spec fn as_and(word: Str) -> Text {
+  if is_and(word) { "and" } else { word }
+}
+
 // A pasted list may have any of Unicode's line breaks.
 spec fn as_comma(code: Int) -> Int {
-  if code is ';' | 0xa..=0xd | 0x85 | 0x2028 | 0x2029 { ',' } else { code }
+  if code is ';' | '&' | 0xa..=0xd | 0x85 | 0x2028 | 0x2029 { ',' } else { code }
 }
 
 fn split_list(typed: Str) -> List<Text> {
@@ -203,7 +259,7 @@ fn split_list(typed: Str) -> List<Text> {
         + utf8_chars(_rest).map(as_comma)
       == utf8_chars(typed).map(as_comma)
 
-    if c is ',' | ';' | '\n' | '\u{b}' | '\u{c}' | '\r' | '\u{85}' | '\u{2028}' | '\u{2029}' {
+    if c is ',' | ';' | '&' | '\n'..='\r' | '\u{85}' | '\u{2028}' | '\u{2029}' {
       pieces.push(replace(edit piece, ""))
     } else {
       piece.push_char(c)

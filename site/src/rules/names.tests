@@ -15,12 +15,35 @@ test "an unlisted spelling joins the starter name that it sounds like" {
   expect name_of("Marygold").key == "~marigold"
 }
 
-test "a typed name is tidied, and capitals that were typed are kept" {
+test "a typed name is tidied, and mixed capitals are kept" {
   expect read_name("  mary-jane ")?.spelling == "Mary-Jane"
   expect read_name("élodie   rose")?.spelling == "Élodie Rose"
   expect read_name("DeShawn")?.spelling == "DeShawn"
   expect read_name("NORA")?.key == "Nora"
   expect read_name("美咲")?.spelling == "美咲"
+}
+
+test with_tidy_capitals {
+  "ADA"       => "Ada"
+  "MARY-JANE" => "Mary-Jane"
+  "JO ANN"    => "Jo Ann"
+  "KAʻIULANI" => "Kaʻiulani"
+  "İDİL"      => "İdil"
+  "AJ"        => "AJ"
+  "T.J."      => "T.J."
+  "Mary JANE" => "Mary JANE"
+}
+
+test "in any alphabet, three capitals are tidied as lower case is, and stay the same name" {
+  set_time_limit(120s)
+  for code in 0..0x20000 {
+    c = Char.of(code) else continue
+    if not unicode.is_upper(c) { continue }
+    typed = "{c}{c}{c}"
+    name = read_name(typed) else continue
+    expect name.key == name_of(typed).key
+    expect name.spelling == if c == 'İ' { "İii" } else { read_name(unicode.lower(typed))?.spelling }
+  }
 }
 
 test "what can't be a name is refused" {
