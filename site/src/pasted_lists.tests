@@ -61,3 +61,10 @@ test "spellings that are already saved stay as they are" {
   tab.type("Vote on MARIGOLD", "Maybe")
   expect tab.texts(css(".voted-name")) == ["Otto", "-Tycho.", "MARIGOLD"]
 }
+
+test "a list that drops a starter's usual spelling gets one note, which says what's kept" {
+  tab = resume(:first, "Ada")
+  expect notes_for(tab, "Mariah, Maria")
+    == ["Maria counts as a spelling of Mariah. Mariah is kept, since it comes first."]
+  expect notes_for(tab, "Mariah") == ["Mariah counts as a spelling of Maria."]
+}
