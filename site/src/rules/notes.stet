@@ -1,4 +1,5 @@
 // What the page says about a typed list before it's added. Only the voter's own ballot goes in.
+import unicode
 import ./names { Fold, Name, NameList, find_starter }
 import ./votes { Ballot, Mark }
 
@@ -28,6 +29,17 @@ pub fn notes_on(list: NameList, ballot: Ballot) -> List<Note> {
       :joins_starter(name, usual) =>
         list.names.has(name) and find_starter(name.key)?.spellings[0] == usual
       :folded(fold) => list.folds.has(fold)
+    }
+  }
+
+  // No two notes read as opposites, with each spelling counting as the other.
+  claim every note in result {
+    if note is :joins_starter(name, usual) {
+      every other in result {
+        not (other is :folded(fold)
+          and fold.kept == name
+          and unicode.lower(fold.dropped.spelling) == unicode.lower(usual))
+      }
     }
   }
 
