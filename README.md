@@ -42,7 +42,7 @@ The proofs are in site/src/rules, and are for calls that return. The votes are p
 - **Play goes first person, second person, reveal, and then the next round.** It starts with the first person, no step skips a phase or goes back, and ending a turn or a round does move it on. A knockout comes only after the reveal. Starting over replaces the session, and is outside this proof, as is a save that's edited by hand.
 - **Apart from the last winner, no name that has played takes a knockout's place while a shared name that hasn't is left out.** The last winner has a place if it's still shared, and a name counts as having played exactly when it's been in a finished knockout. Only tested: the order within each group.
 - **Spellings fold by their letters and their sound.** Two spellings are one name if they're the same in lower case, or have the same letters, or have the same sound and neither is on the starter list. A name from outside that list never covers a spelling with another sound. Only tested: working out a spelling's letters and sound, and that each listed spelling leads to its starter name. Those tests try every listed spelling, every name that a set of syllables makes, and generated capitals, accents and punctuation.
-- **A typed list loses no name.** It's cut at every comma, semicolon, line break, "&" and word "and", and nowhere else. Each entry that isn't blank is kept, or folded into the first spelling of its name, or unreadable. Each fold, unreadable entry, vote to be replaced and other spelling of a starter name gets a note, though a name gets just one of the last two. If nothing is unreadable, adding the list gives the vote to every name in it and changes no other vote. Otherwise no vote changes. Only tested: which words count as "and", what's dropped as a list marker or a full stop, which text can be a name, how it's tidied, and how the notes are worded and drawn.
+- **A typed list loses no name.** It's cut at every comma, semicolon, line break, "&" and word "and", and nowhere else. Each entry that isn't blank is kept, or folded into the first spelling of its name, or unreadable. Each fold, unreadable entry, vote to be replaced and other spelling of a starter name gets a note, though a name gets just one of the last two. Where the starter's usual spelling is the one dropped, the fold's note stands in for the last, so no two read as opposites. If nothing is unreadable, adding the list gives the vote to every name in it and changes no other vote. Otherwise no vote changes. Only tested: which words count as "and", what's dropped as a list marker or a full stop, which text can be a name, how it's tidied, and how the notes are worded and drawn.
 - **No single save in Settings puts one person's votes under the name that the other had.** A save is refused only for that, for an empty name or for two names alike, so votes play no part in it. A refused save changes nothing, and an accepted one changes only the details on the form.
 - **Start over erases only after a question has been answered yes.** Only tested: that starting from the welcome screen never replaces a session that can be read.
 

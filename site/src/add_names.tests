@@ -198,12 +198,12 @@ test "a fold in a list is noted beside the warning that a vote will be replaced"
 test "every kind of note is drawn, and each goes when its cause does" {
   tab = resume(:first, "Iris", sam: ballot_of(no: "Hugo"))
   tab.click("Add names")
-  tab.type("Names of your own", "Sara, Sarah, Ada, hugo, R2D2")
+  tab.type("Names of your own", "Sara, Sarra, Ada, hugo, R2D2")
   expect tab.texts(css(".alert")) == [
     "“R2D2” can’t be added. Use up to 24 letters, with no digits or symbols.",
     "Sara counts as a spelling of Sarah.",
     "You said “No” to Hugo. Adding Hugo replaces that.",
-    "Sarah counts as a spelling of Sara. Sara is kept, since it comes first.",
+    "Sarra counts as a spelling of Sara. Sara is kept, since it comes first.",
   ]
 
   expect tab.count(css(".alert.danger")) == 1

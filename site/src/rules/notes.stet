@@ -18,6 +18,10 @@ pub fn notes_on(list: NameList, ballot: Ballot) -> List<Note> {
       result.has(:replaces(name, mark))
     } else if find_starter(name.key) is some(starter) and starter.spellings[0] != name.spelling {
       result.has(:joins_starter(name, starter.spellings[0]))
+        or any fold in list.folds {
+          fold.kept == name
+            and unicode.lower(fold.dropped.spelling) == unicode.lower(starter.spellings[0])
+        }
     }
   }
 
@@ -44,12 +48,16 @@ pub fn notes_on(list: NameList, ballot: Ballot) -> List<Note> {
   }
 
   list.unreadable.map(text => Note.unreadable(text))
-    + list.names.filter_map(name => note_on(name, ballot))
+    + list.names.filter_map(name => note_on(name, list.folds, ballot))
     + list.folds.map(fold => Note.folded(fold))
 }
 
-fn note_on(name: Name, ballot: Ballot) -> Note? {
+fn note_on(name: Name, folds: [Fold], ballot: Ballot) -> Note? {
   if ballot.get(name.key) is some(mark) { return :replaces(name, mark) }
   usual = (try find_starter(name.key)).name().spelling
-  if usual == name.spelling { none } else { :joins_starter(name, usual) }
+
+  // If the usual spelling is dropped, its own note already says that the two are one name.
+  is_dropped =
+    folds.any(it => it.kept == name and unicode.lower(it.dropped.spelling) == unicode.lower(usual))
+  if usual == name.spelling or is_dropped { none } else { :joins_starter(name, usual) }
 }
