@@ -45,3 +45,10 @@ test "a round with no match can still find common ground" {
   expect tab.texts(css("h1")) == ["No new matches this round"]
   expect tab.texts(css(".common-ground")) == ["You both lean toward names ending in -o."]
 }
+
+test "the copied list has both spellings where they differ" {
+  tab = open_reveal(ballot_of(love: "Kathryn Otto"), ballot_of(love: "Catherine Otto"))
+  press(tab, "Copy the shared list")
+  expect tab.copied() == "Kathryn Okafor (or spelled Catherine)\nOtto Okafor"
+  expect tab.is_visible("Copied 2 names.")
+}
