@@ -52,3 +52,17 @@ test "the copied list has both spellings where they differ" {
   expect tab.copied() == "Kathryn Okafor (or spelled Catherine)\nOtto Okafor"
   expect tab.is_visible("Copied 2 names.")
 }
+
+test "wherever it's copied from, a line has each person's spelling, and has it once" {
+  set_time_limit(120s)
+  spellings = each(["Sarah", "Sara"], ["Marigold", "Marygold"])
+  (sams, jos) = (spellings[each(0..2)], spellings[each(0..2)])
+  tab = open_reveal(ballot_of(love: "{sams} Otto"), ballot_of(love: "Otto", maybe: jos))
+  if each(false, true) {
+    for button in ["Start the knockout", "Keep Otto"] { press(tab, button) }
+  }
+
+  press(tab, "Copy the shared list")
+  expect tab.copied()
+    == "Otto Okafor\n{sams} Okafor{if jos == sams { "" } else { " (or spelled {jos})" }}"
+}
