@@ -57,7 +57,7 @@ The proofs are in site/src/rules, and are for calls that return. The votes are p
 - **A hand** has up to five names that the partner liked, two at random, and the rest chosen to suit both tastes, all shuffled. When fresh names run out, it's filled with more of the partner's likes, and then with starter names that they said no to.
 - **Cards show no meanings,** since an added name has none and would stand out as the partner's.
 - **A name that your partner has vetoed stays among your own votes,** and can even be added. Refusing or hiding it would show you their veto. It goes no further.
-- **A vote covers every spelling.** Spellings are folded by the starter list and by rules of English sound, which can be wrong. The page says when a typed name will be folded into a starter name, one of your own, or an earlier one in the same list. In a list, the first spelling is kept, and the same spelling twice is one name, whatever its capitals. If you chose different spellings, the reveal shows both.
+- **A vote covers every spelling.** Spellings are folded by the starter list and by rules of English sound, which can be wrong. The page says when a typed name will be folded into a starter name, one of your own, or an earlier one in the same list. In a list, the first spelling is kept, and the same spelling twice is one name, whatever its capitals. If you chose different spellings, the reveal and the copied list show both.
 - **A list can be typed or pasted as people write it.** "&", and "and" as a word of its own in any capitals, part names as a comma does. Rock-and-Roll is one name. One marker at the start of an entry is dropped (-, –, *, •, or digits and then "." or ")"), and then a final full stop if it's the only one left. What remains is skipped if it's blank, and can have 24 characters. A name in lower case is capitalized after each space or hyphen, and one with three or more capitals and no small letters is tidied in the same way, so O'BRIEN becomes O'brien. Mixed capitals, and spellings already saved, stay as they are.
 - **A name can't have an invisible character or a styled letter, or mix Latin, Greek and Cyrillic,** since it would look like a vetoed name without counting as it. The page asks for it to be retyped. A styled letter is one such as a ligature or a half-width kana, apart from five that Armenian, Thai and Lao are normally typed with. Other look-alikes still make a different name (question 1).
 - **If a save fails, play goes on,** under a warning that stays until a later save works. A reload before then loses what wasn't saved.

@@ -104,16 +104,21 @@ pub view ShortList(title: Str, shared: List<Match>) {
 }
 
 pub view CopyButton(couple: Couple, shared: List<Match>) {
-  <button class="ghost" on.click={copy_list(shared.map(it => couple.full_name(it.spelling)))}>
+  <button class="ghost" on.click={copy_list(shared.map(it => copied_line(it, couple)))}>
     <Icon name={icons.copy_icon}/>"Copy the shared list"
   </button>
 }
 
-action copy_list(full_names: List<Text>) {
+fn copied_line(found: Match, couple: Couple) -> Text {
+  name = couple.full_name(found.spelling)
+  if found.other_spelling is some(other) { "{name} (or spelled {other})" } else { name }
+}
+
+action copy_list(lines: List<Text>) {
   skip if running
 
-  if await Clipboard.write(full_names.join("\n")) {
-    toasts.show("Copied {full_names.size.with_noun("name", "names")}.", kind: :success)
+  if await Clipboard.write(lines.join("\n")) {
+    toasts.show("Copied {lines.size.with_noun("name", "names")}.", kind: :success)
   } else {
     toasts.show("This browser wouldn’t copy the list.", kind: :error)
   }
