@@ -13,18 +13,6 @@ stet prove
 stet release        # writes the site to site/dist
 ```
 
-## Questions for the owner
-
-The first three bear on the brief's own rules, and should be answered before a release.
-
-1. **Should more spellings count as one name?** Someone who has vetoed Catherine, Chloe, Phoebe, Ka'iulani or Max is still dealt Katharine, Cloe, Phœbe, Kaʻiulani with an ʻokina, or an all-Cyrillic Мах, if their partner adds it. Ellen and Elin, on the other hand, count as one name, so a like for each makes a match. Changing this needs a migration of saved votes, and a rule for when two of one person's votes become one.
-2. **Should Undo lift a veto that was given somewhere else?** Say maybe to Ada's card, veto Ada in Add names or My votes, and then undo back to that card. The veto is gone, and Ada is on top again. Undo could skip such a card, or ask first.
-3. **Should Settings refuse any name that the partner has ever had?** Three saves (Sam to X, Jo to Sam, X to Jo) put Sam's votes under Jo's name. Stopping that means saving earlier names.
-4. **Should every shared name get into a knockout in the end?** With ten names that are liked equally, the same two are left out in every round. The page could put names that haven't played first, or let the couple choose.
-5. **Should a copied list have both spellings?** The reveal shows "Kathryn, or spelled Catherine", but the copy has only the first person's.
-6. **Should a list that's typed but not added outlast a reload?** It's lost now. Keeping it means storing a draft for each person.
-7. **Should Start over also erase the copy of a save that couldn't be read?** That stays in the browser, where the page never shows it, and is the only way to recover those votes.
-
 ## The rules, and what's proved
 
 The proofs are in site/src/rules, and are for calls that return. The votes are private to session.stet. The page sees and plays a turn only through the curtain in privacy.stet, and the compiler refuses a call that goes around it, or a view that reads the storage. No claim can say what a view draws.
@@ -53,18 +41,25 @@ The proofs are in site/src/rules, and are for calls that return. The votes are p
 ## Where the brief is silent
 
 - **The curtain is on trust.** There's no password. It falls at each hand-over, on Hide, on a reload, and when the page is put away during a turn.
-- **Once play has begun, the order of turns is fixed.** Settings only corrects what each person is called, and they keep their votes and their place. A save that would give either person the name that the other has now is refused whole, with the reason. Capitals and surrounding spaces don't count, but accents do. The rule has a limit, since the page can't always tell a corrected name from another person: it doesn't stop two people from trading names over several saves, or by other names, such as Sam to Joanna and Jo to Samuel. To change who goes first, start over.
+- **Once play has begun, the order of turns is fixed.** Settings only corrects what each person is called, and they keep their votes and their place. A save that would give either person the name that the other has now is refused whole, with the reason. Capitals and surrounding spaces don't count, but accents do. To change who goes first, start over.
 - **A hand** has up to five names that the partner liked, two at random, and the rest chosen to suit both tastes, all shuffled. When fresh names run out, it's filled with more of the partner's likes, and then with starter names that they said no to.
 - **Cards show no meanings,** since an added name has none and would stand out as the partner's.
 - **A name that your partner has vetoed stays among your own votes,** and can even be added. Refusing or hiding it would show you their veto. It goes no further.
 - **A vote covers every spelling.** Spellings are folded by the starter list and by rules of English sound, which can be wrong. The page says when a typed name will be folded into a starter name, one of your own, or an earlier one in the same list. In a list, the first spelling is kept, and the same spelling twice is one name, whatever its capitals. If you chose different spellings, the reveal and the copied list show both.
 - **A list can be typed or pasted as people write it.** "&", and "and" as a word of its own in any capitals, part names as a comma does. Rock-and-Roll is one name. One marker at the start of an entry is dropped (-, –, *, •, or digits and then "." or ")"), and then a final full stop if it's the only one left. What remains is skipped if it's blank, and can have 24 characters. A name in lower case is capitalized after each space or hyphen, and one with three or more capitals and no small letters is tidied in the same way, so O'BRIEN becomes O'brien. Mixed capitals, and spellings already saved, stay as they are.
-- **A name can't have an invisible character or a styled letter, or mix Latin, Greek and Cyrillic,** since it would look like a vetoed name without counting as it. The page asks for it to be retyped. A styled letter is one such as a ligature or a half-width kana, apart from five that Armenian, Thai and Lao are normally typed with. Other look-alikes still make a different name (question 1).
+- **A name can't have an invisible character or a styled letter, or mix Latin, Greek and Cyrillic,** since it would look like a vetoed name without counting as it. The page asks for it to be retyped. A styled letter is one such as a ligature or a half-width kana, apart from five that Armenian, Thai and Lao are normally typed with. Other look-alikes still make a different name.
 - **If a save fails, play goes on,** under a warning that stays until a later save works. A reload before then loses what wasn't saved.
 - **In a tab that has missed another's save,** a press that would save only brings it up to date, with the curtain down. Start over still erases everything.
 - **In a turn that an earlier version saved, the cards already done can't be undone,** since that save doesn't say where their votes were given. My votes can still change them.
 - **A veto teaches nothing about taste,** since it's usually about a person.
 - **With more than eight shared names,** the knockout's places go to the last winner, then to names that have never played in a finished knockout, and then to the rest. In each group, names that you both love go first, and the shared list's order breaks ties. A knockout is finished if it has a winner when the next round begins. Those that an earlier version finished aren't counted, though their last winner keeps its place. The bracket is drawn in the shared list's order.
+
+## Limits
+
+- **The sound rules miss some spellings, and join a few that differ.** Someone who has vetoed Catherine, Chloe, Phoebe, Ka'iulani or Max is still dealt Katharine, Cloe, Phœbe, Kaʻiulani with an ʻokina, or an all-Cyrillic Мах, if their partner adds it. Ellen and Elin count as one name, so a like for each makes a match.
+- **Settings doesn't remember earlier names.** Three saves (Sam to X, Jo to Sam, X to Jo) put Sam's votes under Jo's name. Nor can it tell a corrected name from another person, as in Sam to Joanna and Jo to Samuel.
+- **A list that's typed but not yet added is lost on a reload.**
+- **Start over leaves the copy of a save that couldn't be read.** That stays in the browser, where the page never shows it, and is the only way to recover those votes.
 
 ## The code
 
