@@ -197,12 +197,17 @@ pub fn read_names(typed: Str) -> NameList {
 }
 
 fn entries_of(typed: Str) -> List<Text> {
-  claim every piece in split_list(typed) {
-    every words in split_at_and(piece) { result.has(bare(words.join(" "))) }
+  // Whatever is between two separators is an entry, and nothing else is.
+  claim every entry: Text {
+    result.has(entry) == any piece in split_list(typed) {
+      any words in split_at_and(piece) { entry == as_entry(words) }
+    }
   }
 
-  split_list(typed).flat_map(split_at_and).map(words => bare(words.join(" ")))
+  split_list(typed).flat_map(split_at_and).map(as_entry)
 }
+
+fn as_entry(words: [Text]) -> Text { bare(words.join(" ")) }
 
 // An entry without its list marker, and then without a final full stop that's the only one left.
 fn bare(entry: Str) -> Text {

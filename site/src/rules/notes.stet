@@ -17,11 +17,10 @@ pub fn notes_on(list: NameList, ballot: Ballot) -> List<Note> {
     if ballot.get(name.key) is some(mark) {
       result.has(:replaces(name, mark))
     } else if find_starter(name.key) is some(starter) and starter.spellings[0] != name.spelling {
-      result.has(:joins_starter(name, starter.spellings[0]))
-        or any fold in list.folds {
-          fold.kept == name
-            and unicode.lower(fold.dropped.spelling) == unicode.lower(starter.spellings[0])
-        }
+      result.has(:joins_starter(name, starter.spellings[0])) or any fold in list.folds {
+        fold.kept == name
+          and unicode.lower(fold.dropped.spelling) == unicode.lower(starter.spellings[0])
+      }
     }
   }
 
