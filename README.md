@@ -3,8 +3,8 @@
 A baby name chooser for two people and one screen. It's a web page with no server, and votes stay in the browser. It's written in Stet, whose pages are experimental, and has only been tried in Chromium.
 
 1. **Vote in private.** A turn is twelve names, each shown with the surname. Say love, maybe, no or veto, by button or by key (L, M, N, V, and U to undo), or swipe for love and no. In your turn you can also add names, change any of your votes, and see what the page has learned of your taste.
-2. **Reveal together.** After both turns, the names that you share are turned over, with the starter names' meanings.
-3. **Hold a knockout.** Up to eight shared names meet two by two. Stop at the winner, or play another round.
+2. **Reveal together.** After both turns, the names that you share are turned over, with the starter names' meanings. Each is for a girl, a boy or either, and you can change which.
+3. **Hold the knockouts.** There's one for girls' names and one for boys', and in each, up to eight shared names meet two by two. Stop at the winners, or play another round.
 
 ```sh
 stet run --watch    # serves the page
@@ -52,7 +52,17 @@ The proofs are in site/src/rules, and are for calls that return. The votes are p
 - **In a tab that has missed another's save,** a press that would save only brings it up to date, with the curtain down. Start over still erases everything.
 - **In a turn that an earlier version saved, the cards already done can't be undone,** since that save doesn't say where their votes were given. My votes can still change them.
 - **A veto teaches nothing about taste,** since it's usually about a person.
-- **With more than eight shared names,** the knockout's places go to the last winner, then to names that have never played in a finished knockout, and then to the rest. In each group, names that you both love go first, and the shared list's order breaks ties. A knockout is finished if it has a winner when the next round begins. Those that an earlier version finished aren't counted, though their last winner keeps its place. The bracket is drawn in the shared list's order.
+
+## A name for a girl and a name for a boy
+
+- **Each shared name is for a girl, a boy or either.** A starter name begins with the starter list's kind, and any other as either. It can be changed only at the reveal. A change covers every spelling, changes no vote, and lasts even if the name leaves the shared list and returns. Turns show no kinds or winners, and hands are dealt by the starter list's kinds.
+- **Each knockout draws on the shared names of its kind and those for either.** With fewer than two, a hint takes its button's place. They're played one at a time, in any order and as often as you like, and one name can win both.
+- **A knockout is finished if it has a winner when you leave it,** for the list or the next round. Otherwise it counts for nothing.
+- **Each knockout has its own eight places.** They go to its last winner, then to names that have never played in a finished one, and then to the rest. In each group, names that you both love go first, and the shared list's order breaks ties. The bracket is drawn in that order: its own last winner, new names, and then those you both love. The other knockout plays no part in any of this.
+- **A winner is shown and crowned only while it's shared and its kind fits.** If it qualifies again before another has won that knockout, it's the winner again.
+- **"Girls’ names" or "Boys’ names" in Settings hides the other knockout,** with its hint and its winner, in the copy too. Every shared name is still listed, and switching back loses nothing. A knockout that's under way can be played out.
+- **The lists and the copy are grouped under Girls, Boys and Either,** with winners first in each group. The copy begins with the winners' lines. On a winner's screen, both already count that winner.
+- **A save from when there was one knockout** keeps every vote. Its latest winner, even one still on its winner's screen, becomes the last winner of each knockout that its kind fits, and names that have played count as having played in both. If it was made in a knockout, it opens at the reveal.
 
 ## Limits
 
