@@ -75,3 +75,23 @@ pub fn add_names(tab: BrowserTab, names: Str, button: Str) {
   tab.type("Names of your own", names)
   tab.click(button)
 }
+
+pub fn play_out(tab: BrowserTab, winner: Str) {
+  while tab.texts(css(".bout .given")) is [left, right] {
+    press(tab, "Keep {if right == winner { right } else { left }}")
+  }
+}
+
+// Plays from Sam's curtain to the reveal. Both may say maybe to a name.
+pub fn play_round(tab: BrowserTab, maybe: Str? = none) {
+  for person in ["Sam", "Jo"] {
+    press(tab, "I’m {person}")
+    if maybe is some(name) { add_names(tab, name, "Add as maybe") }
+    for button in ["Cards", "End turn"] { press(tab, button) }
+  }
+
+  press(tab, "We’re both here")
+}
+
+// The headings and names of the list at the foot of the screen.
+pub fn listed(tab: BrowserTab) -> Text { tab.texts(css(".short-list h3, .short-list li")).join(" ") }

@@ -1,6 +1,8 @@
 import test_tabs { css }
 import ./app
-import ./playing { finish_round, judge_all, open_reveal, pass_to_jo, press, resume }
+import ./playing {
+  finish_round, judge_all, listed, open_reveal, pass_to_jo, play_round, press, resume,
+}
 import ./rules/samples { ballot_of }
 
 with test_tabs
@@ -33,7 +35,8 @@ test "a match is new only once, and the whole list can be copied" {
   finish_round(tab)
   expect tab.texts(css(".fresh .given")) == ["Wren"] and tab.texts(css(".short-list li")) == ["Ada"]
   press(tab, "Copy the shared list")
-  expect tab.copied() == "Wren Okafor\nAda Okafor" and tab.is_visible("Copied 2 names.")
+  expect tab.copied() == "Girls\nAda Okafor\n\nEither\nWren Okafor"
+  expect tab.is_visible("Copied 2 names.")
 }
 
 test "a round with no match can still find common ground" {
@@ -49,20 +52,31 @@ test "a round with no match can still find common ground" {
 test "the copied list has both spellings where they differ" {
   tab = open_reveal(ballot_of(love: "Kathryn Otto"), ballot_of(love: "Catherine Otto"))
   press(tab, "Copy the shared list")
-  expect tab.copied() == "Kathryn Okafor (or spelled Catherine)\nOtto Okafor"
+  expect tab.copied() == "Girls\nKathryn Okafor (or spelled Catherine)\n\nBoys\nOtto Okafor"
   expect tab.is_visible("Copied 2 names.")
 }
 
 test "wherever it's copied from, a line has each person's spelling, and has it once" {
   set_time_limit(120s)
-  spellings = each(["Sarah", "Sara"], ["Marigold", "Marygold"])
+  (spellings, heading) = each((["Sarah", "Sara"], ""), (["Marigold", "Marygold"], "\nEither\n"))
   (sams, jos) = (spellings[each(0..2)], spellings[each(0..2)])
-  tab = open_reveal(ballot_of(love: "{sams} Otto"), ballot_of(love: "Otto", maybe: jos))
+  tab = open_reveal(ballot_of(love: "{sams} Ada"), ballot_of(love: "Ada", maybe: jos))
   if each(false, true) {
-    for button in ["Start the knockout", "Keep Otto"] { press(tab, button) }
+    for button in ["Start the knockout", "Keep Ada"] { press(tab, button) }
   }
 
   press(tab, "Copy the shared list")
-  expect tab.copied()
-    == "Otto Okafor\n{sams} Okafor{if jos == sams { "" } else { " (or spelled {jos})" }}"
+  other = if jos == sams { "" } else { " (or spelled {jos})" }
+  expect tab.copied() == "Girls\nAda Okafor\n{heading}{sams} Okafor{other}"
+}
+
+test "earlier names are grouped by kind, with those that both love first in each group" {
+  tab = open_reveal(
+    ballot_of(love: "Wren Otto Ada Marigold Hugo Iris"),
+    ballot_of(love: "Marigold Iris", maybe: "Wren Otto Ada Hugo"),
+  )
+
+  press(tab, "Play round 2")
+  play_round(tab)
+  expect listed(tab) == "Girls Iris Ada Boys Otto Hugo Either Marigold Wren"
 }

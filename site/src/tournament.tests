@@ -1,7 +1,7 @@
 import json
 import test_tabs { BrowserTab, css, open_tab }
 import ./app
-import ./playing { add_names, finish_round, open_reveal, pass_to_jo, press }
+import ./playing { finish_round, listed, open_reveal, pass_to_jo, play_out, play_round, press }
 import ./rules/couple { Couple }
 import ./rules/samples { ballot_of }
 import ./rules/votes { Votes }
@@ -23,7 +23,7 @@ test "a knockout is played to a winner, and the bracket follows it" {
   expect tab.texts(css("h1")) == ["Ada Okafor"]
   expect tab.texts(css(".place")) == ["Ada", "Iris", "Hugo", "Hugo", "Ada"]
   expect tab.texts(css(".lost")) == ["Iris", "Hugo"]
-  expect tab.texts(css(".short-list li")) == ["Ada", "Hugo", "Iris"]
+  expect listed(tab) == "Girls Ada Iris Boys Hugo"
 }
 
 test "picks can be undone, all the way back to the list" {
@@ -35,7 +35,7 @@ test "picks can be undone, all the way back to the list" {
 }
 
 test "the coin says what it chose, and the winner wears the crown in the next round" {
-  tab = share("Ada Hugo")
+  tab = share("Ada Iris")
   press(tab, "Start the knockout")
   press(tab, "Can’t agree? Toss a coin")
   winner = tab.texts(css("h1 .given"))[0]
@@ -72,23 +72,6 @@ fn enter(tab: BrowserTab) -> Text {
   tab.texts(css(".place:not(.open)")).sorted().join(" ")
 }
 
-fn play_out(tab: BrowserTab, winner: Str) {
-  while tab.texts(css(".bout .given")) is [left, right] {
-    press(tab, "Keep {if right == winner { right } else { left }}")
-  }
-}
-
-// Plays from Sam's curtain to the reveal. Both may say maybe to a name.
-fn play_round(tab: BrowserTab, maybe: Str? = none) {
-  for person in ["Sam", "Jo"] {
-    press(tab, "I’m {person}")
-    if maybe is some(name) { add_names(tab, name, "Add as maybe") }
-    for button in ["Cards", "End turn"] { press(tab, button) }
-  }
-
-  press(tab, "We’re both here")
-}
-
 const ten_names = "Ada Eve Ida Ivy Kai Leo Max Mia Uma Zoe"
 
 test "the names that one knockout left out play in the next" {
@@ -99,7 +82,7 @@ test "the names that one knockout left out play in the next" {
   press(tab, "Play round 2")
   tab.reload()
   play_round(tab)
-  expect tab.texts(css(".short-list li")).join(" ") == "Mia Ada Eve Ida Ivy Kai Leo Max Uma Zoe"
+  expect listed(tab) == "Girls Mia Ada Eve Ida Ivy Uma Zoe Boys Leo Max Either Kai"
   expect enter(tab) == "Ada Eve Ida Ivy Kai Mia Uma Zoe"
 }
 

@@ -1,5 +1,5 @@
 // The shared list, as it's revealed after a round.
-import ./names { Key }
+import ./names { Key, Kind, find_starter }
 import ./votes { Person, Votes }
 
 pub const max_contenders = 8
@@ -8,6 +8,7 @@ pub data Match {
   key: Key,
   spelling: Text,
   other_spelling: Text?,  // The second person's, if they chose a different one.
+  kind: Kind,
   is_loved_by_both: Bool,
   is_new: Bool,
   is_favorite: Bool,
@@ -38,10 +39,26 @@ fn describe(key: Key, votes: Votes, revealed: [Key], favorite: Key?) -> Match {
     key,
     spelling: first.spelling,
     other_spelling: if second.spelling == first.spelling { none } else { second.spelling },
+    kind: find_starter(key)?.kind else :either,
     is_loved_by_both: first.vote == :love and second.vote == :love,
     is_new: not revealed.has(key),
     is_favorite: favorite == key,
   }
+}
+
+pub data Group { key kind: Kind, names: List<Match> }
+
+// Girls, boys and then either, each in the list's order.
+pub fn grouped(found: [Match]) -> List<Group> {
+  claim every it in found { result.any(group => group.names.has(it)) }
+  claim every group in result {
+    not group.names.is_empty()
+      and every it in group.names { found.has(it) and it.kind == group.kind }
+  }
+
+  Kind.all
+    .map(kind => Group { kind, names: found.filter(it => it.kind == kind) })
+    .filter(group => not group.names.is_empty())
 }
 
 // The names that get a place. They're in the list's order reversed, since the back of a knockout's

@@ -13,7 +13,11 @@ type StarterKey = Key where not it.starts_with("~")
 // A name in one of its spellings.
 pub data Name is Json { key: Key, spelling: Text }
 
-pub type Kind = girl | boy | either
+pub table Kind | heading: Str {
+  girl | "Girls"
+  boy | "Boys"
+  either | "Either"
+}
 
 // The usual spelling comes first.
 pub data Starter { kind: Kind, spellings: List<Text>, origin: Text, meaning: Text }

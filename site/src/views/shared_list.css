@@ -26,6 +26,7 @@ ul { display: flex; flex-wrap: wrap; justify-content: center; gap: 1rem; width: 
 .common-ground { max-width: 42rem; color: var(--foreground); font: italic 1.25rem var(--font-heading) }
 
 .short-list { display: grid; gap: 0.5rem; margin-top: 1rem }
-.short-list ul { gap: 0.5rem }
+.short-list h3 { margin-top: 0.75rem; font-family: var(--font-sans) }
+.short-list ul { gap: 0.5rem; margin: 0 }
 .short-list li { display: flex; align-items: center; gap: 0.4rem; padding: 0.4rem 1rem; border: 1px solid var(--border); border-radius: 2rem; background: var(--paper); font: 1.2rem var(--font-heading) }
 .short-list li > :global(svg) { color: var(--maybe); fill: var(--gold) }

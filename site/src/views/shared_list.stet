@@ -2,7 +2,7 @@
 import icons { Icon }
 import widgets/toasts
 import ../rules/couple { Couple }
-import ../rules/matches { Match, max_contenders }
+import ../rules/matches { Match, grouped, max_contenders }
 import ../rules/names { find_starter }
 import ../rules/traits { Trait, in_words }
 import ../state
@@ -84,29 +84,43 @@ pub view Details(found: Match) {
 pub view ShortList(title: Str, shared: List<Match>) {
   <section class="short-list">
     <h2>{title}</h2>
-    <ul>
-      for found in shared key found.key {
-        <li>
-          if found.is_favorite {
-            <Icon name={icons.crown} role="img" aria-label="Won the last knockout"/>
-          }
-          {found.spelling}
-          if found.other_spelling is some(other) { " or {other}" }
-          if found.is_loved_by_both {
-            <span class="loved">
-              <Icon name={icons.heart} role="img" aria-label="You both love it"/>
-            </span>
-          }
-        </li>
-      }
-    </ul>
+    for group in grouped(shared) {
+      <h3 class="eyebrow">{group.kind.heading}</h3>
+      <ul>
+        for found in group.names key found.key {
+          <li><ListedName found={found}/></li>
+        }
+      </ul>
+    }
   </section>
 }
 
+view ListedName(found: Match) {
+  if found.is_favorite {
+    <Icon name={icons.crown} role="img" aria-label="Won the last knockout"/>
+  }
+  {found.spelling}
+  if found.other_spelling is some(other) { " or {other}" }
+  if found.is_loved_by_both {
+    <span class="loved">
+      <Icon name={icons.heart} role="img" aria-label="You both love it"/>
+    </span>
+  }
+}
+
 pub view CopyButton(couple: Couple, shared: List<Match>) {
-  <button class="ghost" on.click={copy_list(shared.map(it => copied_line(it, couple)))}>
+  <button class="ghost" on.click={copy_list(copied_text(shared, couple), shared.size)}>
     <Icon name={icons.copy_icon}/>"Copy the shared list"
   </button>
+}
+
+fn copied_text(shared: [Match], couple: Couple) -> Text {
+  parts = grouped(shared).map(group => {
+    lines = group.names.map(it => copied_line(it, couple))
+    "{group.kind.heading}\n{lines.join("\n")}"
+  })
+
+  parts.join("\n\n")
 }
 
 fn copied_line(found: Match, couple: Couple) -> Text {
@@ -114,11 +128,11 @@ fn copied_line(found: Match, couple: Couple) -> Text {
   if found.other_spelling is some(other) { "{name} (or spelled {other})" } else { name }
 }
 
-action copy_list(lines: List<Text>) {
+action copy_list(text: Text, name_count: Int) {
   skip if running
 
-  if await Clipboard.write(lines.join("\n")) {
-    toasts.show("Copied {lines.size.with_noun("name", "names")}.", kind: :success)
+  if await Clipboard.write(text) {
+    toasts.show("Copied {name_count.with_noun("name", "names")}.", kind: :success)
   } else {
     toasts.show("This browser wouldn’t copy the list.", kind: :error)
   }
