@@ -21,6 +21,7 @@ claim never uses Session.judge except [Curtain.judge]
 claim never uses Session.vote except [Curtain.vote, Session.judge]
 claim never uses Session.undo_vote except [Curtain.undo_vote]
 claim never uses Session.end_turn except [Curtain.end_turn]
+claim never uses Session.set_kind except [Curtain.set_kind]
 claim never uses Session.start_knockout except [Curtain.start_knockout]
 claim never uses Session.next_round except [Curtain.next_round]
 claim never uses Curtain.lift except [TurnCurtain, RevealCurtain]

@@ -3,6 +3,7 @@ import json
 import test_tabs { BrowserTab, css, open_tab, wait }
 import ./rules/couple { Couple }
 import ./rules/names { name_of }
+import ./rules/samples { ballot_of }
 import ./rules/votes { Ballot, Person, Votes }
 
 // Clicks, and pauses as a person would.
@@ -95,3 +96,13 @@ pub fn play_round(tab: BrowserTab, maybe: Str? = none) {
 
 // The headings and names of the list at the foot of the screen.
 pub fn listed(tab: BrowserTab) -> Text { tab.texts(css(".short-list h3, .short-list li")).join(" ") }
+
+pub fn both_love(names: Str) -> BrowserTab {
+  open_reveal(ballot_of(love: names), ballot_of(love: names))
+}
+
+pub fn set_kind(tab: BrowserTab, name: Str, kind: Str) {
+  tab.click(css("[aria-label^='{name}: For']"))
+  tab.click(css("[role=option]", text: kind))
+  wait(500ms)
+}

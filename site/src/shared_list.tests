@@ -20,9 +20,9 @@ test "a round reveals just what both liked, and Jo never meets Sam's veto" {
   press(tab, "We’re both here")
   expect tab.texts(css("h1")) == ["2 new names you both like"]
   expect tab.texts(css(".fresh li:first-child .front > *"))
-    == ["Kathryn Okafor", "or spelled Catherine", "Greek · pure", "You both love it"]
+    == ["Kathryn Okafor", "or spelled Catherine", "Greek · pure", "You both love it", "For a girl"]
   expect tab.texts(css(".fresh li:last-child .front > *"))
-    == ["Hugo Okafor", "Germanic · mind and spirit"]
+    == ["Hugo Okafor", "Germanic · mind and spirit", "For a boy"]
 }
 
 test "a match is new only once, and the whole list can be copied" {

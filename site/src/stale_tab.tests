@@ -1,7 +1,7 @@
 // A tab that's frozen in the background can miss another tab's saves, and go on showing the past.
 import test_tabs { BrowserTab, css, open_tab }
 import ./app
-import ./playing { open_reveal, press, resume }
+import ./playing { open_reveal, press, resume, set_kind }
 import ./rules/samples { ballot_of }
 
 with test_tabs
@@ -45,6 +45,15 @@ test "an old reveal neither skips a later one nor gives its names away" {
   tab = open_reveal(ballot_of(love: "Ada Hugo"), ballot_of(love: "Ada Hugo"))
   save_unheard(tab, in_round_two(saved_in(tab)))
   press(tab, each("Start the knockout", "Play round 2"))
+  expect tab.texts(css("h1")) == ["The votes are in"]
+}
+
+test "an old reveal doesn't change a kind" {
+  tab = open_reveal(ballot_of(love: "Ada"), ballot_of(love: "Ada"))
+  newer = in_round_two(saved_in(tab))
+  save_unheard(tab, newer)
+  set_kind(tab, "Ada", "For either")
+  expect saved_in(tab) == newer
   expect tab.texts(css("h1")) == ["The votes are in"]
 }
 

@@ -3,7 +3,7 @@ import json { Json }
 import storage
 import ./rules/couple { Couple }
 import ./rules/privacy { Curtain }
-import ./rules/names { Name }
+import ./rules/names { Kind, Name }
 import ./rules/session { Phase, Scene, Session }
 import ./rules/votes { Person, Vote }
 
@@ -114,6 +114,12 @@ pub fn end_turn() {
   if accept_press() {
     change_if_uncovered((through, it) => through.end_turn(edit it, seed))
   }
+}
+
+// A choice from a menu always counts, but it mustn't be followed by a tap on what the menu covered.
+pub fn set_kind(key: Text, kind: Kind) {
+  settle()
+  change_if_uncovered((through, it) => through.set_kind(edit it, key, kind))
 }
 
 pub fn start_knockout() {

@@ -14,8 +14,15 @@ pub data Match {
   is_favorite: Bool,
 }
 
+// The kinds that the couple have chosen for themselves.
+pub type Kinds = Map<Key, Kind>
+
+pub fn kind_of(key: Str, chosen: Kinds) -> Kind {
+  chosen.get(key) else find_starter(key)?.kind else :either
+}
+
 // The reigning favorite comes first, then what's new, and then what both love.
-pub fn matches(votes: Votes, revealed: [Key], favorite: Key?) -> List<Match> {
+pub fn matches(votes: Votes, revealed: [Key], kinds: Kinds, favorite: Key?) -> List<Match> {
   claim every key: Key { result.any(it => it.key == key) == votes.is_shared(key) }
 
   // What's read out is what the two voted on, and nobody's maybe is called a love.
@@ -25,13 +32,14 @@ pub fn matches(votes: Votes, revealed: [Key], favorite: Key?) -> List<Match> {
       and it.is_loved_by_both == (every person: Person { votes.by(person, it.key) == :love })
   }
 
+  claim every it in result { it.kind == kind_of(it.key, kinds) }
   claim every it in result { it.is_favorite == (favorite == it.key) }
 
-  found = votes.shared().map(key => describe(key, votes, revealed, favorite))
+  found = votes.shared().map(key => describe(key, votes, revealed, kinds, favorite))
   found.sorted_by(it => (not it.is_favorite, not it.is_new, not it.is_loved_by_both))
 }
 
-fn describe(key: Key, votes: Votes, revealed: [Key], favorite: Key?) -> Match {
+fn describe(key: Key, votes: Votes, revealed: [Key], kinds: Kinds, favorite: Key?) -> Match {
   (some(first), some(second)) =
     (votes.first.get(key), votes.second.get(key)) else panic("both have voted on a shared name")
 
@@ -39,7 +47,7 @@ fn describe(key: Key, votes: Votes, revealed: [Key], favorite: Key?) -> Match {
     key,
     spelling: first.spelling,
     other_spelling: if second.spelling == first.spelling { none } else { second.spelling },
-    kind: find_starter(key)?.kind else :either,
+    kind: kind_of(key, kinds),
     is_loved_by_both: first.vote == :love and second.vote == :love,
     is_new: not revealed.has(key),
     is_favorite: favorite == key,

@@ -13,10 +13,10 @@ type StarterKey = Key where not it.starts_with("~")
 // A name in one of its spellings.
 pub data Name is Json { key: Key, spelling: Text }
 
-pub table Kind | heading: Str {
-  girl | "Girls"
-  boy | "Boys"
-  either | "Either"
+pub table Kind | heading: Str | label: Str {
+  girl | "Girls" | "For a girl"
+  boy | "Boys" | "For a boy"
+  either | "Either" | "For either"
 }
 
 // The usual spelling comes first.

@@ -1,5 +1,5 @@
 // The curtain stands between the session and the page. A turn is seen and played only through it.
-import ./names { Key, Name, mentions, read_names }
+import ./names { Key, Kind, Name, mentions, read_names }
 import ./session { Phase, Scene, Session }
 import ./votes { Mark, Person, Vote }
 
@@ -162,6 +162,13 @@ pub fn Curtain.end_turn(self, edit session: Session, seed: Int) {
   claim if session.phase() != (old session).phase() { @scene(session) is none }
 
   if @voter(session) is some(voter) { session.end_turn(voter, seed) }
+}
+
+pub fn Curtain.set_kind(self, edit session: Session, key: Key, kind: Kind) {
+  claim @lifted_for == Phase { round: session.round, voter: none }
+    or identical(session, old session)
+
+  if @is_up(session) { session.set_kind(key, kind) }
 }
 
 // A knockout is never covered, so it can start only from a reveal that's been uncovered.

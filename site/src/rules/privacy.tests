@@ -27,7 +27,7 @@ test "a curtain that was lifted for an earlier turn shows nothing, and does noth
   expect session == before and curtain.scene(session) is none
 }
 
-test "a reveal that's still covered can't be skipped, or shown by starting the knockout" {
+test "a reveal that's still covered can't be changed, skipped, or shown by starting the knockout" {
   var session = Session(Couple { first: "Sam", second: "Jo", surname: "", pool: :everything }, 1)
   var curtain = Curtain()
   for _ in Person.all {
@@ -37,6 +37,7 @@ test "a reveal that's still covered can't be skipped, or shown by starting the k
   }
 
   before = copy session
+  curtain.set_kind(edit session, "Ada", :boy)
   curtain.start_knockout(edit session)
   curtain.next_round(edit session, 1)
   expect session == before

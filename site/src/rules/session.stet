@@ -7,8 +7,8 @@ import unicode
 import ./couple { Couple }
 import ./deal { deal }
 import ./knockout { Knockout }
-import ./matches { Match, contenders, matches }
-import ./names { Key, Name }
+import ./matches { Kinds, Match, contenders, kind_of, matches }
+import ./names { Key, Kind, Name }
 import ./taste { Taste, common_ground }
 import ./traits { Trait }
 import ./votes { Ballot, Mark, Person, Vote, Votes }
@@ -44,6 +44,7 @@ pub type Session {
   revealed: List<Key> = [],  // What was shared at the end of the round before.
   favorite: Key? = none,     // The winner of the last knockout that was finished.
   played: List<Key> = [],    // Every name that has been in a knockout that was finished.
+  kinds: Kinds = Map(),
 }
   // No name in a hand is vetoed, and none would be if Undo put it back.
   claim if @stage is :turn(turn) {
@@ -85,6 +86,8 @@ pub type Session {
   claim every method except [end_turn, next_round] { @phase() == (old self).phase() }
   // A knockout counts only once the next round begins, since until then its picks can be undone.
   claim every method except [next_round] { @played == old @played and @favorite == old @favorite }
+  // A chosen kind lasts, whatever becomes of the name's votes.
+  claim every method except [set_kind] { identical(@kinds, old @kinds) }
   // A knockout comes only after the reveal.
   claim every method {
     if (old @stage) is :turn(_) { @stage is not :knockout(_) }
@@ -230,6 +233,20 @@ pub fn Session.end_turn(edit self, voter: Person, seed: Int) {
   @stage = if voter == :first { new_turn(@votes, :second, @couple, seed) } else { :together }
 }
 
+// Does nothing unless the name is on the reveal.
+pub fn Session.set_kind(edit self, key: Key, kind: Kind) {
+  claim identical(self, Session { ..old self, kinds: @kinds })
+  claim every name: Key {
+    kind_of(name, @kinds) == if name == key and @stage is :together and @votes.is_shared(key) {
+      kind
+    } else {
+      kind_of(name, old @kinds)
+    }
+  }
+
+  if @stage is :together and @votes.is_shared(key) { @kinds[key] = kind }
+}
+
 pub fn Session.start_knockout(edit self) {
   // The last winner isn't left out, and no other name plays again while one has yet to play.
   claim if (old @stage) is :together and @stage is :knockout(knockout) {
@@ -243,7 +260,7 @@ pub fn Session.start_knockout(edit self) {
   }
 
   if @stage is not :together { return }
-  entrants = contenders(matches(@votes, @revealed, @favorite), @played)
+  entrants = contenders(matches(@votes, @revealed, @kinds, @favorite), @played)
   if entrants.size >= 2 { @stage = :knockout(Knockout(entrants)) }
 }
 
@@ -311,10 +328,10 @@ pub fn Session.scene(self) -> Scene {
   match @stage {
     :turn(turn) => :turn(turn, @votes.ballot(turn.voter))
     :together => :together(
-      matches(@votes, @revealed, @favorite),
+      matches(@votes, @revealed, @kinds, @favorite),
       common_ground(Taste(@votes.first), Taste(@votes.second)),
     )
-    :knockout(knockout) => :knockout(knockout, matches(@votes, @revealed, @favorite))
+    :knockout(knockout) => :knockout(knockout, matches(@votes, @revealed, @kinds, @favorite))
   }
 }
 

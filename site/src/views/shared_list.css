@@ -23,10 +23,13 @@ ul { display: flex; flex-wrap: wrap; justify-content: center; gap: 1rem; width: 
 .detail { color: var(--muted-foreground); font-size: 0.875rem; font-weight: 400; line-height: 1.3; text-wrap: balance }
 .loved { display: inline-flex; align-items: center; gap: 0.3rem; color: var(--love); font-size: 0.85rem; font-weight: 600 }
 .loved :global(svg) { width: 0.9rem; fill: currentColor }
+.kind { margin-block: -0.35rem -0.6rem; color: var(--holder); font: italic 1.05rem var(--font-heading) }
 .common-ground { max-width: 42rem; color: var(--foreground); font: italic 1.25rem var(--font-heading) }
 
 .short-list { display: grid; gap: 0.5rem; margin-top: 1rem }
 .short-list h3 { margin-top: 0.75rem; font-family: var(--font-sans) }
 .short-list ul { gap: 0.5rem; margin: 0 }
-.short-list li { display: flex; align-items: center; gap: 0.4rem; padding: 0.4rem 1rem; border: 1px solid var(--border); border-radius: 2rem; background: var(--paper); font: 1.2rem var(--font-heading) }
-.short-list li > :global(svg) { color: var(--maybe); fill: var(--gold) }
+.short-list li { border: 1px solid var(--border); border-radius: 2rem; background: var(--paper); font: 1.2rem var(--font-heading) }
+.fixed { display: flex; align-items: center; gap: 0.4rem; padding: 0.4rem 1rem }
+.crown { display: inline-flex }
+.crown :global(svg) { color: var(--maybe); fill: var(--gold) }

@@ -6,6 +6,7 @@ import ../rules/matches { Match, grouped, max_contenders }
 import ../rules/names { find_starter }
 import ../rules/traits { Trait, in_words }
 import ../state
+import ./kind_menu { KindMenu }
 import ./name_card { FullName }
 
 pub view Reveal(couple: Couple, shared: List<Match>, common_ground: List<Trait>) {
@@ -33,6 +34,7 @@ pub view Reveal(couple: Couple, shared: List<Match>, common_ground: List<Trait>)
             <div class="paper front">
               <FullName given={found.spelling} surname={couple.surname}/>
               <Details found={found}/>
+              <div class="kind"><KindMenu found={found}>{found.kind.label}</KindMenu></div>
             </div>
           </li>
         }
@@ -43,7 +45,7 @@ pub view Reveal(couple: Couple, shared: List<Match>, common_ground: List<Trait>)
     }
     <WhatNext shared_count={shared.size}/>
     if not @earlier.is_empty() {
-      <ShortList title="Already on your list" shared={@earlier}/>
+      <ShortList title="Already on your list" shared={@earlier} can_change_kinds/>
     }
     if not shared.is_empty() { <CopyButton couple={couple} shared={shared}/> }
   </main>
@@ -81,14 +83,20 @@ pub view Details(found: Match) {
   }
 }
 
-pub view ShortList(title: Str, shared: List<Match>) {
+pub view ShortList(title: Str, shared: List<Match>, can_change_kinds: Bool = false) {
   <section class="short-list">
     <h2>{title}</h2>
     for group in grouped(shared) {
       <h3 class="eyebrow">{group.kind.heading}</h3>
       <ul>
         for found in group.names key found.key {
-          <li><ListedName found={found}/></li>
+          <li>
+            if can_change_kinds {
+              <KindMenu found={found}><ListedName found={found}/></KindMenu>
+            } else {
+              <span class="fixed"><ListedName found={found}/></span>
+            }
+          </li>
         }
       </ul>
     }
@@ -97,7 +105,7 @@ pub view ShortList(title: Str, shared: List<Match>) {
 
 view ListedName(found: Match) {
   if found.is_favorite {
-    <Icon name={icons.crown} role="img" aria-label="Won the last knockout"/>
+    <span class="crown"><Icon name={icons.crown} role="img" aria-label="Won the last knockout"/></span>
   }
   {found.spelling}
   if found.other_spelling is some(other) { " or {other}" }
