@@ -77,6 +77,7 @@ const ways_to_save = [
   "End turn/We’re both here/Start the knockout/Can’t agree? Toss a coin",
   "End turn/We’re both here/Start the knockout/Keep Ada",
   "End turn/We’re both here/Start the knockout/Keep Ada/Undo",
+  "End turn/We’re both here/Start the knockout/Keep Ada/Back to the list",
   "End turn/We’re both here/Start the knockout/Keep Ada/Play round 2",
 ]
 

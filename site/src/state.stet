@@ -133,6 +133,10 @@ pub fn pick(key: Text) -> Bool { accept_press() and change(it => it.pick(key)) i
 
 pub fn undo_pick() { change(it => it.undo_pick()) }
 
+pub fn leave_knockout() {
+  if accept_press() { change(it => it.leave_knockout()) }
+}
+
 pub fn next_round() {
   seed = new_seed()
   if accept_press() {

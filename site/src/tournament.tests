@@ -30,7 +30,9 @@ test "picks can be undone, all the way back to the list" {
   tab = share("Ada Hugo")
   for button in ["Start the knockout", "Keep Ada", "Undo", "Keep Hugo"] { press(tab, button) }
   expect tab.texts(css("h1")) == ["Hugo Okafor"]
-  for button in ["Undo", "Back to the list"] { press(tab, button) }
+  press(tab, "Undo")
+  expect tab.is_disabled("Undo")
+  press(tab, "Back to the list")
   expect tab.is_visible("2 new names you both like")
 }
 
@@ -86,7 +88,15 @@ test "the names that one knockout left out play in the next" {
   expect enter(tab) == "Ada Eve Ida Ivy Kai Mia Uma Zoe"
 }
 
-test "a knockout doesn't count if it has no winner when the next round begins" {
+test "a knockout that's left for the list with a winner counts at once" {
+  tab = open_reveal(ballot_of(love: ten_names), ballot_of(love: ten_names))
+  expect enter(tab) == "Ada Eve Ida Ivy Kai Leo Max Mia"
+  play_out(tab, "Mia")
+  press(tab, "Back to the list")
+  expect enter(tab) == "Ada Eve Ida Ivy Kai Mia Uma Zoe"
+}
+
+test "a knockout doesn't count if it has no winner when it's left" {
   tab = open_reveal(ballot_of(love: ten_names), ballot_of(love: ten_names))
   entrants = enter(tab)
   if each(true, false) {
@@ -96,8 +106,13 @@ test "a knockout doesn't count if it has no winner when the next round begins" {
     press(tab, "Undo")
   }
 
-  press(tab, "Skip to round 2")
-  play_round(tab)
+  if each(true, false) {
+    press(tab, "Back to the list")
+  } else {
+    press(tab, "Skip to round 2")
+    play_round(tab)
+  }
+
   expect enter(tab) == entrants
 }
 

@@ -84,8 +84,10 @@ pub type Session {
     @phase() == (old self).phase() or follows(@phase(), (old self).phase())
   }
   claim every method except [end_turn, next_round] { @phase() == (old self).phase() }
-  // A knockout counts only once the next round begins, since until then its picks can be undone.
-  claim every method except [next_round] { @played == old @played and @favorite == old @favorite }
+  // A knockout counts only once it's left, since until then its picks can be undone.
+  claim every method except [leave_knockout, next_round] {
+    @played == old @played and @favorite == old @favorite
+  }
   // A chosen kind lasts, whatever becomes of the name's votes.
   claim every method except [set_kind] { identical(@kinds, old @kinds) }
   // A knockout comes only after the reveal.
@@ -237,11 +239,12 @@ pub fn Session.end_turn(edit self, voter: Person, seed: Int) {
 pub fn Session.set_kind(edit self, key: Key, kind: Kind) {
   claim identical(self, Session { ..old self, kinds: @kinds })
   claim every name: Key {
-    kind_of(name, @kinds) == if name == key and @stage is :together and @votes.is_shared(key) {
-      kind
-    } else {
-      kind_of(name, old @kinds)
-    }
+    kind_of(name, @kinds)
+      == if name == key and @stage is :together and @votes.is_shared(key) {
+        kind
+      } else {
+        kind_of(name, old @kinds)
+      }
   }
 
   if @stage is :together and @votes.is_shared(key) { @kinds[key] = kind }
@@ -268,11 +271,19 @@ pub fn Session.pick(edit self, key: Str) {
   if edit @stage is :knockout(knockout) { knockout.pick(key) }
 }
 
-// Takes back the last pick. Before the first one, this returns to the shared list.
 pub fn Session.undo_pick(edit self) {
-  if edit @stage is :knockout(knockout) {
-    if knockout.winners.is_empty() { @stage = :together } else { knockout.undo() }
+  if edit @stage is :knockout(knockout) { knockout.undo() }
+}
+
+// Returns to the shared list. A knockout that has no winner counts for nothing.
+pub fn Session.leave_knockout(edit self) {
+  :knockout(knockout) = @stage else return
+  if knockout.champion() is some(winner) {
+    @favorite = winner
+    @played += knockout.entrants.filter(key => not @played.has(key))
   }
+
+  @stage = :together
 }
 
 pub fn Session.next_round(edit self, seed: Int) {
@@ -291,11 +302,7 @@ pub fn Session.next_round(edit self, seed: Int) {
   }
 
   if @stage is :turn(_) { return }
-  if @stage is :knockout(knockout) and knockout.champion() is some(winner) {
-    @favorite = winner
-    @played += knockout.entrants.filter(key => not @played.has(key))
-  }
-
+  @leave_knockout()
   @revealed = @votes.shared()
   @round += 1
   @stage = new_turn(@votes, :first, @couple, seed)

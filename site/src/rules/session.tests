@@ -84,6 +84,7 @@ test "any play agrees with a plain record of the votes, and survives saving" (st
         voter = :first
       }
       (:undo, none) => session.undo_pick()
+      (:judge(_), none) => session.leave_knockout()
       else => {
         session.start_knockout()
         if session.scene() is :knockout(knockout, _) and knockout.bout() is some((left, _)) {

@@ -25,7 +25,7 @@ pub view Tournament(couple: Couple, knockout: Knockout, shared: List<Match>) {
     }
   }
 
-  fn go_back() {
+  fn undo() {
     @coins_choice = none
     state.undo_pick()
   }
@@ -57,9 +57,11 @@ pub view Tournament(couple: Couple, knockout: Knockout, shared: List<Match>) {
     </p>
     <Bracket knockout={knockout} shared={shared}/>
     <div class="actions">
-      <button class="ghost" on.click={go_back()}>
-        <Icon name={icons.undo_2}/>
-        if @played == 0 { "Back to the list" } else { "Undo" }
+      <button class="ghost" disabled={@played == 0} on.click={undo()}>
+        <Icon name={icons.undo_2}/>"Undo"
+      </button>
+      <button class="ghost" on.click={state.leave_knockout()}>
+        <Icon name={icons.list}/>"Back to the list"
       </button>
       if not @is_over {
         <button class="ghost" on.click={state.next_round()}>
