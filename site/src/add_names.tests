@@ -16,7 +16,7 @@ test "added names turn up among the partner's cards, and can be shared" {
   seen = judge_all(tab, name => if name == "Marigold" { "Maybe" } else { "No" })
   expect seen.size == 12 and seen.has("Tycho")
   finish_round(tab)
-  expect tab.texts(css(".fresh .front > *")) == ["Marigold Okafor"]
+  expect tab.texts(css(".fresh .front > *")) == ["Marigold Okafor", "For either"]
 }
 
 test "a veto covers every spelling, and isn't replaced without a warning" {

@@ -58,8 +58,8 @@ view Stage(couple: Couple, scene: Scene?) {
     <PrivateTurn key={(state.round, voter)} couple={couple} voter={voter} scene={scene}/>
   } else if scene is some(:together(shared, traits)) {
     <Reveal couple={couple} shared={shared} common_ground={traits}/>
-  } else if scene is some(:knockout(knockout, shared)) {
-    <Tournament couple={couple} knockout={knockout} shared={shared}/>
+  } else if scene is some(:knockout(contest, knockout, shared)) {
+    <Tournament couple={couple} contest={contest} knockout={knockout} shared={shared}/>
   } else {
     <RevealCurtain couple={couple}/>
   }

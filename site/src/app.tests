@@ -71,13 +71,14 @@ test "starting over asks first, and then erases the votes" {
 
 test "every screen fits a small phone, even with long names" {
   set_time_limit(120s)
-  ballot =
-    ballot_of(love: "Maximiliana-Wilhelmina Christopher Muhammad Clementine Ada Max Wren Leo")
+  ballot = ballot_of(
+    love: "Maximiliana-Wilhelmina Christopher Muhammad Clementine Ada Max Wren Leo Hugo Otto"
+  )
   tab = resume(:second, "Annabellerosalindavictori", sam: ballot, jo: ballot)
   tab.resize(340, 640)
   for button in [
     "Add names", "My votes", "My taste", "Cards", "End turn", "We’re both here",
-    "Start the knockout",
+    "Girls’ knockout", "Back to the list", "Boys’ knockout",
   ] {
     press(tab, button)
     expect not tab.overflows_horizontally(css("main"))
@@ -87,7 +88,7 @@ test "every screen fits a small phone, even with long names" {
 test "the longest names that the form takes fit a small phone, from hand-over to winner" {
   set_time_limit(120s)
   (sam, jo) = ("W".repeat(24), "M".repeat(24))
-  tab = resume(:first, "Iris", sam: ballot_of(love: "Ada Hugo"), jo: ballot_of(love: "Ada Hugo"))
+  tab = resume(:first, "Iris", sam: ballot_of(love: "Ada Wren"), jo: ballot_of(love: "Ada Wren"))
   tab.resize(340, 640)
   tab.click("Settings")
   for (field, text) in [
@@ -100,7 +101,7 @@ test "the longest names that the form takes fit a small phone, from hand-over to
 
   buttons: List<Text> = [
     "Save", "Add names", "Cards", "No", "Pass to {jo}", "I’m {jo}", "End turn", "We’re both here",
-    "Start the knockout", "Keep Ada",
+    "Girls’ knockout", "Keep Ada",
   ]
 
   for button in buttons {
@@ -111,7 +112,7 @@ test "the longest names that the form takes fit a small phone, from hand-over to
 
 test "random use never breaks the page" {
   set_time_limit(120s)
-  ballot = ballot_of(love: "Ada Hugo Iris")
+  ballot = ballot_of(love: "Ada Hugo Iris Wren")
   tab = resume(:second, "Sarah Leo", sam: ballot, jo: ballot)
   if each(false, true) { finish_round(tab) }
   tab.run_random_steps(40)

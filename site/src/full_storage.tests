@@ -26,10 +26,10 @@ test "on every screen, there's a warning exactly when the latest change isn't st
   set_time_limit(120s)
   buttons = [
     "Love", "Undo", "End turn", "I’m Jo", "Veto", "End turn", "We’re both here",
-    "Start the knockout", "Keep Ada", "Play round 2",
+    "Girls’ knockout", "Keep Ada", "Play round 2",
   ]
 
-  tab = resume(:first, "Iris", sam: ballot_of(love: "Ada Hugo"), jo: ballot_of(love: "Ada Hugo"))
+  tab = resume(:first, "Iris", sam: ballot_of(love: "Ada Wren"), jo: ballot_of(love: "Ada Wren"))
   fills_at = each(0..buttons.size)
   var is_behind = false
   for at, button in buttons {

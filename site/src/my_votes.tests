@@ -57,11 +57,9 @@ test "changing a vote changes it for the name, whichever spelling it was cast on
 }
 
 test "a veto removes even the knockout's winner, and the partner can't add it back" {
-  tab = resume(:second, "", sam: ballot_of(love: "Ada Otto"), jo: ballot_of(love: "Ada Otto"))
+  tab = resume(:second, "", sam: ballot_of(love: "Leo Otto"), jo: ballot_of(love: "Leo Otto"))
   finish_round(tab)
-  for button in ["Start the knockout", "Keep Otto", "Play round 2", "I’m Sam"] {
-    press(tab, button)
-  }
+  for button in ["Boys’ knockout", "Keep Otto", "Play round 2", "I’m Sam"] { press(tab, button) }
 
   tab.click("My votes")
   tab.type("Vote on Otto", "Veto")
@@ -70,7 +68,7 @@ test "a veto removes even the knockout's winner, and the partner can't add it ba
   add_names(tab, "Oto", "Add as love")
   tab.click("Cards")
   finish_round(tab)
-  expect tab.texts(css(".short-list li")) == ["Ada"] and not tab.screen().contains("Ot")
+  expect tab.texts(css(".short-list li")) == ["Leo"] and not tab.screen().contains("Ot")
 }
 
 // Every screen of Jo's turn, with two cards judged, a name added, and both cards taken back.

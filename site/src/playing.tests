@@ -1,6 +1,7 @@
 // The steps that page tests share. Sam goes first, and Jo second.
 import json
 import test_tabs { BrowserTab, css, open_tab, wait }
+import ./rules/contest { Contest }
 import ./rules/couple { Couple }
 import ./rules/names { name_of }
 import ./rules/samples { ballot_of }
@@ -77,6 +78,12 @@ pub fn add_names(tab: BrowserTab, names: Str, button: Str) {
   tab.click(button)
 }
 
+// Starts a knockout, and returns its names in alphabetical order.
+pub fn enter(tab: BrowserTab, contest: Contest) -> Text {
+  press(tab, if contest == :girls { "Girls’ knockout" } else { "Boys’ knockout" })
+  tab.texts(css(".place:not(.open)")).sorted().join(" ")
+}
+
 pub fn play_out(tab: BrowserTab, winner: Str) {
   while tab.texts(css(".bout .given")) is [left, right] {
     press(tab, "Keep {if right == winner { right } else { left }}")
@@ -95,7 +102,9 @@ pub fn play_round(tab: BrowserTab, maybe: Str? = none) {
 }
 
 // The headings and names of the list at the foot of the screen.
-pub fn listed(tab: BrowserTab) -> Text { tab.texts(css(".short-list h3, .short-list li")).join(" ") }
+pub fn listed(tab: BrowserTab) -> Text {
+  tab.texts(css(".short-list h3, .short-list li")).join(" ")
+}
 
 pub fn both_love(names: Str) -> BrowserTab {
   open_reveal(ballot_of(love: names), ballot_of(love: names))

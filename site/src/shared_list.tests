@@ -62,7 +62,7 @@ test "wherever it's copied from, a line has each person's spelling, and has it o
   (sams, jos) = (spellings[each(0..2)], spellings[each(0..2)])
   tab = open_reveal(ballot_of(love: "{sams} Ada"), ballot_of(love: "Ada", maybe: jos))
   if each(false, true) {
-    for button in ["Start the knockout", "Keep Ada"] { press(tab, button) }
+    for button in ["Girls’ knockout", "Keep Ada"] { press(tab, button) }
   }
 
   press(tab, "Copy the shared list")

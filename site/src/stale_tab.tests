@@ -42,9 +42,9 @@ test "Sam's old turn doesn't vote for Jo, once they've started over in the other
 }
 
 test "an old reveal neither skips a later one nor gives its names away" {
-  tab = open_reveal(ballot_of(love: "Ada Hugo"), ballot_of(love: "Ada Hugo"))
+  tab = open_reveal(ballot_of(love: "Ada Wren"), ballot_of(love: "Ada Wren"))
   save_unheard(tab, in_round_two(saved_in(tab)))
-  press(tab, each("Start the knockout", "Play round 2"))
+  press(tab, each("Girls’ knockout", "Play round 2"))
   expect tab.texts(css("h1")) == ["The votes are in"]
 }
 
@@ -71,21 +71,21 @@ const ways_to_save = [
   "Add names/Add as veto",
   "Settings/Save",
   "End turn/We’re both here/Play round 2",
-  "End turn/We’re both here/Start the knockout",
-  "End turn/We’re both here/Start the knockout/Back to the list",
-  "End turn/We’re both here/Start the knockout/Skip to round 2",
-  "End turn/We’re both here/Start the knockout/Can’t agree? Toss a coin",
-  "End turn/We’re both here/Start the knockout/Keep Ada",
-  "End turn/We’re both here/Start the knockout/Keep Ada/Undo",
-  "End turn/We’re both here/Start the knockout/Keep Ada/Back to the list",
-  "End turn/We’re both here/Start the knockout/Keep Ada/Play round 2",
+  "End turn/We’re both here/Girls’ knockout",
+  "End turn/We’re both here/Girls’ knockout/Back to the list",
+  "End turn/We’re both here/Girls’ knockout/Skip to round 2",
+  "End turn/We’re both here/Girls’ knockout/Can’t agree? Toss a coin",
+  "End turn/We’re both here/Girls’ knockout/Keep Ada",
+  "End turn/We’re both here/Girls’ knockout/Keep Ada/Undo",
+  "End turn/We’re both here/Girls’ knockout/Keep Ada/Back to the list",
+  "End turn/We’re both here/Girls’ knockout/Keep Ada/Play round 2",
 ]
 
 test "no press changes a session that its tab wasn't showing, and the tab then catches up" {
   set_time_limit(120s)
   var buttons = ways_to_save[each(0..ways_to_save.size)].split('/').list()
   last = buttons.pop() else panic("each way has a button")
-  tab = resume(:second, "Iris", sam: ballot_of(love: "Ada Hugo"), jo: ballot_of(love: "Ada Hugo"))
+  tab = resume(:second, "Iris", sam: ballot_of(love: "Ada Wren"), jo: ballot_of(love: "Ada Wren"))
   for button in buttons { press(tab, button) }
   if tab.is_visible("Names of your own") { tab.type("Names of your own", "Tycho") }
 

@@ -1,13 +1,15 @@
 // The saved session, and who is looking at it.
 import json { Json }
 import storage
+import ./rules/contest { Contest }
 import ./rules/couple { Couple }
 import ./rules/privacy { Curtain }
 import ./rules/names { Kind, Name }
 import ./rules/session { Phase, Scene, Session }
 import ./rules/votes { Person, Vote }
 
-data Saved is Json { session: Session? = none }
+data Saved { session: Session? = none }
+Saved is Json { is_saved = true }
 
 live saved =
   storage.slot("names-we-both-like", Saved {}, shows_notice: false, on.outside_change: cover())
@@ -122,9 +124,9 @@ pub fn set_kind(key: Text, kind: Kind) {
   change_if_uncovered((through, it) => through.set_kind(edit it, key, kind))
 }
 
-pub fn start_knockout() {
+pub fn start_knockout(contest: Contest) {
   if accept_press() {
-    change_if_uncovered((through, it) => through.start_knockout(edit it))
+    change_if_uncovered((through, it) => through.start_knockout(edit it, contest))
   }
 }
 

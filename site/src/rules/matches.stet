@@ -1,4 +1,5 @@
 // The shared list, as it's revealed after a round.
+import ./contest { Contest, Winners }
 import ./names { Key, Kind, find_starter }
 import ./votes { Person, Votes }
 
@@ -11,8 +12,10 @@ pub data Match {
   kind: Kind,
   is_loved_by_both: Bool,
   is_new: Bool,
-  is_favorite: Bool,
+  crowns: List<Contest>,  // The knockouts that it's shown as the winner of.
 }
+
+pub fn Match.is_winner(self) -> Bool { not @crowns.is_empty() }
 
 // The kinds that the couple have chosen for themselves.
 pub type Kinds = Map<Key, Kind>
@@ -21,8 +24,8 @@ pub fn kind_of(key: Str, chosen: Kinds) -> Kind {
   chosen.get(key) else find_starter(key)?.kind else :either
 }
 
-// The reigning favorite comes first, then what's new, and then what both love.
-pub fn matches(votes: Votes, revealed: [Key], kinds: Kinds, favorite: Key?) -> List<Match> {
+// Winners come first, then what's new, and then what both love.
+pub fn matches(votes: Votes, revealed: [Key], kinds: Kinds, winners: Winners) -> List<Match> {
   claim every key: Key { result.any(it => it.key == key) == votes.is_shared(key) }
 
   // What's read out is what the two voted on, and nobody's maybe is called a love.
@@ -33,24 +36,29 @@ pub fn matches(votes: Votes, revealed: [Key], kinds: Kinds, favorite: Key?) -> L
   }
 
   claim every it in result { it.kind == kind_of(it.key, kinds) }
-  claim every it in result { it.is_favorite == (favorite == it.key) }
+  claim every it in result {
+    every contest: Contest {
+      it.crowns.has(contest) == (winners.of(contest) == it.key and contest.takes(it.kind))
+    }
+  }
 
-  found = votes.shared().map(key => describe(key, votes, revealed, kinds, favorite))
-  found.sorted_by(it => (not it.is_favorite, not it.is_new, not it.is_loved_by_both))
+  found = votes.shared().map(key => describe(key, votes, revealed, kinds, winners))
+  found.sorted_by(it => (not it.is_winner(), not it.is_new, not it.is_loved_by_both))
 }
 
-fn describe(key: Key, votes: Votes, revealed: [Key], kinds: Kinds, favorite: Key?) -> Match {
+fn describe(key: Key, votes: Votes, revealed: [Key], kinds: Kinds, winners: Winners) -> Match {
   (some(first), some(second)) =
     (votes.first.get(key), votes.second.get(key)) else panic("both have voted on a shared name")
 
+  kind = kind_of(key, kinds)
   Match {
     key,
     spelling: first.spelling,
     other_spelling: if second.spelling == first.spelling { none } else { second.spelling },
-    kind: kind_of(key, kinds),
+    kind,
     is_loved_by_both: first.vote == :love and second.vote == :love,
     is_new: not revealed.has(key),
-    is_favorite: favorite == key,
+    crowns: Contest.all.filter(contest => winners.of(contest) == key and contest.takes(kind)),
   }
 }
 
@@ -67,6 +75,10 @@ pub fn grouped(found: [Match]) -> List<Group> {
   Kind.all
     .map(kind => Group { kind, names: found.filter(it => it.kind == kind) })
     .filter(group => not group.names.is_empty())
+}
+
+pub fn fitting(found: [Match], contest: Contest) -> List<Match> {
+  found.filter(it => contest.takes(it.kind))
 }
 
 // The names that get a place. They're in the list's order reversed, since the back of a knockout's
@@ -86,14 +98,14 @@ pub fn contenders(found: [Match], played: [Key]) -> List<Key> {
 fn given_places(found: [Match], played: [Key]) -> List<Match> {
   claim result.size == min(found.size, 8)
   claim every it in result { found.has(it) }
-  claim result.any(it => it.is_favorite) == found.any(it => it.is_favorite)
+  claim result.any(it => it.is_winner()) == found.any(it => it.is_winner())
   claim every waiting in found {
     if not result.has(waiting) and not played.has(waiting.key) {
-      every it in result { it.is_favorite or not played.has(it.key) }
+      every it in result { it.is_winner() or not played.has(it.key) }
     }
   }
 
-  ranked = found.sorted_by(it => (not it.is_favorite, played.has(it.key), not it.is_loved_by_both))
+  ranked = found.sorted_by(it => (not it.is_winner(), played.has(it.key), not it.is_loved_by_both))
   ranked[..min(ranked.size, max_contenders)]
 }
 

@@ -6,7 +6,7 @@ test "the favorite leads, then the new names, and a name that both love goes bef
     second: ballot_of(love: "Hugo Leo", maybe: "Ada Iris Nora"),
   }
 
-  found = matches(votes, ["Ada", "Hugo", "Nora"], Map(), "Nora")
+  found = matches(votes, ["Ada", "Hugo", "Nora"], Map(), Winners { girls: "Nora" })
   expect found.map(it => it.key) == ["Nora", "Leo", "Iris", "Hugo", "Ada"]
 }
 
@@ -16,13 +16,13 @@ test "a match keeps both people's spellings" {
     second: ballot_of(love: "Catherine Sara"),
   }
 
-  [differing, agreed] = matches(votes, [], Map(), none) else panic("there are two matches")
+  [differing, agreed] = matches(votes, [], Map(), Winners {}) else panic("there are two matches")
   expect differing.spelling == "Kathryn" and differing.other_spelling == "Catherine"
   expect agreed.spelling == "Sara" and agreed.other_spelling is none
 }
 
 test "only the top eight contend" {
   ballot = ballot_of(love: "Ada Eve Ida Ivy Kai Leo Max Mia Uma Zoe")
-  found = matches(Votes { first: ballot, second: ballot }, ["Ada"], Map(), "Zoe")
+  found = matches(Votes { first: ballot, second: ballot }, ["Ada"], Map(), Winners { girls: "Zoe" })
   expect contenders(found, []) == ["Mia", "Max", "Leo", "Kai", "Ivy", "Ida", "Eve", "Zoe"]
 }

@@ -14,9 +14,9 @@ type StarterKey = Key where not it.starts_with("~")
 pub data Name is Json { key: Key, spelling: Text }
 
 pub table Kind | heading: Str | label: Str {
-  girl | "Girls" | "For a girl"
-  boy | "Boys" | "For a boy"
-  either | "Either" | "For either"
+  girl         | "Girls"      | "For a girl"
+  boy          | "Boys"       | "For a boy"
+  either       | "Either"     | "For either"
 }
 
 // The usual spelling comes first.

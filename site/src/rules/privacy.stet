@@ -1,4 +1,5 @@
 // The curtain stands between the session and the page. A turn is seen and played only through it.
+import ./contest { Contest }
 import ./names { Key, Kind, Name, mentions, read_names }
 import ./session { Phase, Scene, Session }
 import ./votes { Mark, Person, Vote }
@@ -45,7 +46,7 @@ pub fn Curtain.scene(self, session: Session) -> Scene? {
   claim (result is not none) == match session.scene() {
     :turn(turn, _) => @admits(turn.voter, session)
     :together(_, _) => @lifted_for == Phase { round: session.round, voter: none }
-    :knockout(_, _) => true
+    :knockout(_, _, _) => true
   }
 
   // Whoever lifted the curtain is shown no ballot but their own.
@@ -54,7 +55,7 @@ pub fn Curtain.scene(self, session: Session) -> Scene? {
   }
 
   scene = session.scene()
-  if @is_up(session) or scene is :knockout(_, _) { scene } else { none }
+  if @is_up(session) or scene is :knockout(_, _, _) { scene } else { none }
 }
 
 pub fn Curtain.judge(self, edit session: Session, name: Name, vote: Vote) {
@@ -172,16 +173,16 @@ pub fn Curtain.set_kind(self, edit session: Session, key: Key, kind: Kind) {
 }
 
 // A knockout is never covered, so it can start only from a reveal that's been uncovered.
-pub fn Curtain.start_knockout(self, edit session: Session) {
+pub fn Curtain.start_knockout(self, edit session: Session, contest: Contest) {
   claim @lifted_for == Phase { round: session.round, voter: none }
     or identical(session, old session)
 
-  if @is_up(session) { session.start_knockout() }
+  if @is_up(session) { session.start_knockout(contest) }
 }
 
 // A round ends from its uncovered reveal or its knockout, so no reveal is skipped unseen.
 pub fn Curtain.next_round(self, edit session: Session, seed: Int) {
-  claim if @scene(old session) is some(:together(_, _) | :knockout(_, _)) {
+  claim if @scene(old session) is some(:together(_, _) | :knockout(_, _, _)) {
     session.round == (old session).round + 1
   } else {
     identical(session, old session)

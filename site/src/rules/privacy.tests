@@ -32,20 +32,20 @@ test "a reveal that's still covered can't be changed, skipped, or shown by start
   var curtain = Curtain()
   for _ in Person.all {
     curtain.lift(session.phase())
-    _ = curtain.add_names(edit session, "Ada, Hugo", :love)
+    _ = curtain.add_names(edit session, "Ada, Iris", :love)
     curtain.end_turn(edit session, 1)
   }
 
   before = copy session
   curtain.set_kind(edit session, "Ada", :boy)
-  curtain.start_knockout(edit session)
+  curtain.start_knockout(edit session, :girls)
   curtain.next_round(edit session, 1)
   expect session == before
 
   curtain.lift(session.phase())
-  curtain.start_knockout(edit session)
+  curtain.start_knockout(edit session, :girls)
   curtain.lower()
-  expect curtain.scene(session) is some(:knockout(_, _))
+  expect curtain.scene(session) is some(:knockout(_, _, _))
   curtain.next_round(edit session, 1)
   expect session.round == 2
 }

@@ -1,14 +1,16 @@
-// The whole game: two private turns, a reveal and a knockout, round after round.
+// The whole game: two private turns, a reveal and its knockouts, round after round.
 //
 // The votes are private to this file. The page learns about them only through `scene`, by way of
 // the curtain in privacy.stet.
 import json { Json }
 import unicode
+import ./contest { Contest, History, Winners }
 import ./couple { Couple }
 import ./deal { deal }
 import ./knockout { Knockout }
-import ./matches { Kinds, Match, contenders, kind_of, matches }
+import ./matches { Kinds, Match, contenders, fitting, kind_of, matches }
 import ./names { Key, Kind, Name }
+import ./old_saves { SessionV1 }
 import ./taste { Taste, common_ground }
 import ./traits { Trait }
 import ./votes { Ballot, Mark, Person, Vote, Votes }
@@ -22,7 +24,7 @@ pub data Turn {
   undoable: List<Name> = [],
 }
 
-type Stage = turn(Turn) | together | knockout(Knockout)
+type Stage = turn(Turn) | together | knockout(Contest, Knockout)
 
 // How far play has got. There's no voter in the reveal or the knockout, which both people watch.
 pub data Phase { round: Int, voter: Person? }
@@ -42,17 +44,19 @@ pub type Session {
   votes: Votes,
   stage: Stage,
   revealed: List<Key> = [],  // What was shared at the end of the round before.
-  favorite: Key? = none,     // The winner of the last knockout that was finished.
-  played: List<Key> = [],    // Every name that has been in a knockout that was finished.
   kinds: Kinds = Map(),
+  girls: History = History {},
+  boys: History = History {},
 }
   // No name in a hand is vetoed, and none would be if Undo put it back.
   claim if @stage is :turn(turn) {
     (every name in turn.waiting { @votes.is_open(turn.voter, name.key) })
       and (every name in turn.undoable { @votes.by(turn.voter.partner(), name.key) != :veto })
   }
-  claim if @stage is :knockout(knockout) {
-    every key in knockout.entrants { @votes.is_shared(key) }
+  claim if @stage is :knockout(contest, knockout) {
+    every key in knockout.entrants {
+      @votes.is_shared(key) and contest.takes(kind_of(key, @kinds))
+    }
   }
   // Votes change only in their owner's turn, so nobody can lift the other's veto.
   claim every method {
@@ -86,16 +90,29 @@ pub type Session {
   claim every method except [end_turn, next_round] { @phase() == (old self).phase() }
   // A knockout counts only once it's left, since until then its picks can be undone.
   claim every method except [leave_knockout, next_round] {
-    @played == old @played and @favorite == old @favorite
+    @girls == old @girls and @boys == old @boys
   }
   // A chosen kind lasts, whatever becomes of the name's votes.
   claim every method except [set_kind] { identical(@kinds, old @kinds) }
   // A knockout comes only after the reveal.
   claim every method {
-    if (old @stage) is :turn(_) { @stage is not :knockout(_) }
+    if (old @stage) is :turn(_) { @stage is not :knockout(_, _) }
   }
 
-pub Session is Json
+pub Session is Json {
+  version = 2
+  fn upgrade(take old: SessionV1) -> Session {
+    Session {
+      couple: old.couple,
+      round: old.round,
+      votes: old.votes,
+      stage: if old.stage is :turn(turn) { :turn(turn) } else { :together },
+      revealed: old.revealed,
+      girls: old.history(:girls),
+      boys: old.history(:boys),
+    }
+  }
+}
 
 pub fn Session.new(take couple: Couple, seed: Int) -> Session {
   claim result.phase() == Phase { round: 1, voter: :first }
@@ -250,40 +267,64 @@ pub fn Session.set_kind(edit self, key: Key, kind: Kind) {
   if @stage is :together and @votes.is_shared(key) { @kinds[key] = kind }
 }
 
-pub fn Session.start_knockout(edit self) {
+fn Session.history(self, contest: Contest) -> read History {
+  if contest == :girls { @girls } else { @boys }
+}
+
+spec fn Session.qualifies(self, contest: Contest, key: Str) -> Bool {
+  @votes.is_shared(key) and not @votes.is_vetoed(key) and contest.takes(kind_of(key, @kinds))
+}
+
+// The bracket that a knockout would have now. The other's winner is just another name here.
+fn Session.entrants(self, contest: Contest) -> List<Key> {
+  history = @history(contest)
+  found = matches(@votes, @revealed, @kinds, Winners.only(contest, history.winner))
+  contenders(fitting(found, contest), history.played)
+}
+
+pub fn Session.start_knockout(edit self, contest: Contest) {
+  spec history = (old self).history(contest)
+
   // The last winner isn't left out, and no other name plays again while one has yet to play.
-  claim if (old @stage) is :together and @stage is :knockout(knockout) {
-    every left_out: Key {
-      if @votes.is_shared(left_out) and not knockout.entrants.has(left_out) {
-        @favorite != left_out
-          and (@played.has(left_out)
-            or every key in knockout.entrants { @favorite == key or not @played.has(key) })
+  claim if (old @stage) is :together and @stage is :knockout(started, knockout) {
+    started == contest and every left_out: Key {
+      if @qualifies(contest, left_out) and not knockout.entrants.has(left_out) {
+        history.winner != left_out
+          and (history.played.has(left_out) or every key in knockout.entrants {
+            history.winner == key or not history.played.has(key)
+          })
       }
     }
   }
 
   if @stage is not :together { return }
-  entrants = contenders(matches(@votes, @revealed, @kinds, @favorite), @played)
-  if entrants.size >= 2 { @stage = :knockout(Knockout(entrants)) }
+  entrants = @entrants(contest)
+  if entrants.size >= 2 { @stage = :knockout(contest, Knockout(entrants)) }
 }
 
 pub fn Session.pick(edit self, key: Str) {
-  if edit @stage is :knockout(knockout) { knockout.pick(key) }
+  if edit @stage is :knockout(_, knockout) { knockout.pick(key) }
 }
 
 pub fn Session.undo_pick(edit self) {
-  if edit @stage is :knockout(knockout) { knockout.undo() }
+  if edit @stage is :knockout(_, knockout) { knockout.undo() }
 }
 
-// Returns to the shared list. A knockout that has no winner counts for nothing.
+// Returns to the shared list.
 pub fn Session.leave_knockout(edit self) {
-  :knockout(knockout) = @stage else return
-  if knockout.champion() is some(winner) {
-    @favorite = winner
-    @played += knockout.entrants.filter(key => not @played.has(key))
-  }
+  claim every contest: Contest { @history(contest) == (old self).history_if_left(contest) }
 
+  if @stage is not :knockout(_, _) { return }
+  @girls = @history_if_left(:girls)
+  @boys = @history_if_left(:boys)
   @stage = :together
+}
+
+fn Session.history_if_left(self, contest: Contest) -> History {
+  match @stage {
+    :knockout(playing, knockout) if playing == contest => @history(contest).after(knockout)
+    else => @history(contest)
+  }
 }
 
 pub fn Session.next_round(edit self, seed: Int) {
@@ -293,13 +334,7 @@ pub fn Session.next_round(edit self, seed: Int) {
     identical(self, old self)
   }
 
-  claim if (old @stage) is :knockout(knockout) and knockout.champion() is some(winner) {
-    @favorite == winner and every key: Key {
-      @played.has(key) == ((old @played).has(key) or knockout.entrants.has(key))
-    }
-  } else {
-    @favorite == old @favorite and @played == old @played
-  }
+  claim every contest: Contest { @history(contest) == (old self).history_if_left(contest) }
 
   if @stage is :turn(_) { return }
   @leave_knockout()
@@ -308,18 +343,25 @@ pub fn Session.next_round(edit self, seed: Int) {
   @stage = new_turn(@votes, :first, @couple, seed)
 }
 
+// On a winner's screen, this is already as it will be back at the reveal.
+fn Session.shared(self) -> List<Match> {
+  matches(@votes, @revealed, @kinds, Winners { girls: @winner(:girls), boys: @winner(:boys) })
+}
+
+fn Session.winner(self, contest: Contest) -> Key? { @history_if_left(contest).winner }
+
 // All that the page may show now. In a turn, the ballot is the voter's own.
 pub type Scene =
   | turn(Turn, Ballot)
   | together(shared: List<Match>, common_ground: List<Trait>)
-  | knockout(Knockout, List<Match>)
+  | knockout(Contest, Knockout, List<Match>)
 
 pub fn Session.scene(self) -> Scene {
   // A turn shows its voter's ballot, and nothing is revealed until both turns are over.
   claim match result {
     :turn(turn, ballot) => @phase().voter == turn.voter and identical(ballot, @ballot(turn.voter))
     :together(_, _) => @stage is :together
-    :knockout(_, _) => @stage is :knockout(_)
+    :knockout(_, _, _) => @stage is :knockout(_, _)
   }
 
   // Nothing that's offered has been vetoed, and only names that both like are shown as shared.
@@ -328,17 +370,14 @@ pub fn Session.scene(self) -> Scene {
     :together(found, _) => every key: Key {
       found.any(it => it.key == key) == @votes.is_shared(key)
     }
-    :knockout(knockout, found) => (every it in found { @votes.is_shared(it.key) })
-      and (every key in knockout.entrants { @votes.is_shared(key) and not @votes.is_vetoed(key) })
+    :knockout(contest, knockout, found) => (every it in found { @votes.is_shared(it.key) })
+      and (every key in knockout.entrants { @qualifies(contest, key) })
   }
 
   match @stage {
     :turn(turn) => :turn(turn, @votes.ballot(turn.voter))
-    :together => :together(
-      matches(@votes, @revealed, @kinds, @favorite),
-      common_ground(Taste(@votes.first), Taste(@votes.second)),
-    )
-    :knockout(knockout) => :knockout(knockout, matches(@votes, @revealed, @kinds, @favorite))
+    :together => :together(@shared(), common_ground(Taste(@votes.first), Taste(@votes.second)))
+    :knockout(contest, knockout) => :knockout(contest, knockout, @shared())
   }
 }
 

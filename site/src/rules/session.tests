@@ -38,7 +38,7 @@ test "nobody can act out of turn" {
   var session = start()
   session.vote(:second, name_of("Ada"), :love)
   session.end_turn(:second, 1)
-  session.start_knockout()
+  session.start_knockout(:girls)
   session.next_round(2)
   expect session == start()
 }
@@ -86,8 +86,8 @@ test "any play agrees with a plain record of the votes, and survives saving" (st
       (:undo, none) => session.undo_pick()
       (:judge(_), none) => session.leave_knockout()
       else => {
-        session.start_knockout()
-        if session.scene() is :knockout(knockout, _) and knockout.bout() is some((left, _)) {
+        session.start_knockout(:girls)
+        if session.scene() is :knockout(_, knockout, _) and knockout.bout() is some((left, _)) {
           session.pick(left)
         }
       }
@@ -111,7 +111,7 @@ fn expect_agreement(scene: Scene, voter: Person?, record: Map<(Person, Key), Vot
         expect not record.any((it, vote) => it.1 == name.key and (vote == :veto or it.0 == voter))
       }
     }
-    :together(found, _) | :knockout(_, found) => {
+    :together(found, _) | :knockout(_, _, found) => {
       liked = record.keys().filter(it => record.get(it) is some(:love | :maybe)).map(it => it.1)
       twice = Set.of(liked.filter(key => liked.count(other => other == key) == 2))
       expect voter is none and found.size == twice.size and found.all(it => twice.has(it.key))
@@ -122,13 +122,13 @@ fn expect_agreement(scene: Scene, voter: Person?, record: Map<(Person, Key), Vot
 test "a save isn't read if it has a vetoed name in a hand or a knockout" {
   stage = each(
     `{"turn": {"voter": "first", "waiting": [{"key": "Iris", "spelling": "Iris"}]}}`,
-    `{"knockout": {"entrants": ["Ada", "Hugo"], "winners": []}}`,
+    `{"knockout": ["boys", {"entrants": ["Wren", "Hugo"], "winners": []}]}`,
   )
 
   has_vetoes = each(false, true)
   votes = Votes {
-    first: ballot_of(love: "Ada Hugo"),
-    second: ballot_of(love: "Ada Hugo", veto: if has_vetoes { "Hugo Iris" } else { "" }),
+    first: ballot_of(love: "Wren Hugo"),
+    second: ballot_of(love: "Wren Hugo", veto: if has_vetoes { "Hugo Iris" } else { "" }),
   }
 
   saved = `{"couple": `
@@ -189,7 +189,7 @@ test "Undo takes back the latest card whose own vote still stands, and nothing e
 }
 
 const field = [
-  "Ada", "Eve", "Hugo", "Ida", "Ivy", "Kai", "Leo", "Max", "Mia", "Otto", "Uma", "Wren", "Zoe",
+  "Ada", "Eve", "Hazel", "Ida", "Ivy", "Kai", "Lily", "Maya", "Mia", "Nora", "Uma", "Wren", "Zoe",
 ]
 
 type InField = Int where 0 <= it < field.size
@@ -228,16 +228,16 @@ test "over any rounds, a knockout has the names that are due a place" (rounds: R
 
     :together(shared, _) = session.scene() else panic("a round ends together")
     if round.ending != :not_held and shared.size >= 2 {
-      session.start_knockout()
+      session.start_knockout(:girls)
 
       // The bracket is drawn from the shared list, whose top gets any byes.
       due = due_a_place(shared, last_winner, have_played)
-      expect session.scene() is :knockout(knockout, _)
+      expect session.scene() is :knockout(_, knockout, _)
         and knockout.entrants.reversed() == shared.map(it => it.key).filter(key => due.has(key))
 
       is_finished = round.ending != :left_before_the_final
       for _ in 0..(due.size - (if is_finished { 1 } else { 2 })) {
-        :knockout(playing, _) = session.scene() else panic("the knockout has started")
+        :knockout(_, playing, _) = session.scene() else panic("the knockout has started")
         (left, right) = playing.bout() else panic("each name but the winner loses a bout")
         winner = if round.ending == :won_from_left { left } else { right }
         session.pick(winner)

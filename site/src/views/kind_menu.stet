@@ -23,7 +23,9 @@ pub view KindMenu(found: Match, children: view()) {
         <Icon name={icons.chevron_down}/>
       }
       for kind in Kind.all {
-        <menus.Option selected={kind == found.kind} on.click={choose(kind)}>{kind.label}</menus.Option>
+        <menus.Option selected={kind == found.kind} on.click={choose(kind)}>
+          {kind.label}
+        </menus.Option>
       }
     </menus.Select>
   </div>

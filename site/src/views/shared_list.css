@@ -26,6 +26,10 @@ ul { display: flex; flex-wrap: wrap; justify-content: center; gap: 1rem; width: 
 .kind { margin-block: -0.35rem -0.6rem; color: var(--holder); font: italic 1.05rem var(--font-heading) }
 .common-ground { max-width: 42rem; color: var(--foreground); font: italic 1.25rem var(--font-heading) }
 
+.contests { display: flex; flex-wrap: wrap; justify-content: center; gap: 0.75rem }
+.contests > div { display: grid; align-content: start; gap: 0.25rem; width: 16rem }
+.hint { padding: 0.45rem 0.75rem; border: 1.5px dashed var(--border); border-radius: 2rem; text-wrap: balance }
+
 .short-list { display: grid; gap: 0.5rem; margin-top: 1rem }
 .short-list h3 { margin-top: 0.75rem; font-family: var(--font-sans) }
 .short-list ul { gap: 0.5rem; margin: 0 }

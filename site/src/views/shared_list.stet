@@ -1,8 +1,9 @@
 // The reveal at the end of a round.
 import icons { Icon }
 import widgets/toasts
+import ../rules/contest { Contest }
 import ../rules/couple { Couple }
-import ../rules/matches { Match, grouped, max_contenders }
+import ../rules/matches { Match, fitting, grouped, max_contenders }
 import ../rules/names { find_starter }
 import ../rules/traits { Trait, in_words }
 import ../state
@@ -43,7 +44,7 @@ pub view Reveal(couple: Couple, shared: List<Match>, common_ground: List<Trait>)
     if not common_ground.is_empty() {
       <p class="lede common-ground">"You both lean toward {in_words(common_ground)}."</p>
     }
-    <WhatNext shared_count={shared.size}/>
+    <WhatNext shared={shared}/>
     if not @earlier.is_empty() {
       <ShortList title="Already on your list" shared={@earlier} can_change_kinds/>
     }
@@ -51,25 +52,37 @@ pub view Reveal(couple: Couple, shared: List<Match>, common_ground: List<Trait>)
   </main>
 }
 
-view WhatNext(shared_count: Int) {
-  <div class="actions">
-    if shared_count >= 2 {
-      <button class="primary large" on.click={state.start_knockout()}>
-        <Icon name={icons.trophy}/>"Start the knockout"
-      </button>
+view WhatNext(shared: List<Match>) {
+  live counts = Contest.all.map(contest => (contest, fitting(shared, contest).size))
+
+  <div class="contests">
+    for (contest, count) in @counts key contest {
+      <div><StartButton contest={contest} name_count={count}/></div>
     }
-    <button class="large" class.primary={shared_count < 2} on.click={state.next_round()}>
-      "Play round {state.round + 1}"
-    </button>
   </div>
-  if shared_count < 2 {
-    <small class="muted">"There’s a knockout once you share two names."</small>
-  } else if shared_count > max_contenders {
+  if @counts.any(it => it.1 > max_contenders) {
     <small class="muted">
-      "{max_contenders} of your {shared_count} names go in: "
-      "the last winner, then names that have never played in a finished knockout, then the rest. "
+      "A knockout’s places go to its last winner, then names that have never played in a finished one, then the rest. "
       "In each group, those you both love go first."
     </small>
+  }
+  <button class="large" class.primary={@counts.all(it => it.1 < 2)} on.click={state.next_round()}>
+    "Play round {state.round + 1}"
+  </button>
+}
+
+view StartButton(contest: Contest, name_count: Int) {
+  if name_count < 2 {
+    <small class="muted hint">
+      "There’s a {contest.title.lower_ascii()} once you share two names for a {contest.kind.name} or either."
+    </small>
+  } else {
+    <button class="primary large" on.click={state.start_knockout(contest)}>
+      <Icon name={icons.trophy}/>{contest.title}
+    </button>
+    if name_count > max_contenders {
+      <small class="muted">"{max_contenders} of its {name_count} names go in."</small>
+    }
   }
 }
 
@@ -104,15 +117,20 @@ pub view ShortList(title: Str, shared: List<Match>, can_change_kinds: Bool = fal
 }
 
 view ListedName(found: Match) {
-  if found.is_favorite {
-    <span class="crown"><Icon name={icons.crown} role="img" aria-label="Won the last knockout"/></span>
-  }
+  <Crown found={found}/>
   {found.spelling}
   if found.other_spelling is some(other) { " or {other}" }
   if found.is_loved_by_both {
     <span class="loved">
       <Icon name={icons.heart} role="img" aria-label="You both love it"/>
     </span>
+  }
+}
+
+view Crown(found: Match) {
+  if found.is_winner() {
+    won = found.crowns.map(contest => contest.title.lower_ascii()).join(" and the ")
+    <span class="crown"><Icon name={icons.crown} role="img" aria-label="Won the {won}"/></span>
   }
 }
 

@@ -1,4 +1,5 @@
 main { --width: 50rem; gap: 1rem }
+.contest { margin-bottom: -0.5rem; color: var(--holder); font: italic 1.35rem var(--font-heading) }
 [role="status"]:empty { position: absolute }
 
 .bout { position: relative; display: grid; grid-template-columns: repeat(2, minmax(0, 1fr)); gap: 1.25rem; width: 100%; margin-top: 0.5rem }

@@ -1,5 +1,6 @@
-// The knockout, which the two play side by side.
+// A knockout, which the two play side by side.
 import icons { Icon }
+import ../rules/contest { Contest }
 import ../rules/couple { Couple }
 import ../rules/knockout { Knockout }
 import ../rules/matches { Match, match_for }
@@ -14,7 +15,7 @@ table title_for(bouts_left: Int) -> Str {
   else  => "Quarterfinal"
 }
 
-pub view Tournament(couple: Couple, knockout: Knockout, shared: List<Match>) {
+pub view Tournament(couple: Couple, contest: Contest, knockout: Knockout, shared: List<Match>) {
   var coins_choice: Text? = none
   live played = knockout.winners.size
   live is_over = knockout.champion() is not none
@@ -31,6 +32,7 @@ pub view Tournament(couple: Couple, knockout: Knockout, shared: List<Match>) {
   }
 
   <main class="screen centered">
+    <p class="contest">{contest.title}</p>
     if knockout.bout() is some((left, right)) {
       pair = [match_for(left, shared), match_for(right, shared)]
       <p class="eyebrow">
@@ -70,10 +72,7 @@ pub view Tournament(couple: Couple, knockout: Knockout, shared: List<Match>) {
       }
     </div>
     if @is_over {
-      <ShortList
-        title="All the names you share"
-        shared={shared.map(it => Match { ..it, is_favorite: knockout.champion() == it.key })}
-      />
+      <ShortList title="All the names you share" shared={shared}/>
       <CopyButton couple={couple} shared={shared}/>
     }
   </main>

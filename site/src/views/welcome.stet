@@ -30,7 +30,10 @@ pub view Welcome() {
         <b>"Reveal together"</b>
         "See what you share. Each round leans toward sounds that you both like."
       </li>
-      <li><b>"Hold a knockout"</b> "Your shared names meet two by two, until one is left."</li>
+      <li>
+        <b>"Hold the knockouts"</b>
+        "Your shared names meet two by two, until there’s one for a girl and one for a boy."
+      </li>
     </ol>
   </main>
 }

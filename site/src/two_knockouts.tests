@@ -1,0 +1,47 @@
+import test_tabs { css, wait }
+import ./app
+import ./playing { both_love, enter, play_out, press, set_kind }
+
+with test_tabs
+
+const girls_hint = "There’s a girls’ knockout once you share two names for a girl or either."
+const boys_hint = "There’s a boys’ knockout once you share two names for a boy or either."
+
+test "each knockout has its own kind and either, and a change of kind changes no vote" {
+  set_time_limit(120s)
+  tab = both_love("Ada Iris Otto Hugo Wren Marigold")
+  expect enter(tab, :girls) == "Ada Iris Marigold Wren"
+  press(tab, "Back to the list")
+  expect enter(tab, :boys) == "Hugo Marigold Otto Wren"
+  press(tab, "Back to the list")
+  set_kind(tab, "Marigold", "For a girl")
+  tab.reload()
+  press(tab, "We’re both here")
+  expect enter(tab, :boys) == "Hugo Otto Wren"
+  press(tab, "Skip to round 2")
+  for person in ["Sam", "Jo"] {
+    press(tab, "I’m {person}")
+    press(tab, "My votes")
+    expect tab.is_visible("6 votes so far") and tab.count(css("select.vote-love")) == 6
+    for word in ["girl", "boy", "either"] { expect not tab.screen().lower_ascii().contains(word) }
+    for button in ["Cards", "End turn"] { press(tab, button) }
+  }
+}
+
+test "a knockout with fewer than two names has a hint in place of its button" {
+  tab = both_love("Ada Otto")
+  expect tab.texts(css(".contests > div")) == [girls_hint, boys_hint]
+  set_kind(tab, "Otto", "For either")
+  expect tab.texts(css(".contests > div")) == ["Girls’ knockout", boys_hint]
+  expect enter(tab, :girls) == "Ada Otto"
+}
+
+test "the bouts and the winner's screen say which knockout it is" {
+  tab = both_love("Ada Otto Wren")
+  title = each("Girls’ knockout", "Boys’ knockout")
+  press(tab, title)
+  expect tab.texts(css(".contest")) == [title]
+  play_out(tab, "Wren")
+  tab.reload()
+  expect tab.texts(css(".contest, h1")) == [title, "Wren Okafor"]
+}
