@@ -2,7 +2,7 @@
 import json
 import test_tabs { BrowserTab, css, open_tab }
 import ./app
-import ./playing { enter, press }
+import ./playing { enter, listed, press, set_kind, winners }
 import ./rules/samples { ballot_of }
 import ./rules/votes { Votes }
 
@@ -24,6 +24,39 @@ fn open_old_save(names: Str, rest: Str) -> BrowserTab {
   tab.store(:local, "names-we-both-like", saved)
   tab.reload()
   tab
+}
+
+test "the latest winner becomes the winner of each knockout that it fits, behind the curtain" {
+  (rest, shown) = each(
+    (`"stage":"together","favorite":"Wren"`, "For a girl: Wren Okafor, For a boy: Wren Okafor"),
+    (
+      `"stage":{"knockout":{"entrants":["Wren","Otto","Ada"],"winners":["Wren","Ada"]}}`,
+      "For a girl: Ada Okafor",
+    ),
+    (
+      `"stage":{"knockout":{"entrants":["Wren","Ada","Otto"],"winners":["Ada"]}},"favorite":"Otto"`,
+      "For a boy: Otto Okafor",
+    ),
+    (
+      `"stage":{"knockout":{"entrants":["Wren","Ada","Otto"],"winners":["Ada","Ada"]}},"favorite":"Otto"`,
+      "For a girl: Ada Okafor",
+    ),
+  )
+
+  tab = open_old_save("Ada Otto Wren", rest)
+  expect tab.texts(css("h1")) == ["The votes are in"] and not tab.screen().contains("Okafor")
+  press(tab, "We’re both here")
+  expect winners(tab).join(", ") == shown
+  expect listed(tab) == "Girls Ada Boys Otto Either Wren"
+}
+
+test "an old winner doesn't win the other knockout by changing its kind" {
+  tab = open_old_save("Ada Otto Wren", `"stage":"together","favorite":"Otto"`)
+  press(tab, "We’re both here")
+  set_kind(tab, "Otto", "For either")
+  tab.reload()
+  press(tab, "We’re both here")
+  expect winners(tab) == ["For a boy: Otto Okafor"] and listed(tab) == "Girls Ada Either Otto Wren"
 }
 
 const ten_for_either = "Alex Ari Blair Eden Kai Kit Quinn Rory Sage Wren"

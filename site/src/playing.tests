@@ -115,3 +115,17 @@ pub fn set_kind(tab: BrowserTab, name: Str, kind: Str) {
   tab.click(css("[role=option]", text: kind))
   wait(500ms)
 }
+
+// Plays a whole knockout, and goes back to the list.
+pub fn win(tab: BrowserTab, contest: Contest, winner: Str) {
+  _ = enter(tab, contest)
+  play_out(tab, winner)
+  press(tab, "Back to the list")
+}
+
+pub fn winners(tab: BrowserTab) -> List<Text> { tab.texts(css(".winners p")) }
+
+pub fn copy_of(tab: BrowserTab) -> Text {
+  press(tab, "Copy the shared list")
+  tab.copied() else panic("the list was copied")
+}

@@ -61,13 +61,14 @@ test "wherever it's copied from, a line has each person's spelling, and has it o
   (spellings, heading) = each((["Sarah", "Sara"], ""), (["Marigold", "Marygold"], "\nEither\n"))
   (sams, jos) = (spellings[each(0..2)], spellings[each(0..2)])
   tab = open_reveal(ballot_of(love: "{sams} Ada"), ballot_of(love: "Ada", maybe: jos))
-  if each(false, true) {
+  winner = each("", "For a girl: Ada Okafor\n\n")
+  if winner != "" {
     for button in ["Girls’ knockout", "Keep Ada"] { press(tab, button) }
   }
 
   press(tab, "Copy the shared list")
   other = if jos == sams { "" } else { " (or spelled {jos})" }
-  expect tab.copied() == "Girls\nAda Okafor\n{heading}{sams} Okafor{other}"
+  expect tab.copied() == "{winner}Girls\nAda Okafor\n{heading}{sams} Okafor{other}"
 }
 
 test "earlier names are grouped by kind, with those that both love first in each group" {

@@ -1,6 +1,6 @@
-import test_tabs { css, wait }
+import test_tabs { css }
 import ./app
-import ./playing { both_love, enter, play_out, press, set_kind }
+import ./playing { both_love, enter, play_out, press, set_kind, winners }
 
 with test_tabs
 
@@ -30,7 +30,7 @@ test "each knockout has its own kind and either, and a change of kind changes no
 
 test "a knockout with fewer than two names has a hint in place of its button" {
   tab = both_love("Ada Otto")
-  expect tab.texts(css(".contests > div")) == [girls_hint, boys_hint]
+  expect tab.texts(css(".contests > div")) == [girls_hint, boys_hint] and winners(tab).is_empty()
   set_kind(tab, "Otto", "For either")
   expect tab.texts(css(".contests > div")) == ["Girls’ knockout", boys_hint]
   expect enter(tab, :girls) == "Ada Otto"

@@ -77,6 +77,20 @@ pub fn grouped(found: [Match]) -> List<Group> {
     .filter(group => not group.names.is_empty())
 }
 
+pub data Reigning { key contest: Contest, name: Match }
+
+// The winner for a girl, and then for a boy.
+pub fn reigning(found: [Match]) -> List<Reigning> {
+  claim every it in result { found.has(it.name) and it.name.crowns.has(it.contest) }
+  claim every contest: Contest {
+    result.any(it => it.contest == contest) == found.any(it => it.crowns.has(contest))
+  }
+
+  Contest.all.filter_map(
+    contest => found.first_where(it => it.crowns.has(contest)).map(name => Reigning { contest, name })
+  )
+}
+
 pub fn fitting(found: [Match], contest: Contest) -> List<Match> {
   found.filter(it => contest.takes(it.kind))
 }

@@ -26,6 +26,11 @@ ul { display: flex; flex-wrap: wrap; justify-content: center; gap: 1rem; width: 
 .kind { margin-block: -0.35rem -0.6rem; color: var(--holder); font: italic 1.05rem var(--font-heading) }
 .common-ground { max-width: 42rem; color: var(--foreground); font: italic 1.25rem var(--font-heading) }
 
+.winners { display: grid; justify-items: center; gap: 0.35rem; width: min(100%, 30rem); padding: 1.5rem; outline: 3px double var(--gold); outline-offset: -0.65rem; animation: rise 0.6s }
+.winners .crown :global(svg) { width: 1.75rem; height: 1.75rem }
+.winners p { color: var(--holder); font: italic 1.1rem/1.25 var(--font-heading) }
+.winners b { color: var(--foreground); font: normal 500 1.6rem/1.25 var(--font-heading) }
+
 .contests { display: flex; flex-wrap: wrap; justify-content: center; gap: 0.75rem }
 .contests > div { display: grid; align-content: start; gap: 0.25rem; width: 16rem }
 .hint { padding: 0.45rem 0.75rem; border: 1.5px dashed var(--border); border-radius: 2rem; text-wrap: balance }

@@ -3,7 +3,7 @@ import icons { Icon }
 import widgets/toasts
 import ../rules/contest { Contest }
 import ../rules/couple { Couple }
-import ../rules/matches { Match, fitting, grouped, max_contenders }
+import ../rules/matches { Match, Reigning, fitting, grouped, max_contenders, reigning }
 import ../rules/names { find_starter }
 import ../rules/traits { Trait, in_words }
 import ../state
@@ -13,9 +13,11 @@ import ./name_card { FullName }
 pub view Reveal(couple: Couple, shared: List<Match>, common_ground: List<Trait>) {
   live fresh = shared.filter(it => it.is_new)
   live earlier = shared.filter(it => not it.is_new)
+  live winners = reigning(shared)
 
   <main class="screen centered">
     <p class="eyebrow">"Round {state.round} · {couple.first} & {couple.second}"</p>
+    if not @winners.is_empty() { <WinnerLines couple={couple} winners={@winners}/> }
     <h1 tabindex="-1" autofocus>
       if @fresh.is_empty() {
         "No new matches this round"
@@ -33,6 +35,7 @@ pub view Reveal(couple: Couple, shared: List<Match>, common_ground: List<Trait>)
           <li style.--order={min(i, 8)}>
             <div class="back"><Icon name={icons.heart}/></div>
             <div class="paper front">
+              <Crown found={found}/>
               <FullName given={found.spelling} surname={couple.surname}/>
               <Details found={found}/>
               <div class="kind"><KindMenu found={found}>{found.kind.label}</KindMenu></div>
@@ -50,6 +53,16 @@ pub view Reveal(couple: Couple, shared: List<Match>, common_ground: List<Trait>)
     }
     if not shared.is_empty() { <CopyButton couple={couple} shared={shared}/> }
   </main>
+}
+
+view WinnerLines(couple: Couple, winners: List<Reigning>) {
+  <section class="paper winners" aria-label="Your winners">
+    <span class="crown"><Icon name={icons.crown}/></span>
+    for winner in winners {
+      <p>"{winner.contest.kind.label}: " <b>{couple.full_name(winner.name.spelling)}</b></p>
+      if winner.name.other_spelling is some(other) { <span class="detail">"or spelled {other}"</span> }
+    }
+  </section>
 }
 
 view WhatNext(shared: List<Match>) {
@@ -141,12 +154,13 @@ pub view CopyButton(couple: Couple, shared: List<Match>) {
 }
 
 fn copied_text(shared: [Match], couple: Couple) -> Text {
-  parts = grouped(shared).map(group => {
-    lines = group.names.map(it => copied_line(it, couple))
-    "{group.kind.heading}\n{lines.join("\n")}"
-  })
+  winners = reigning(shared).map(it => "{it.contest.kind.label}: {copied_line(it.name, couple)}")
+  var parts: List<List<Text>> = if winners.is_empty() { [] } else { [winners] }
+  for group in grouped(shared) {
+    parts.push(["{group.kind.heading}"] + group.names.map(it => copied_line(it, couple)))
+  }
 
-  parts.join("\n\n")
+  parts.map(lines => lines.join("\n")).join("\n\n")
 }
 
 fn copied_line(found: Match, couple: Couple) -> Text {
