@@ -97,3 +97,36 @@ test "a winner is shown only while it's shared and its kind fits, and again once
   set_kind(tab, "Wren", "For either")
   expect winners(tab) == ["For a girl: Wren Okafor", "For a boy: Wren Okafor"]
 }
+
+fn suggest(tab: BrowserTab, names: Str) {
+  tab.click("Settings")
+  tab.type("Names to suggest", names)
+  press(tab, "Save")
+}
+
+test "once they know, the other knockout and its winner are hidden, and nothing is lost" {
+  tab = both_love("Ada Iris Otto Hugo")
+  win(tab, :boys, "Otto")
+  suggest(tab, "Girls’ names")
+  expect tab.texts(css(".contests > div")) == ["Girls’ knockout"]
+  expect tab.texts(css(".fresh .given")) == ["Ada", "Iris", "Otto", "Hugo"]
+  expect tab.count(css(".winners, .crown")) == 0
+  expect copy_of(tab) == "Girls\nAda Okafor\nIris Okafor\n\nBoys\nOtto Okafor\nHugo Okafor"
+  expect enter(tab, :girls) == "Ada Iris"
+  press(tab, "Back to the list")
+  suggest(tab, "All names")
+  expect winners(tab) == ["For a boy: Otto Okafor"]
+}
+
+test "a knockout that's hidden while it's under way can be played out, and counts" {
+  tab = both_love("Ada Iris Otto")
+  press(tab, "Girls’ knockout")
+  suggest(tab, "Boys’ names")
+  press(tab, "Keep Iris")
+  expect tab.texts(css("h1")) == ["Iris Okafor"] and listed(tab) == "Girls Ada Iris Boys Otto"
+  expect copy_of(tab) == "Girls\nAda Okafor\nIris Okafor\n\nBoys\nOtto Okafor"
+  press(tab, "Back to the list")
+  expect winners(tab).is_empty() and tab.count(css(".hint")) == 1
+  suggest(tab, "Girls’ names")
+  expect winners(tab) == ["For a girl: Iris Okafor"] and tab.count(css(".hint")) == 0
+}

@@ -1,5 +1,6 @@
 // The couple choose two names, one for a girl and one for a boy. Each has knockouts of its own.
 import json { Json }
+import ./couple { Pool }
 import ./knockout { Knockout }
 import ./names { Key, Kind }
 
@@ -12,6 +13,13 @@ pub fn Contest.takes(self, kind: Kind) -> Bool {
   claim result == ((self, kind) is not ((:girls, :boy) | (:boys, :girl)))
 
   kind == @kind or kind == :either
+}
+
+// Once the couple know which name they need, the other contest is hidden.
+pub fn Contest.is_shown(self, pool: Pool) -> Bool {
+  claim result == ((self, pool) is not ((:girls, :boys) | (:boys, :girls)))
+
+  pool.has(@kind)
 }
 
 // What a contest's finished knockouts came to: the last one's winner, and every name that played.

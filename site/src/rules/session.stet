@@ -297,7 +297,7 @@ pub fn Session.start_knockout(edit self, contest: Contest) {
     }
   }
 
-  if @stage is not :together { return }
+  if @stage is not :together or not contest.is_shown(@couple.pool) { return }
   entrants = @entrants(contest)
   if entrants.size >= 2 { @stage = :knockout(contest, Knockout(entrants)) }
 }
@@ -348,7 +348,9 @@ fn Session.shared(self) -> List<Match> {
   matches(@votes, @revealed, @kinds, Winners { girls: @winner(:girls), boys: @winner(:boys) })
 }
 
-fn Session.winner(self, contest: Contest) -> Key? { @history_if_left(contest).winner }
+fn Session.winner(self, contest: Contest) -> Key? {
+  if contest.is_shown(@couple.pool) { @history_if_left(contest).winner } else { none }
+}
 
 // All that the page may show now. In a turn, the ballot is the voter's own.
 pub type Scene =

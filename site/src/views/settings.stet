@@ -23,7 +23,8 @@ pub view Settings(couple: Couple) {
         </p>
         <p class="muted">
           "New suggestions begin with the next turn. "
-          "Your votes are kept, so a name that one of you has liked can still come up."
+          "Your votes are kept, so a name that one of you has liked can still come up. "
+          "Choosing girls’ or boys’ names hides the other knockout and its winner."
         </p>
         <CoupleForm saved={couple} button="Save" on.save={save(value)}/>
         <div class="row">

@@ -2,7 +2,7 @@
 import icons { Icon }
 import widgets/toasts
 import ../rules/contest { Contest }
-import ../rules/couple { Couple }
+import ../rules/couple { Couple, Pool }
 import ../rules/matches { Match, Reigning, fitting, grouped, max_contenders, reigning }
 import ../rules/names { find_starter }
 import ../rules/traits { Trait, in_words }
@@ -47,7 +47,7 @@ pub view Reveal(couple: Couple, shared: List<Match>, common_ground: List<Trait>)
     if not common_ground.is_empty() {
       <p class="lede common-ground">"You both lean toward {in_words(common_ground)}."</p>
     }
-    <WhatNext shared={shared}/>
+    <WhatNext pool={couple.pool} shared={shared}/>
     if not @earlier.is_empty() {
       <ShortList title="Already on your list" shared={@earlier} can_change_kinds/>
     }
@@ -65,8 +65,9 @@ view WinnerLines(couple: Couple, winners: List<Reigning>) {
   </section>
 }
 
-view WhatNext(shared: List<Match>) {
-  live counts = Contest.all.map(contest => (contest, fitting(shared, contest).size))
+view WhatNext(pool: Pool, shared: List<Match>) {
+  live shown = Contest.all.filter(contest => contest.is_shown(pool))
+  live counts = @shown.map(contest => (contest, fitting(shared, contest).size))
 
   <div class="contests">
     for (contest, count) in @counts key contest {
