@@ -1,3 +1,4 @@
+import ./couple { Pool }
 import ./names { name_of }
 import ./samples { ballot_of }
 
@@ -188,13 +189,24 @@ test "Undo takes back the latest card whose own vote still stands, and nothing e
   }
 }
 
+// These are voted on in alphabetical order, and each knockout begins with twelve of them.
 const field = [
-  "Ada", "Eve", "Hazel", "Ida", "Ivy", "Kai", "Lily", "Maya", "Mia", "Nora", "Uma", "Wren", "Zoe",
+  ("Ada", Kind.girl), ("Alex", Kind.either), ("Eden", Kind.either), ("Eve", Kind.girl),
+  ("Hugo", Kind.boy), ("Ida", Kind.girl), ("Kai", Kind.either), ("Kit", Kind.either),
+  ("Leo", Kind.boy), ("Marigold", Kind.either), ("Otto", Kind.boy), ("Quinn", Kind.either),
+  ("Rory", Kind.either), ("Sage", Kind.either), ("Wren", Kind.either),
 ]
 
 type InField = Int where 0 <= it < field.size
-type Ending = won_from_left | won_from_right | left_before_the_final | not_held
-data Round { changes: List<(Person, InField, Vote)>, ending: Ending } where changes.size <= 4
+type Ending = won_from_left | won_from_right | left_before_the_final | final_undone
+
+// The couple change some kinds and the setting, and then try to play a knockout.
+data Play { kinds: List<(InField, Kind)>, pool: Pool, contest: Contest, ending: Ending }
+  where kinds.size <= 3
+
+data Round { changes: List<(Person, InField, Vote)>, plays: List<Play> }
+  where changes.size <= 4 and plays.size <= 4
+
 type Rounds = List<Round> where 2 <= it.size <= 5
 
 // Fills the places a group at a time.
@@ -210,41 +222,106 @@ fn due_a_place(shared: [Match], last_winner: Key?, have_played: [Key]) -> List<K
   due.map(it => it.key)
 }
 
-test "over any rounds, a knockout has the names that are due a place" (rounds: Rounds) {
+// The kinds, winners and places, kept plainly.
+type Model {
+  kinds: Map<Key, Kind>,
+  pool: Pool = :everything,
+  last_winners: Map<Contest, Key> = Map(),
+  have_played: Map<Contest, List<Key>> = Map(),
+}
+
+fn Model.fits(self, key: Str, contest: Contest) -> Bool {
+  @kinds.get(key) != if contest == :girls { Kind.boy } else { Kind.girl }
+}
+
+fn Model.offers(self, contest: Contest) -> Bool {
+  @pool == :everything or @pool.name == contest.name
+}
+
+// The names that are due a place, from the top of the list, which gets any byes.
+fn Model.bracket(self, shared: [Match], contest: Contest) -> List<Key> {
+  winner = @last_winners.get(contest)
+  in_order = shared
+    .filter(it => @fits(it.key, contest))
+    .sorted_by(it => (it.key != winner, not it.is_new, not it.is_loved_by_both, it.spelling[..]))
+
+  due = due_a_place(in_order, winner, @have_played.get(contest) else [])
+  in_order.map(it => it.key).filter(key => due.has(key))
+}
+
+fn Model.checked_reveal(self, session: Session) -> List<Match> {
+  :together(shared, _) = session.scene() else panic("they're at the reveal")
+  for it in shared {
+    expect @kinds.get(it.key) == it.kind
+    expect it.crowns == Contest.all.filter(
+      contest => @last_winners.get(contest) == it.key
+        and @fits(it.key, contest)
+        and @offers(contest)
+    )
+  }
+
+  shared
+}
+
+// Returns the winner, if the knockout is left with one.
+fn Session.play_to(edit self, ending: Ending) -> Key? {
+  var winner: Key? = none
+  while @scene() is :knockout(_, knockout, _) and knockout.bout() is some((left, right)) {
+    is_final = knockout.winners.size == knockout.entrants.size - 2
+    if is_final and ending == :left_before_the_final { return none }
+    picked = if ending == :won_from_left { left } else { right }
+    @pick(picked)
+    winner = picked
+  }
+
+  if ending != :final_undone { return winner }
+  @undo_pick()
+  none
+}
+
+test "over any rounds, each knockout has the names that are due a place, and its own winner" (
+  rounds: Rounds,
+) {
   set_time_limit(120s)
-  var session = start(), have_played = List<Key>(), last_winner: Key? = none
+  var session = start(), model = Model { kinds: Map.of(field, it => (name_of(it.0).key, it.1)) }
   for index, round in rounds {
     for voter in Person.all {
       if index == 0 {
-        for name in field { session.vote(voter, name_of(name), :love) }
+        for (name, _) in field { session.vote(voter, name_of(name), :love) }
       }
 
       for (person, at, vote) in round.changes {
-        if person == voter { session.vote(voter, name_of(field[at]), vote) }
+        if person == voter { session.vote(voter, name_of(field[at].0), vote) }
       }
 
       session.end_turn(voter, 1)
     }
 
-    :together(shared, _) = session.scene() else panic("a round ends together")
-    if round.ending != :not_held and shared.size >= 2 {
-      session.start_knockout(:girls)
-
-      // The bracket is drawn from the shared list, whose top gets any byes.
-      due = due_a_place(shared, last_winner, have_played)
-      expect session.scene() is :knockout(_, knockout, _)
-        and knockout.entrants.reversed() == shared.map(it => it.key).filter(key => due.has(key))
-
-      is_finished = round.ending != :left_before_the_final
-      for _ in 0..(due.size - (if is_finished { 1 } else { 2 })) {
-        :knockout(_, playing, _) = session.scene() else panic("the knockout has started")
-        (left, right) = playing.bout() else panic("each name but the winner loses a bout")
-        winner = if round.ending == :won_from_left { left } else { right }
-        session.pick(winner)
-        if is_finished { last_winner = winner }
+    _ = model.checked_reveal(session)
+    for play in round.plays {
+      session.leave_knockout()
+      for (at, kind) in play.kinds {
+        key = name_of(field[at].0).key
+        if model.checked_reveal(session).any(it => it.key == key) { model.kinds[key] = kind }
+        session.set_kind(key, kind)
       }
 
-      if is_finished { have_played += due }
+      expect session.set_couple(Couple { ..session.couple, pool: play.pool })
+      model.pool = play.pool
+      due = model.bracket(model.checked_reveal(session), play.contest)
+      session.start_knockout(play.contest)
+      if due.size < 2 or not model.offers(play.contest) {
+        expect session.scene() is :together(_, _)
+        continue
+      }
+
+      expect session.scene() is :knockout(contest, knockout, _)
+        and contest == play.contest
+        and knockout.entrants.reversed() == due
+      if session.play_to(play.ending) is some(winner) {
+        model.last_winners[play.contest] = winner
+        model.have_played.get_or_insert(play.contest, []) += due
+      }
     }
 
     session.next_round(1)
