@@ -120,3 +120,15 @@ test "a maybe that hasn't played goes in before a love that has, though it isn't
   expect tab.texts(css(".fresh .given")) == ["Wren"]
   expect enter(tab, :girls) == "Ada Eve Hazel Ida Ivy Kai Mia Wren"
 }
+
+test "the two names in a bout line up, though only one has a meaning" {
+  tab = share("Wren Marigold")
+  tab.resize(each(390, 1100), 800)
+  press(tab, "Girls’ knockout")
+  tab.hover(css("h1"))  // A card that's under the pointer is lifted.
+  for part in [".given", ".surname"] {
+    left = tab.bounding_box(css(".bout button:nth-child(1) {part}"))
+    right = tab.bounding_box(css(".bout button:nth-child(2) {part}"))
+    expect left.y == right.y and left.height == right.height
+  }
+}

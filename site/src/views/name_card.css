@@ -12,7 +12,7 @@
 
 h2 { width: 100% }
 .full-name { display: block; width: 100%; container-type: inline-size; font-family: var(--font-heading); font-weight: 500; line-height: 1.12; text-align: center; overflow-wrap: anywhere; white-space: normal }
-.given { display: block; font-size: clamp(1.1rem, 168cqi / var(--letters), min(5.25rem, 23cqi)); letter-spacing: -0.02em }
+.given { --largest: min(5.25rem, 23cqi); display: block; font-size: clamp(1.1rem, 168cqi / var(--letters), var(--largest)); letter-spacing: -0.02em }
 .surname { display: block; color: var(--muted-foreground); font-size: clamp(1rem, 11cqi, 2.25rem) }
 
 .spellings { display: flex; flex-wrap: wrap; justify-content: center; gap: 0.4rem }

@@ -7,15 +7,18 @@ main { --width: 50rem; gap: 1rem }
   display: flex;
   flex-direction: column;
   align-items: center;
-  justify-content: center;
+  justify-content: start;
   gap: 0.4rem;
-  padding: 1rem 0.75rem;
+  padding: min(2.25rem, 10vw) 0.75rem 1.25rem;
   min-height: min(15rem, 52vw);
   text-align: center;
   white-space: normal;
   transition: 0.15s;
   animation: rise 0.4s;
 }
+
+/* A long name has smaller type. This strut of the largest keeps it on the other's baseline. */
+.bout :global(.given)::before { content: ""; font-size: var(--largest) }
 
 @media (hover: hover) {
   .bout button:hover { box-shadow: 0 0 0 2px var(--gold), var(--lift); translate: 0 -3px }
