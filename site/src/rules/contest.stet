@@ -26,7 +26,7 @@ pub fn Contest.is_shown(self, pool: Pool) -> Bool {
 pub data History is Json { winner: Key? = none, played: List<Key> = [] }
 
 // A knockout that has no winner counts for nothing.
-pub fn History.after(self, knockout: Knockout) -> History {
+pub fn History.after(take self, knockout: Knockout) -> History {
   claim if knockout.champion() is some(winner) {
     result.winner == winner and every key: Key {
       result.played.has(key) == (@played.has(key) or knockout.entrants.has(key))

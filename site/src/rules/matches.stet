@@ -86,9 +86,10 @@ pub fn reigning(found: [Match]) -> List<Reigning> {
     result.any(it => it.contest == contest) == found.any(it => it.crowns.has(contest))
   }
 
-  Contest.all.filter_map(
-    contest => found.first_where(it => it.crowns.has(contest)).map(name => Reigning { contest, name })
-  )
+  Contest.all.filter_map(contest => Reigning {
+    contest,
+    name: try found.first_where(it => it.crowns.has(contest)),
+  })
 }
 
 pub fn fitting(found: [Match], contest: Contest) -> List<Match> {
