@@ -1,4 +1,3 @@
-import icons { Icon }
 import widgets/menus
 import ../rules/matches { Match }
 import ../rules/names { Kind }
@@ -17,11 +16,8 @@ pub view KindMenu(found: Match, children: view()) {
   }
 
   <div class="kind-menu">
-    <menus.Select id={@id} class="plain" aria-label="{found.spelling}: {found.kind.label}">
-      view label() {
-        children()
-        <Icon name={icons.chevron_down}/>
-      }
+    <menus.Select id={@id} aria-label="{found.spelling}: {found.kind.label}">
+      view label() { children() }
       for kind in Kind.all {
         <menus.Option selected={kind == found.kind} on.click={choose(kind)}>
           {kind.label}

@@ -11,6 +11,8 @@ import ./kind_menu { KindMenu }
 import ./name_card { FullName }
 
 pub view Reveal(couple: Couple, shared: List<Match>, common_ground: List<Trait>) {
+  // Once a card has had the focus they all stay face up, or one that moved would turn over again.
+  var is_face_up = false
   live fresh = shared.filter(it => it.is_new)
   live earlier = shared.filter(it => not it.is_new)
   live winners = reigning(shared)
@@ -30,7 +32,7 @@ pub view Reveal(couple: Couple, shared: List<Match>, common_ground: List<Trait>)
         "Keep going. Every vote helps the next round to find what you have in common."
       </p>
     } else {
-      <ul class="fresh">
+      <ul class="fresh" class.face-up={@is_face_up} on.focusin={@is_face_up = true}>
         for i, found in @fresh key found.key {
           <li style.--order={min(i, 8)}>
             <div class="back"><Icon name={icons.heart}/></div>
@@ -38,7 +40,11 @@ pub view Reveal(couple: Couple, shared: List<Match>, common_ground: List<Trait>)
               <Crown found={found}/>
               <FullName given={found.spelling} surname={couple.surname}/>
               <Details found={found}/>
-              <div class="kind"><KindMenu found={found}>{found.kind.label}</KindMenu></div>
+              <div class="kind">
+                <KindMenu found={found}>
+                  {found.kind.label}<Icon name={icons.chevron_down}/>
+                </KindMenu>
+              </div>
             </div>
           </li>
         }
@@ -60,7 +66,9 @@ view WinnerLines(couple: Couple, winners: List<Reigning>) {
     <span class="crown"><Icon name={icons.crown}/></span>
     for winner in winners {
       <p>"{winner.contest.kind.label}: " <b>{couple.full_name(winner.name.spelling)}</b></p>
-      if winner.name.other_spelling is some(other) { <span class="detail">"or spelled {other}"</span> }
+      if winner.name.other_spelling is some(other) {
+        <span class="detail">"or spelled {other}"</span>
+      }
     }
   </section>
 }
@@ -113,6 +121,9 @@ pub view Details(found: Match) {
 pub view ShortList(title: Str, shared: List<Match>, can_change_kinds: Bool = false) {
   <section class="short-list">
     <h2>{title}</h2>
+    if can_change_kinds {
+      <small class="muted">"Choose a name to change who it’s for."</small>
+    }
     for group in grouped(shared) {
       <h3 class="eyebrow">{group.kind.heading}</h3>
       <ul>

@@ -2,6 +2,9 @@ main { --width: 50rem; gap: 1rem }
 .contest { margin-bottom: -0.5rem; color: var(--holder); font: italic 1.35rem var(--font-heading) }
 [role="status"]:empty { position: absolute }
 
+/* The heading takes the focus, and the knockout's name above it has to come into view too. */
+h1 { scroll-margin-top: 14rem }
+
 .bout { position: relative; display: grid; grid-template-columns: repeat(2, minmax(0, 1fr)); gap: 1.25rem; width: 100%; margin-top: 0.5rem }
 .bout button {
   display: flex;
@@ -10,7 +13,7 @@ main { --width: 50rem; gap: 1rem }
   justify-content: start;
   gap: 0.4rem;
   padding: min(2.25rem, 10vw) 0.75rem 1.25rem;
-  min-height: min(15rem, 52vw);
+  min-height: min(15rem, 44vw);
   text-align: center;
   white-space: normal;
   transition: 0.15s;

@@ -62,10 +62,8 @@ pub view Tournament(couple: Couple, contest: Contest, knockout: Knockout, shared
       <button class="ghost" disabled={@played == 0} on.click={undo()}>
         <Icon name={icons.undo_2}/>"Undo"
       </button>
-      <button class="ghost" on.click={state.leave_knockout()}>
-        <Icon name={icons.list}/>"Back to the list"
-      </button>
       if not @is_over {
+        <BackButton class="ghost"/>
         <button class="ghost" on.click={state.next_round()}>
           "Skip to round {state.round + 1}"
         </button>
@@ -99,7 +97,14 @@ view Winner(couple: Couple, winner: Match) {
     </p>
   </section>
   <p class="lede">"Live with it for a day, or see if another round can beat it."</p>
-  <button class="primary large" on.click={state.next_round()}>
-    "Play round {state.round + 1}"
-  </button>
+  <div class="actions">
+    <BackButton class="large"/>
+    <button class="primary large" on.click={state.next_round()}>
+      "Play round {state.round + 1}"
+    </button>
+  </div>
+}
+
+view BackButton(...button) {
+  <button on.click={state.leave_knockout()} ...><Icon name={icons.list}/>"Back to the list"</button>
 }
