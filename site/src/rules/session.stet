@@ -92,6 +92,15 @@ pub type Session {
   claim every method except [leave_knockout, next_round] {
     @girls == old @girls and @boys == old @boys
   }
+  // Nothing but a contest's own knockout changes its winner, or who has played in it.
+  claim every method {
+    every contest: Contest {
+      ((old @stage) is :knockout(playing, _) and playing == contest)
+        or @history(contest) == (old self).history(contest)
+    }
+  }
+  // A name is new for the whole of its round, however many knockouts are played.
+  claim every method except [next_round] { @revealed == old @revealed }
   // A chosen kind lasts, whatever becomes of the name's votes.
   claim every method except [set_kind] { identical(@kinds, old @kinds) }
   // A knockout comes only after the reveal.
@@ -275,26 +284,51 @@ spec fn Session.qualifies(self, contest: Contest, key: Str) -> Bool {
   @votes.is_shared(key) and not @votes.is_vetoed(key) and contest.takes(kind_of(key, @kinds))
 }
 
+// The last winner isn't left out, and no other name plays again while one has yet to play.
+spec fn Session.is_fair(self, contest: Contest, entrants: [Key]) -> Bool {
+  history = @history(contest)
+  every left_out: Key {
+    if @qualifies(contest, left_out) and not entrants.has(left_out) {
+      history.winner != left_out
+        and (history.played.has(left_out)
+          or every key in entrants { history.winner == key or not history.played.has(key) })
+    }
+  }
+}
+
 // The bracket that a knockout would have now. The other's winner is just another name here.
 fn Session.entrants(self, contest: Contest) -> List<Key> {
+  claim every key in result { @qualifies(contest, key) }
+  claim @is_fair(contest, result)
+
   history = @history(contest)
   found = matches(@votes, @revealed, @kinds, Winners.only(contest, history.winner))
-  contenders(fitting(found, contest), history.played)
+  eligible = fitting(found, contest)
+  prove every it in found { it.is_winner() == it.crowns.has(contest) } by {
+    prove if it.is_winner() { it.crowns.has(it.crowns[0]) }
+  }
+
+  prove every it in eligible { it.is_winner() == (history.winner == it.key) }
+  prove every key: Key {
+    eligible.any(it => it.key == key) == @qualifies(contest, key)
+  }
+
+  contenders(eligible, history.played)
+}
+
+// Playing the other knockout changes none of these four, as the claims on Session say.
+pub proof fn a_bracket_ignores_the_other_knockout(one: Session, other: Session, contest: Contest) {
+  require identical(one.votes, other.votes), identical(one.kinds, other.kinds)
+  require one.revealed == other.revealed, one.history(contest) == other.history(contest)
+  claim one.entrants(contest) == other.entrants(contest)
 }
 
 pub fn Session.start_knockout(edit self, contest: Contest) {
-  spec history = (old self).history(contest)
-
-  // The last winner isn't left out, and no other name plays again while one has yet to play.
   claim if (old @stage) is :together and @stage is :knockout(started, knockout) {
-    started == contest and every left_out: Key {
-      if @qualifies(contest, left_out) and not knockout.entrants.has(left_out) {
-        history.winner != left_out
-          and (history.played.has(left_out) or every key in knockout.entrants {
-            history.winner == key or not history.played.has(key)
-          })
-      }
-    }
+    started == contest
+      and contest.is_shown(@couple.pool)
+      and knockout.entrants == (old self).entrants(contest)
+      and @is_fair(contest, knockout.entrants)
   }
 
   if @stage is not :together or not contest.is_shown(@couple.pool) { return }
@@ -374,6 +408,18 @@ pub fn Session.scene(self) -> Scene {
     }
     :knockout(contest, knockout, found) => (every it in found { @votes.is_shared(it.key) })
       and (every key in knockout.entrants { @qualifies(contest, key) })
+  }
+
+  // A name has a crown just when it's that knockout's latest winner, qualifies and isn't hidden.
+  claim if result is (:together(found, _) | :knockout(_, _, found)) {
+    every it in found {
+      it.kind == kind_of(it.key, @kinds) and every contest: Contest {
+        it.crowns.has(contest)
+          == (@history_if_left(contest).winner == it.key
+            and @qualifies(contest, it.key)
+            and contest.is_shown(@couple.pool))
+      }
+    }
   }
 
   match @stage {
