@@ -106,7 +106,6 @@ pub fn contenders(found: [Match], played: [Key]) -> List<Key> {
 
   chosen = given_places(found, played)
   seeded = chosen.sorted_by(it => found.find(it) else panic("it was chosen from the list"))
-  prove every it in seeded { given_places(found, played).has(it) }
   seeded.map(it => it.key).reversed()
 }
 

@@ -189,6 +189,7 @@ pub fn read_names(typed: Str) -> NameList {
   var list = NameList {}
   entries = entries_of(typed)
   for at, text in entries {
+    // No entry that has been read so far is lost.
     invariant every done in entries[..at] { accounts_for(list, done) }
 
     match read_name(text) {

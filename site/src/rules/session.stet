@@ -304,10 +304,9 @@ fn Session.entrants(self, contest: Contest) -> List<Key> {
   history = @history(contest)
   found = matches(@votes, @revealed, @kinds, Winners.only(contest, history.winner))
   eligible = fitting(found, contest)
-  prove every it in found { it.is_winner() == it.crowns.has(contest) } by {
-    prove if it.is_winner() { it.crowns.has(it.crowns[0]) }
-  }
 
+  // Only this contest's winner is crowned here, and the eligible names are those that qualify.
+  prove every it in found { it.is_winner() == it.crowns.has(contest) }
   prove every it in eligible { it.is_winner() == (history.winner == it.key) }
   prove every key: Key {
     eligible.any(it => it.key == key) == @qualifies(contest, key)
