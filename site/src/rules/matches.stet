@@ -21,6 +21,8 @@ pub fn Match.is_winner(self) -> Bool { not @crowns.is_empty() }
 pub type Kinds = Map<Key, Kind>
 
 pub fn kind_of(key: Str, chosen: Kinds) -> Kind {
+  claim if chosen.get(key) is some(kind) { result == kind }
+
   chosen.get(key) else find_starter(key)?.kind else :either
 }
 

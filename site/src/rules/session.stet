@@ -354,6 +354,16 @@ pub fn Session.leave_knockout(edit self) {
 }
 
 fn Session.history_if_left(self, contest: Contest) -> History {
+  claim if @stage is :knockout(playing, knockout)
+      and playing == contest
+      and knockout.champion() is some(winner) {
+    result.winner == winner and every key: Key {
+      result.played.has(key) == (@history(contest).played.has(key) or knockout.entrants.has(key))
+    }
+  } else {
+    result == @history(contest)
+  }
+
   match @stage {
     :knockout(playing, knockout) if playing == contest => @history(contest).after(knockout)
     else => @history(contest)
