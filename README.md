@@ -19,24 +19,27 @@ The proofs are in site/src/rules, and are for calls that return. The votes are p
 
 ### The brief's three rules
 
-- **A name is shared only when both have said love or maybe.** The shared list has exactly those names, in the spellings that the two voted on, and marks one as loved by both only if it is. A knockout's entrants and winner are among them.
+- **A name is shared only when both have said love or maybe.** The shared list has exactly those names, in the spellings that the two voted on, and marks one as loved by both only if it is. Each knockout's entrants and shown winner are among them.
 - **A vetoed name never returns unless its vetoer relents.** It's on no card that's waiting, on no shared list and in no knockout. A person's votes change only in their own turn, when they vote on that name or undo its card.
 - **Neither person's votes are shown in the other's turn.** Once the cards are dealt, the scene of a turn is the same however the partner has voted, and stays so after any vote, addition or Undo. Which cards are dealt does depend on the partner's votes, as the brief asks.
 
 ### What those rest on
 
-- **The page is given a ballot only for the person who lifted the curtain,** in their turn and in that round. Only their votes can be cast or undone, and only their turn ended, which leaves the curtain down. The reveal has to be uncovered too, before it's shown or left for a knockout or the next round. Only the two curtain screens can lift the curtain. Only tested: that their buttons lift it for the person they name, and that it falls on Hide, on a reload, when the page is put away and when another tab saves.
+- **The page is given a ballot only for the person who lifted the curtain,** in their turn and in that round. Only their votes can be cast or undone, and only their turn ended, which leaves the curtain down. The reveal has to be uncovered too, before it's shown, has a kind changed, or is left for a knockout or the next round. Only the two curtain screens can lift the curtain. Only tested: that their buttons lift it for the person they name, and that it falls on Hide, on a reload, when the page is put away and when another tab saves.
 - **Undo never changes a vote that was given in Add names or My votes.** It takes back only a vote that was given on a card and not replaced since, and puts that card on top. Only tested: that it's the latest such card, that those it passes over still count as done, that it's disabled with none, and that a reload changes none of this.
 - **Play goes first person, second person, reveal, and then the next round.** It starts with the first person, no step skips a phase or goes back, and ending a turn or a round does move it on. A knockout comes only after the reveal. Starting over replaces the session, and is outside this proof, as is a save that's edited by hand.
-- **Apart from the last winner, no name that has played takes a knockout's place while a shared name that hasn't is left out.** The last winner has a place if it's still shared, and a name counts as having played exactly when it's been in a finished knockout. Only tested: the order within each group.
+- **A knockout's entrants, and the winner shown for it, are shared, unvetoed, and of its kind or either.** A name is crowned exactly when it's that knockout's latest winner, meets those conditions, and isn't hidden by Settings. A hidden knockout can't be started. Only tested: the kind that a name begins with.
+- **Playing one knockout never changes the other's winner, places or bracket.** Those depend only on the votes, the kinds, which names are new, and its own finished knockouts.
+- **In each knockout, apart from its last winner, no name that has played there takes a place while a fitting shared name that hasn't is left out.** The last winner has a place if it's still shared and fits. A knockout gives a new last winner, and counts its names as having played, exactly when it's left with a winner. Only tested: the order within each group.
+- **A kind changes only at the reveal, for the one shared name that was chosen.** That changes no vote, and no other step of play undoes it.
 - **Spellings fold by their letters and their sound.** Two spellings are one name if they're the same in lower case, or have the same letters, or have the same sound and neither is on the starter list. A name from outside that list never covers a spelling with another sound. Only tested: working out a spelling's letters and sound, and that each listed spelling leads to its starter name. Those tests try every listed spelling, every name that a set of syllables makes, and generated capitals, accents and punctuation.
 - **A typed list loses no name.** It's cut at every comma, semicolon, line break, "&" and word "and", and nowhere else. Each entry that isn't blank is kept, or folded into the first spelling of its name, or unreadable. Each fold, unreadable entry, vote to be replaced and other spelling of a starter name gets a note, though a name gets just one of the last two. Where the starter's usual spelling is the one dropped, the fold's note stands in for the last, so no two read as opposites. If nothing is unreadable, adding the list gives the vote to every name in it and changes no other vote. Otherwise no vote changes. Only tested: which words count as "and", what's dropped as a list marker or a full stop, which text can be a name, how it's tidied, and how the notes are worded and drawn.
 - **No single save in Settings puts one person's votes under the name that the other had.** A save is refused only for that, for an empty name or for two names alike, so votes play no part in it. A refused save changes nothing, and an accepted one changes only the details on the form.
 - **Start over erases only after a question has been answered yes.** Only tested: that starting from the welcome screen never replaces a session that can be read.
 
-**Checked at run time:** a saved session isn't opened if it has a vetoed name waiting in a hand, or an unshared one in a knockout.
+**Checked at run time:** a saved session isn't opened if it has a vetoed name waiting in a hand, or a knockout with a name that isn't shared or doesn't fit.
 
-**Also only tested:** that the views draw what they're given, and pass on the name and the vote that were pressed; what's learned of a taste; that hands are full, well mixed and without repeats; the order of the shared list; that a knockout starts, and that its bouts go in order and to the name that's picked; keeping the session in the browser, and the warning when that fails; and that a tab which has missed a save changes nothing. The starter list's origins and meanings are the commonly given ones, and weren't checked against a reference.
+**Also only tested:** that the views draw what they're given, and pass on the name and the vote that were pressed; what's learned of a taste; that hands are full, well mixed and without repeats; the order of the shared list and its groups, and the copy's text; what an older save opens as; that a knockout starts, and that its bouts go in order and to the name that's picked; keeping the session in the browser, and the warning when that fails; and that a tab which has missed a save changes nothing. The starter list's origins and meanings are the commonly given ones, and weren't checked against a reference.
 
 ## Where the brief is silent
 
@@ -61,21 +64,22 @@ The proofs are in site/src/rules, and are for calls that return. The votes are p
 - **Each knockout has its own eight places.** They go to its last winner, then to names that have never played in a finished one, and then to the rest. In each group, names that you both love go first, and the shared list's order breaks ties. The bracket is drawn in that order: its own last winner, new names, and then those you both love. The other knockout plays no part in any of this.
 - **A winner is shown and crowned only while it's shared and its kind fits.** If it qualifies again before another has won that knockout, it's the winner again.
 - **"Girls’ names" or "Boys’ names" in Settings hides the other knockout,** with its hint and its winner, in the copy too. Every shared name is still listed, and switching back loses nothing. A knockout that's under way can be played out.
-- **The lists and the copy are grouped under Girls, Boys and Either,** with winners first in each group. The copy begins with the winners' lines. On a winner's screen, both already count that winner.
+- **The lists and the copy are grouped under Girls, Boys and Either,** with winners first in each group. The copy begins with the winners' lines. On a winner's screen, both already count that winner, unless its knockout is hidden. New names' cards aren't grouped, and have winners first too.
 - **A save from when there was one knockout** keeps every vote. Its latest winner, even one still on its winner's screen, becomes the last winner of each knockout that its kind fits, and names that have played count as having played in both. If it was made in a knockout, it opens at the reveal.
 
 ## Limits
 
 - **The sound rules miss some spellings, and join a few that differ.** Someone who has vetoed Catherine, Chloe, Phoebe, Ka'iulani or Max is still dealt Katharine, Cloe, Phœbe, Kaʻiulani with an ʻokina, or an all-Cyrillic Мах, if their partner adds it. Ellen and Elin count as one name, so a like for each makes a match.
 - **Settings doesn't remember earlier names.** Three saves (Sam to X, Jo to Sam, X to Jo) put Sam's votes under Jo's name. Nor can it tell a corrected name from another person, as in Sam to Joanna and Jo to Samuel.
+- **The page that had one knockout can't read this one's saves.** In a tab left open since then, or after a rollback, it offers a fresh start. Reload instead.
 - **A list that's typed but not yet added is lost on a reload.**
 - **Start over leaves the copy of a save that couldn't be read.** That stays in the browser, where the page never shows it, and is the only way to recover those votes.
 
 ## The code
 
-site/src/rules has the rules, with no vars or views. state.stet saves the session and keeps the curtain, and views/ draws. Page tests are in site/src. Votes are saved under a starter name's first spelling, or an added name's sound, so changing either of those needs a migration, as does adding a starter name. A digest in folding.tests pins the keys of the starter list and of about 2,000 made-up names.
+site/src/rules has the rules, with no vars or views. state.stet saves the session and keeps the curtain, and views/ draws. Page tests are in site/src. Votes are saved under a starter name's first spelling, or an added name's sound, so changing either of those needs a migration, as does adding a starter name. A digest in folding.tests pins the keys of the starter list and of about 2,000 made-up names. In the code, a contest is the girls' or the boys' run of knockouts. rules/old_saves.stet reads saves from when there was only one.
 
-The page uses Stet's look, icons, tabs, dialog, toasts, shortcuts, data_table and gestures. It leaves out:
+The page uses Stet's look, icons, tabs, dialog, menus, toasts, shortcuts, data_table and gestures. It leaves out:
 
 - **combobox,** for adding names. Its suggestions would either offer a vetoed name, or give the veto away by omitting it.
 - **toasts, within a turn,** since one could outlast the hand-over.
