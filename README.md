@@ -13,6 +13,10 @@ stet prove
 stet release        # writes the site to site/dist
 ```
 
+## A question for the owner
+
+**Is it right that the marks in My votes follow the last reveal?** Marks that kept up with both people's votes would break the brief's rule that neither's votes are shown in the other's turn. A mark that appeared would say that the partner likes a name, and one that vanished, that they'd turned it down. So a new match isn't marked until it's been revealed, and if Sam vetoes Otto in round 2, Jo's Otto stays marked until that round's reveal.
+
 ## The rules, and what's proved
 
 The proofs are in site/src/rules, and are for calls that return. The votes are private to session.stet. The page sees and plays a turn only through the curtain in privacy.stet, and the compiler refuses a call that goes around it, or a view that reads the storage. No claim can say what a view draws.
@@ -65,7 +69,13 @@ The proofs are in site/src/rules, and are for calls that return. The votes are p
 - **A winner is shown and crowned only while it's shared and its kind fits.** If it qualifies again before another has won that knockout, it's the winner again.
 - **"Girls’ names" or "Boys’ names" in Settings hides the other knockout,** with its hint and its winner, in the copy too. Every shared name is still listed, and switching back loses nothing. A knockout that's under way can be played out.
 - **The lists and the copy are grouped under Girls, Boys and Either,** with winners first in each group. The copy begins with the winners' lines. On a winner's screen, both already count that winner, unless its knockout is hidden. New names' cards aren't grouped, and have winners first too.
+- **On a winner's screen, "Back to the list" is the bold button** while the list would offer the other knockout and show no winner for it. Otherwise the next round's is.
 - **A save from when there was one knockout** keeps every vote. Its latest winner, even one still on its winner's screen, becomes the last winner of each knockout that its kind fits, and names that have played count as having played in both. If it was made in a knockout, it opens at the reveal.
+
+## Shared names in My votes
+
+- **A name is marked "Shared" if it was on the list at the last reveal, and you still say love or maybe to it.** That's in your own spelling, whatever its kind, its wins or Settings. Your no or veto takes the mark away at once, and changing back in that turn restores it. Nothing is marked in round 1.
+- **A line above the search box counts the marked names,** whatever is being searched for. With none, there's no line. Searching and sorting ignore the marks.
 
 ## Limits
 
