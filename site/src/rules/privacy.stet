@@ -44,13 +44,13 @@ fn Curtain.voter(self, session: Session) -> Person? {
 pub fn Curtain.scene(self, session: Session) -> Scene? {
   claim if result is some(shown) { identical(shown, session.scene()) }
   claim (result is not none) == match session.scene() {
-    :turn(turn, _) => @admits(turn.voter, session)
+    :turn(turn, _, _) => @admits(turn.voter, session)
     :together(_, _) => @lifted_for == Phase { round: session.round, voter: none }
     :knockout(_, _, _) => true
   }
 
   // Whoever lifted the curtain is shown no ballot but their own.
-  claim if result is some(:turn(_, ballot)) {
+  claim if result is some(:turn(_, ballot, _)) {
     @lifted_for?.voter is some(lifter) and identical(ballot, session.ballot(lifter))
   }
 
@@ -61,7 +61,7 @@ pub fn Curtain.scene(self, session: Session) -> Scene? {
 pub fn Curtain.judge(self, edit session: Session, name: Name, vote: Vote) {
   claim every person: Person {
     if @admits(person, old session)
-        and (old session).scene() is :turn(turn, _)
+        and (old session).scene() is :turn(turn, _, _)
         and turn.waiting.first()?.key == name.key {
       every key: Key {
         session.ballot(person).get(key)

@@ -6,7 +6,7 @@ test "a curtain that was lifted for an earlier turn shows nothing, and does noth
   var curtain = Curtain()
   curtain.lift(session.phase())
   curtain.vote(edit session, name_of("Ada"), :love)
-  expect curtain.scene(session) is some(:turn(_, ballot)) and ballot.keys() == ["Ada"]
+  expect curtain.scene(session) is some(:turn(_, ballot, _)) and ballot.keys() == ["Ada"]
 
   // Another tab plays on, to Jo's turn or to Sam's next, and judges a card there.
   session.end_turn(:first, 1)
@@ -15,7 +15,7 @@ test "a curtain that was lifted for an earlier turn shows nothing, and does noth
     session.next_round(1)
   }
 
-  :turn(turn, _) = session.scene() else panic("it's somebody's turn")
+  :turn(turn, _, _) = session.scene() else panic("it's somebody's turn")
   session.judge(turn.voter, turn.waiting[0], :maybe)
 
   before = copy session

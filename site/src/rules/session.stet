@@ -127,6 +127,7 @@ pub fn Session.new(take couple: Couple, seed: Int) -> Session {
   claim result.phase() == Phase { round: 1, voter: :first }
   claim result.couple == couple
   claim every person: Person { result.votes.ballot(person).is_empty() }
+  claim result.revealed.is_empty()
 
   stage = new_turn(Votes {}, :first, couple, seed)
   Session { couple, round: 1, votes: Votes {}, stage }
@@ -379,6 +380,11 @@ pub fn Session.next_round(edit self, seed: Int) {
 
   claim every contest: Contest { @history(contest) == (old self).history_if_left(contest) }
 
+  // The next round's marks come from the list that both have just seen.
+  claim if (old self).scene() is (:together(found, _) | :knockout(_, _, found)) {
+    every key: Key { @revealed.has(key) == found.any(it => it.key == key) }
+  }
+
   if @stage is :turn(_) { return }
   @leave_knockout()
   @revealed = @votes.shared()
@@ -395,23 +401,30 @@ fn Session.winner(self, contest: Contest) -> Key? {
   if contest.is_shown(@couple.pool) { @history_if_left(contest).winner } else { none }
 }
 
-// All that the page may show now. In a turn, the ballot is the voter's own.
+// The shared list as far as this person may know it. Asking `is_shared` here would tell them how
+// their partner has voted since the reveal.
+fn Session.marked(self, voter: Person) -> Set<Key> {
+  Set.of(@revealed.filter(key => @votes.likes(voter, key)))
+}
+
+// All that the page may show now. In a turn, the ballot and its marked names are the voter's own.
 pub type Scene =
-  | turn(Turn, Ballot)
+  | turn(Turn, Ballot, marked: Set<Key>)
   | together(shared: List<Match>, common_ground: List<Trait>)
   | knockout(Contest, Knockout, List<Match>)
 
 pub fn Session.scene(self) -> Scene {
   // A turn shows its voter's ballot, and nothing is revealed until both turns are over.
   claim match result {
-    :turn(turn, ballot) => @phase().voter == turn.voter and identical(ballot, @ballot(turn.voter))
+    :turn(turn, ballot, _) =>
+      @phase().voter == turn.voter and identical(ballot, @ballot(turn.voter))
     :together(_, _) => @stage is :together
     :knockout(_, _, _) => @stage is :knockout(_, _)
   }
 
   // Nothing that's offered has been vetoed, and only names that both like are shown as shared.
   claim match result {
-    :turn(turn, _) => every name in turn.waiting { not @votes.is_vetoed(name.key) }
+    :turn(turn, _, _) => every name in turn.waiting { not @votes.is_vetoed(name.key) }
     :together(found, _) => every key: Key {
       found.any(it => it.key == key) == @votes.is_shared(key)
     }
@@ -431,17 +444,31 @@ pub fn Session.scene(self) -> Scene {
     }
   }
 
+  // A name is marked just when it was at the last reveal, and the voter still likes it.
+  claim if result is :turn(_, ballot, marked) {
+    every key: Key {
+      marked.has(key) == (@revealed.has(key) and ballot.get(key)?.vote is some(:love | :maybe))
+    }
+  }
+
+  // Nobody sees a mark on a name that they turned down, and none is counted that has no row.
+  claim if result is :turn(_, ballot, marked) {
+    every key in marked { ballot.get(key)?.vote is not (none | some(:no | :veto)) }
+  }
+
   match @stage {
-    :turn(turn) => :turn(turn, @votes.ballot(turn.voter))
+    :turn(turn) => :turn(turn, @votes.ballot(turn.voter), @marked(turn.voter))
     :together => :together(@shared(), common_ground(Taste(@votes.first), Taste(@votes.second)))
     :knockout(contest, knockout) => :knockout(contest, knockout, @shared())
   }
 }
 
-// The two are in the same turn and agree on the voter's own votes. The partner's may be anything.
+// The two are in the same turn, and agree on the voter's own votes and on the last reveal, which
+// both people saw. The partner's votes may be anything.
 spec fn differ_only_in_secrets(one: Session, other: Session, voter: Person) -> Bool {
   one.is_turn_of(voter)
     and identical(one.stage, other.stage)
+    and one.revealed == other.revealed
     and identical(one.votes.ballot(voter), other.votes.ballot(voter))
 }
 

@@ -28,9 +28,9 @@ test "a veto holds against the partner's love, until the vetoer relents" {
 
 test "vetoing a name that's further down the hand takes it out" {
   var session = start()
-  :turn(before, _) = session.scene() else panic("a session starts with a turn")
+  :turn(before, _, _) = session.scene() else panic("a session starts with a turn")
   session.vote(:first, before.waiting[11], :veto)
-  expect session.scene() is :turn(after, _)
+  expect session.scene() is :turn(after, _, _)
     and after.waiting == before.waiting[..11]
     and after.judged.is_empty()
 }
@@ -103,7 +103,7 @@ test "any play agrees with a plain record of the votes, and survives saving" (st
 
 fn expect_agreement(scene: Scene, voter: Person?, record: Map<(Person, Key), Vote>) {
   match scene {
-    :turn(turn, ballot) => {
+    :turn(turn, ballot, _) => {
       expect turn.voter == voter
       expect ballot.size == record.keys().count(it => it.0 == voter)
       for key, mark in ballot { expect record.get((turn.voter, key)) == mark.vote }
@@ -151,7 +151,7 @@ test "Undo takes back the latest card whose own vote still stands, and nothing e
 ) {
   set_time_limit(120s)
   var session = start()
-  :turn(dealt, _) = session.scene() else panic("a session starts with a turn")
+  :turn(dealt, _, _) = session.scene() else panic("a session starts with a turn")
 
   // The votes that stand, oldest first, and whether each was given on a card.
   var standing = List<(Name, Vote, Bool)>()
@@ -182,10 +182,38 @@ test "Undo takes back the latest card whose own vote still stands, and nothing e
       :reload => session = json.decode<Session>(json.encode(session))
     }
 
-    :turn(turn, ballot) = session.scene() else panic("the turn hasn't ended")
+    :turn(turn, ballot, _) = session.scene() else panic("the turn hasn't ended")
     expect ballot.size == standing.size
     for (name, vote, _) in standing { expect ballot.get(name.key)?.vote == vote }
     expect turn.waiting == hand and turn.judged.size == done
+  }
+}
+
+type Changes = List<(Typed, Vote)> where it.size <= 6
+type Turns = List<(Changes, Changes)> where 2 <= it.size <= 5
+
+test "the marks are the last reveal's names, less those that the voter has turned down" (
+  rounds: Turns,
+) {
+  set_time_limit(120s)
+  var session = start(), last_reveal = List<Key>(), record = Map<(Person, Key), Vote>()
+  for (sams, jos) in rounds {
+    for (voter, changes) in [(Person.first, sams), (Person.second, jos)] {
+      for (typed, vote) in changes {
+        session.vote(voter, name_of(typed.spelling), vote)
+        record[(voter, typed.key)] = vote
+        due = last_reveal.filter(key => record.get((voter, key)) is not some(:no | :veto))
+        :turn(_, _, marked) = session.scene() else panic("the turn hasn't ended")
+        expect marked.size == due.size and due.all(key => marked.has(key))
+      }
+
+      session.end_turn(voter, 1)
+    }
+
+    :together(found, _) = session.scene() else panic("a round ends together")
+    last_reveal = found.map(it => it.key)
+    session.next_round(1)
+    session = json.decode<Session>(json.encode(session))
   }
 }
 

@@ -27,7 +27,7 @@ pub view PrivateTurn(couple: Couple, voter: Person, scene: Scene?) {
 
   if scene is none { <TurnCurtain couple={couple} voter={voter}/> }
 
-  some(:turn(turn, ballot)) = scene else return
+  some(:turn(turn, ballot, _)) = scene else return
 
   <main class="screen">
     <header>
