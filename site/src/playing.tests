@@ -116,6 +116,12 @@ pub fn set_kind(tab: BrowserTab, name: Str, kind: Str) {
   wait(500ms)
 }
 
+pub fn suggest(tab: BrowserTab, names: Str) {
+  tab.click("Settings")
+  tab.type("Names to suggest", names)
+  press(tab, "Save")
+}
+
 // Plays a whole knockout, and goes back to the list.
 pub fn win(tab: BrowserTab, contest: Contest, winner: Str) {
   _ = enter(tab, contest)

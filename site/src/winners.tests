@@ -2,7 +2,7 @@ import test_tabs { BrowserTab, css }
 import ./app
 import ./playing {
   both_love, copy_of, enter, finish_round, listed, open_reveal, pass_to_jo, play_out, play_round,
-  press, set_kind, win, winners,
+  press, set_kind, suggest, win, winners,
 }
 import ./rules/samples { ballot_of }
 
@@ -96,12 +96,6 @@ test "a winner is shown only while it's shared and its kind fits, and again once
   expect tab.texts(css(".kind")) == ["For a girl"] and winners(tab) == ["For a girl: Wren Okafor"]
   set_kind(tab, "Wren", "For either")
   expect winners(tab) == ["For a girl: Wren Okafor", "For a boy: Wren Okafor"]
-}
-
-fn suggest(tab: BrowserTab, names: Str) {
-  tab.click("Settings")
-  tab.type("Names to suggest", names)
-  press(tab, "Save")
 }
 
 test "once they know, the other knockout and its winner are hidden, and nothing is lost" {

@@ -27,7 +27,7 @@ pub view PrivateTurn(couple: Couple, voter: Person, scene: Scene?) {
 
   if scene is none { <TurnCurtain couple={couple} voter={voter}/> }
 
-  some(:turn(turn, ballot, _)) = scene else return
+  some(:turn(turn, ballot, marked)) = scene else return
 
   <main class="screen">
     <header>
@@ -50,7 +50,7 @@ pub view PrivateTurn(couple: Couple, voter: Person, scene: Scene?) {
       match @part {
         :cards => <Deck couple={couple} turn={turn} respelled={edit @respelled}/>
         :add => <AddNames couple={couple} voter={voter} ballot={ballot} typed={edit @typed}/>
-        :votes => <MyVotes ballot={ballot}/>
+        :votes => <MyVotes ballot={ballot} marked={marked}/>
         :taste => <MyTaste taste={Taste(ballot)}/>
       }
     </tabs.Panel>
