@@ -1,6 +1,6 @@
-import test_tabs { css }
+import test_tabs { BrowserTab, css }
 import ./app
-import ./playing { both_love, enter, play_out, press, set_kind, winners }
+import ./playing { both_love, enter, play_out, press, set_kind, suggest, win, winners }
 
 with test_tabs
 
@@ -44,4 +44,41 @@ test "the bouts and the winner's screen say which knockout it is" {
   play_out(tab, "Wren")
   tab.reload()
   expect tab.texts(css(".contest, h1")) == [title, "Wren Okafor"]
+}
+
+fn bold_buttons(tab: BrowserTab) -> List<Text> { tab.texts(css("main button.primary")) }
+
+test "a winner's screen leads back to the list until the other knockout has a winner" {
+  tab = both_love("Ada Iris Otto Hugo")
+  girls_and_boys = [("Girls’ knockout", "Keep Ada"), ("Boys’ knockout", "Keep Otto")]
+  first = each(0, 1)
+  for (at, bold) in [(first, "Back to the list"), (1 - first, "Play round 2")] {
+    (knockout, choice) = girls_and_boys[at]
+    for button in [knockout, choice] { press(tab, button) }
+    expect bold_buttons(tab) == [bold]
+    press(tab, "Back to the list")
+  }
+}
+
+test "a winner's screen leads to the next round if the list wouldn't offer the other knockout" {
+  (names, setting, bold) = each(
+    ("Ada Iris Otto Hugo", "Girls’ names", "Play round 2"),
+    ("Ada Iris", "All names", "Play round 2"),
+    ("Ada Iris Otto", "All names", "Play round 2"),
+    ("Ada Otto Wren", "All names", "Back to the list"),
+    ("Ada Iris Otto Hugo", "Boys’ names", "Back to the list"),
+  )
+
+  tab = both_love(names)
+  for button in ["Girls’ knockout", "Keep Ada"] { press(tab, button) }
+  suggest(tab, setting)
+  expect bold_buttons(tab) == [bold]
+}
+
+test "the other knockout is waiting again once its winner no longer fits" {
+  tab = both_love("Ada Otto Hugo Wren")
+  win(tab, :boys, "Wren")
+  set_kind(tab, "Wren", "For a girl")
+  for button in ["Girls’ knockout", "Keep Ada"] { press(tab, button) }
+  expect bold_buttons(tab) == ["Back to the list"]
 }

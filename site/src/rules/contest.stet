@@ -9,6 +9,11 @@ pub table Contest | title: Str        | kind: Kind {
   boys            | "Boys’ knockout"  | :boy
 }
 
+pub table Contest.other(self) -> Contest {
+  :girls => :boys
+  :boys  => :girls
+}
+
 pub fn Contest.takes(self, kind: Kind) -> Bool {
   claim result == ((self, kind) is not ((:girls, :boy) | (:boys, :girl)))
 

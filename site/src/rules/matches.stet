@@ -1,5 +1,6 @@
 // The shared list, as it's revealed after a round.
 import ./contest { Contest, Winners }
+import ./couple { Pool }
 import ./names { Key, Kind, find_starter }
 import ./votes { Person, Votes }
 
@@ -96,6 +97,13 @@ pub fn reigning(found: [Match]) -> List<Reigning> {
 
 pub fn fitting(found: [Match], contest: Contest) -> List<Match> {
   found.filter(it => contest.takes(it.kind))
+}
+
+// Whether the list offers this knockout, and shows no winner for it.
+pub fn awaits_winner(found: [Match], contest: Contest, pool: Pool) -> Bool {
+  contest.is_shown(pool)
+    and fitting(found, contest).size >= 2
+    and not found.any(it => it.crowns.has(contest))
 }
 
 // The names that get a place. They're in the list's order reversed, since the back of a knockout's

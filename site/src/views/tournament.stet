@@ -3,7 +3,7 @@ import icons { Icon }
 import ../rules/contest { Contest }
 import ../rules/couple { Couple }
 import ../rules/knockout { Knockout }
-import ../rules/matches { Match, match_for }
+import ../rules/matches { Match, awaits_winner, match_for }
 import ../state
 import ./bracket { Bracket }
 import ./name_card { FullName }
@@ -52,7 +52,11 @@ pub view Tournament(couple: Couple, contest: Contest, knockout: Knockout, shared
         <Icon name={icons.coins}/>"Can’t agree? Toss a coin"
       </button>
     } else if knockout.champion() is some(key) {
-      <Winner couple={couple} winner={match_for(key, shared)}/>
+      <Winner
+        couple={couple}
+        winner={match_for(key, shared)}
+        is_other_waiting={awaits_winner(shared, contest.other(), couple.pool)}
+      />
     }
     <p class="muted" role="status">
       if @coins_choice is some(name) { "The coin chose {name}." }
@@ -76,7 +80,7 @@ pub view Tournament(couple: Couple, contest: Contest, knockout: Knockout, shared
   </main>
 }
 
-view Winner(couple: Couple, winner: Match) {
+view Winner(couple: Couple, winner: Match, is_other_waiting: Bool) {
   <div class="confetti" aria-hidden="true">
     for i in 0..48 {
       <i
@@ -98,8 +102,8 @@ view Winner(couple: Couple, winner: Match) {
   </section>
   <p class="lede">"Live with it for a day, or see if another round can beat it."</p>
   <div class="actions">
-    <BackButton class="large"/>
-    <button class="primary large" on.click={state.next_round()}>
+    <BackButton class="large" class.primary={is_other_waiting}/>
+    <button class="large" class.primary={not is_other_waiting} on.click={state.next_round()}>
       "Play round {state.round + 1}"
     </button>
   </div>
