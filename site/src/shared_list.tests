@@ -1,7 +1,7 @@
-import test_tabs { css }
+import test_tabs { css, wait }
 import ./app
 import ./playing {
-  finish_round, judge_all, listed, open_reveal, pass_to_jo, play_round, press, resume,
+  finish_round, judge_all, listed, open_reveal, pass_to_jo, play_round, press, resume, win,
 }
 import ./rules/samples { ballot_of }
 
@@ -80,4 +80,25 @@ test "earlier names are grouped by kind, with those that both love first in each
   press(tab, "Play round 2")
   play_round(tab)
   expect listed(tab) == "Girls Iris Ada Boys Otto Hugo Either Marigold Wren"
+}
+
+test "names that are side by side are at the same height, whatever else their cards have" {
+  set_time_limit(120s)
+  tab = open_reveal(
+    ballot_of(love: "Kathryn Otto", maybe: "Ada Alexandrianna"),
+    ballot_of(love: "Catherine Otto Ada Alexandrianna"),
+  )
+
+  tab.resize(360, 740)
+  for crowns in [0, 1] {
+    if crowns == 1 { win(tab, :girls, "Kathryn") }
+    wait(3s)
+    expect tab.texts(css(".fresh .given")) == ["Kathryn", "Otto", "Ada", "Alexandrianna"]
+    expect tab.count(css(".fresh .crown")) == crowns
+    for row in tab.bounding_boxes(css(".fresh .given")).chunks(2) {
+      expect row[0].y == row[1].y and row[0].height == row[1].height
+    }
+  }
+
+  expect not tab.bounding_box(css(".fresh .crown")).overlaps(tab.bounding_boxes(css(".given"))[0])
 }

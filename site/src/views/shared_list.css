@@ -12,9 +12,13 @@ ul { display: flex; flex-wrap: wrap; justify-content: center; gap: 1rem; width: 
 }
 .face-up li { animation: none }
 .front, .back { display: flex; flex-direction: column; align-items: center; justify-content: center; gap: 0.4rem; grid-area: 1 / 1; backface-visibility: hidden }
-.front { padding: 1rem 0.75rem; transform: rotateY(0) }
+.front { position: relative; justify-content: start; padding: 2rem 0.75rem 1rem; transform: rotateY(0) }
 .back { border-radius: 1.5rem; background: linear-gradient(120deg, #f0a085, #f9d98a, #7cc5be); box-shadow: var(--lift); color: white; transform: rotateY(180deg) }
 .back :global(svg) { width: 3rem; height: 3rem; fill: currentColor }
+
+/* Names in a row share a baseline: a crown takes no room, and a long name has a strut, as in a bout. */
+.front .crown { position: absolute; top: 0.75rem }
+.front :global(.given)::before { content: ""; font-size: var(--largest) }
 
 @keyframes turn-over {
   from { transform: perspective(50rem) rotateY(180deg) }
@@ -24,7 +28,7 @@ ul { display: flex; flex-wrap: wrap; justify-content: center; gap: 1rem; width: 
 .detail { color: var(--muted-foreground); font-size: 0.875rem; font-weight: 400; line-height: 1.3; text-wrap: balance }
 .loved { display: inline-flex; align-items: center; gap: 0.3rem; color: var(--love); font-size: 0.85rem; font-weight: 600 }
 .loved :global(svg) { width: 0.9rem; fill: currentColor }
-.kind { margin: -0.35rem -0.75rem -0.6rem; color: var(--holder); font: italic 1.05rem var(--font-heading) }
+.kind { margin: auto -0.75rem -0.6rem; color: var(--holder); font: italic 1.05rem var(--font-heading) }
 .kind :global(svg) { width: 0.8rem; margin-inline: -0.2rem }
 .common-ground { max-width: 42rem; color: var(--foreground); font: italic 1.25rem var(--font-heading) }
 
