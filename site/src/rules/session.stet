@@ -381,8 +381,9 @@ pub fn Session.next_round(edit self, seed: Int) {
   claim every contest: Contest { @history(contest) == (old self).history_if_left(contest) }
 
   // The next round's marks come from the list that both have just seen.
-  claim if (old self).scene() is (:together(found, _) | :knockout(_, _, found)) {
-    every key: Key { @revealed.has(key) == found.any(it => it.key == key) }
+  claim if (old self).phase().voter is none {
+    @revealed.all_distinct(key => key)
+      and every key: Key { @revealed.has(key) == @votes.is_shared(key) }
   }
 
   if @stage is :turn(_) { return }
@@ -401,15 +402,15 @@ fn Session.winner(self, contest: Contest) -> Key? {
   if contest.is_shown(@couple.pool) { @history_if_left(contest).winner } else { none }
 }
 
-// The shared list as far as this person may know it. Asking `is_shared` here would tell them how
-// their partner has voted since the reveal.
-fn Session.marked(self, voter: Person) -> Set<Key> {
-  Set.of(@revealed.filter(key => @votes.likes(voter, key)))
+// The shared list as far as a voter may know it. Going by both ballots would tell them how their
+// partner has voted since the reveal.
+fn marked_names(revealed: [Key], own: Ballot) -> List<Key> {
+  revealed.filter(key => own.get(key)?.vote is some(:love | :maybe))
 }
 
 // All that the page may show now. In a turn, the ballot and its marked names are the voter's own.
 pub type Scene =
-  | turn(Turn, Ballot, marked: Set<Key>)
+  | turn(Turn, Ballot, marked: List<Key>)
   | together(shared: List<Match>, common_ground: List<Trait>)
   | knockout(Contest, Knockout, List<Match>)
 
@@ -451,13 +452,21 @@ pub fn Session.scene(self) -> Scene {
     }
   }
 
+  // The marks are counted by this list's size, so no name may be in it twice.
+  claim if result is :turn(_, _, marked) and @revealed.all_distinct(key => key) {
+    marked.all_distinct(key => key)
+  }
+
   // Nobody sees a mark on a name that they turned down, and none is counted that has no row.
   claim if result is :turn(_, ballot, marked) {
     every key in marked { ballot.get(key)?.vote is not (none | some(:no | :veto)) }
   }
 
   match @stage {
-    :turn(turn) => :turn(turn, @votes.ballot(turn.voter), @marked(turn.voter))
+    :turn(turn) => {
+      ballot = @votes.ballot(turn.voter)
+      :turn(turn, ballot, marked_names(@revealed, ballot))
+    }
     :together => :together(@shared(), common_ground(Taste(@votes.first), Taste(@votes.second)))
     :knockout(contest, knockout) => :knockout(contest, knockout, @shared())
   }

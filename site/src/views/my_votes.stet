@@ -7,7 +7,7 @@ import ../state
 pub data VoteRow { key: Key, spelling: Text, vote: Vote }
 pub VoteRow is fields.Fields
 
-pub view MyVotes(ballot: Ballot, marked: Set<Key>) {
+pub view MyVotes(ballot: Ballot, marked: List<Key>) {
   live latest_first =
     ballot.map((key, mark) => VoteRow { key, spelling: mark.spelling, vote: mark.vote }).reversed()
 
