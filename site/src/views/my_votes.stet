@@ -25,9 +25,8 @@ pub view MyVotes(ballot: Ballot, marked: List<Key>) {
     } else {
       <p class="muted">"Change your mind about any of them. Only you can lift your vetoes."</p>
       if not marked.is_empty() {
-        <p class="shared-count">
-          "{marked.size} of these {if marked.size == 1 { "is" } else { "are" }} on your shared list."
-        </p>
+        verb = if marked.size == 1 { "is" } else { "are" }
+        <p class="shared-count">"{marked.size.with_commas()} of these {verb} on your shared list."</p>
       }
       <data_table.Search table={@table} label="Find a name or a vote"/>
       <data_table.Table table={@table} label="My votes" cards={false} style.max-height="50dvh">
