@@ -25,11 +25,12 @@ The proofs are in site/src/rules, and are for calls that return. The votes are p
 
 - **A name is shared only when both have said love or maybe.** The shared list has exactly those names, in the spellings that the two voted on, and marks one as loved by both only if it is. Each knockout's entrants and shown winner are among them.
 - **A vetoed name never returns unless its vetoer relents.** It's on no card that's waiting, on no shared list and in no knockout. A person's votes change only in their own turn, when they vote on that name or undo its card.
-- **Neither person's votes are shown in the other's turn.** Once the cards are dealt, the scene of a turn is the same however the partner has voted, and stays so after any vote, addition or Undo. Which cards are dealt does depend on the partner's votes, as the brief asks.
+- **Neither person's votes are shown in the other's turn.** Once the cards are dealt, the scene of a turn is the same however the partner has voted, and stays so after any vote, addition or Undo. The one thing that it takes from both is the list that they saw together at the last reveal, for the marks in My votes. Which cards are dealt does depend on the partner's votes, as the brief asks.
 
 ### What those rest on
 
 - **The page is given a ballot only for the person who lifted the curtain,** in their turn and in that round. Only their votes can be cast or undone, and only their turn ended, which leaves the curtain down. The reveal has to be uncovered too, before it's shown, has a kind changed, or is left for a knockout or the next round. Only the two curtain screens can lift the curtain. Only tested: that their buttons lift it for the person they name, and that it falls on Hide, on a reload, when the page is put away and when another tab saves.
+- **A name is marked in your votes exactly when it was shared at the last reveal and you still say love or maybe.** So one that you've said no to or vetoed never is. The list that's counted has each marked name once, and no others. Working it out only reads the session, so it changes no vote, hand, shared list or knockout. Only tested: that the word and the line are drawn from that list, and that a save keeps the last reveal.
 - **Undo never changes a vote that was given in Add names or My votes.** It takes back only a vote that was given on a card and not replaced since, and puts that card on top. Only tested: that it's the latest such card, that those it passes over still count as done, that it's disabled with none, and that a reload changes none of this.
 - **Play goes first person, second person, reveal, and then the next round.** It starts with the first person, no step skips a phase or goes back, and ending a turn or a round does move it on. A knockout comes only after the reveal. Starting over replaces the session, and is outside this proof, as is a save that's edited by hand.
 - **A knockout's entrants, and the winner shown for it, are shared, unvetoed, and of its kind or either.** A name is crowned exactly when it's that knockout's latest winner, meets those conditions, and isn't hidden by Settings. A hidden knockout can't be started. Only tested: the kind that a name begins with.
@@ -43,7 +44,7 @@ The proofs are in site/src/rules, and are for calls that return. The votes are p
 
 **Checked at run time:** a saved session isn't opened if it has a vetoed name waiting in a hand, or a knockout with a name that isn't shared or doesn't fit.
 
-**Also only tested:** that the views draw what they're given, and pass on the name and the vote that were pressed; what's learned of a taste; that hands are full, well mixed and without repeats; the order of the shared list and its groups, and the copy's text; what an older save opens as; that a knockout starts, and that its bouts go in order and to the name that's picked; keeping the session in the browser, and the warning when that fails; and that a tab which has missed a save changes nothing. The starter list's origins and meanings are the commonly given ones, and weren't checked against a reference.
+**Also only tested:** that the views draw what they're given, and pass on the name and the vote that were pressed; what's learned of a taste; that hands are full, well mixed and without repeats; the order of the shared list and its groups, and the copy's text; what an older save opens as; which button is bold on a winner's screen; that names side by side line up, and that the marks fit a phone; that a knockout starts, and that its bouts go in order and to the name that's picked; keeping the session in the browser, and the warning when that fails; and that a tab which has missed a save changes nothing. The starter list's origins and meanings are the commonly given ones, and weren't checked against a reference.
 
 ## Where the brief is silent
 
@@ -74,7 +75,7 @@ The proofs are in site/src/rules, and are for calls that return. The votes are p
 
 ## Shared names in My votes
 
-- **A name is marked "Shared" if it was on the list at the last reveal, and you still say love or maybe to it.** That's in your own spelling, whatever its kind, its wins or Settings. Your no or veto takes the mark away at once, and changing back in that turn restores it. Nothing is marked in round 1.
+- **A name is marked "Shared" if it was on the list at the last reveal, and you still say love or maybe to it.** That's in your own spelling, whatever its kind, its wins or Settings. Your no or veto takes the mark away at once, and changing back in that turn restores it. Nothing is marked in round 1. Where there's no room beside a name, the mark goes under it.
 - **A line above the search box counts the marked names,** whatever is being searched for. With none, there's no line. Searching and sorting ignore the marks.
 
 ## Limits
