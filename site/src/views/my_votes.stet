@@ -26,7 +26,9 @@ pub view MyVotes(ballot: Ballot, marked: List<Key>) {
       <p class="muted">"Change your mind about any of them. Only you can lift your vetoes."</p>
       if not marked.is_empty() {
         verb = if marked.size == 1 { "is" } else { "are" }
-        <p class="shared-count">"{marked.size.with_commas()} of these {verb} on your shared list."</p>
+        <p class="shared-count">
+          "{marked.size.with_commas()} of these {verb} on your shared list."
+        </p>
       }
       <data_table.Search table={@table} label="Find a name or a vote"/>
       <data_table.Table table={@table} label="My votes" cards={false} style.max-height="50dvh">
