@@ -19,32 +19,46 @@ stet release        # writes the site to site/dist
 
 ## The rules, and what's proved
 
-The proofs are in site/src/rules, and are for calls that return. The votes are private to session.stet. The page sees and plays a turn only through the curtain in privacy.stet, and the compiler refuses a call that goes around it, or a view that reads the storage. No claim can say what a view draws.
+Each rule here is proved, except where it says otherwise. Three gaps apply to them all:
+
+- **What's on the screen is only tested.** The proofs cover what the page is given to show. Tests check that it draws that, and passes on the name and the vote that were pressed.
+- **Which spellings count as one name is a guess, and can be wrong.** So a veto on Muhammad doesn't stop Mohammad, and likes for Mary and Marie make a match. See Limits.
+- **Saving and reloading are only tested.** The proofs follow one game from its start, and don't cover an older save or one that's edited by hand. A save is checked each time it's read, and isn't opened if it has a vetoed name in a hand, or a knockout with a name that isn't shared or is of the wrong kind.
 
 ### The brief's three rules
 
-- **A name is shared only when both have said love or maybe.** The shared list has exactly those names, in the spellings that the two voted on, and marks one as loved by both only if it is. Each knockout's entrants and shown winner are among them.
-- **A vetoed name never returns unless its vetoer relents.** It's on no card that's waiting, on no shared list and in no knockout. A person's votes change only in their own turn, when they vote on that name or undo its card.
-- **Neither person's votes are shown in the other's turn.** Once the cards are dealt, the scene of a turn is the same however the partner has voted, and stays so after any vote, addition or Undo. The one thing that it takes from both is the list that they saw together at the last reveal, for the marks in My votes. Which cards are dealt does depend on the partner's votes, as the brief asks.
+- **A name is shared only when both have said love or maybe.** The shared list has exactly those names, in the spellings that the two voted on. It says that you both love one only if you do.
+- **A vetoed name never returns unless its vetoer relents.** It isn't dealt, shared or put in a knockout. Your votes change only in your own turn, when you vote on that name or undo its card.
+- **Neither person's votes are shown in the other's turn.** Your partner's votes affect just two things in your turn: which cards you're dealt, as the brief asks, and the "Shared" marks, which come from the last reveal. Voting, adding a name and Undo tell you nothing more. The cards can still be a clue, since one that isn't on the starter list, or is of a kind that Settings leaves out, is probably your partner's. That their likes are mixed in among fresh names is only tested.
 
-### What those rest on
+### Taking turns
 
-- **The page is given a ballot only for the person who lifted the curtain,** in their turn and in that round. Only their votes can be cast or undone, and only their turn ended, which leaves the curtain down. The reveal has to be uncovered too, before it's shown, has a kind changed, or is left for a knockout or the next round. Only the two curtain screens can lift the curtain. Only tested: that their buttons lift it for the person they name, and that it falls on Hide, on a reload, when the page is put away and when another tab saves.
-- **A name is marked in your votes exactly when it was shared at the last reveal and you still say love or maybe.** So one that you've said no to or vetoed never is. The list that's counted has each marked name once, and no others. Working it out only reads the session, so it changes no vote, hand, shared list or knockout. Only tested: that the word and the line are drawn from that list, and that a save keeps the last reveal.
-- **Undo never changes a vote that was given in Add names or My votes.** It takes back only a vote that was given on a card and not replaced since, and puts that card on top. Only tested: that it's the latest such card, that those it passes over still count as done, that it's disabled with none, and that a reload changes none of this.
-- **Play goes first person, second person, reveal, and then the next round.** It starts with the first person, no step skips a phase or goes back, and ending a turn or a round does move it on. A knockout comes only after the reveal. Starting over replaces the session, and is outside this proof, as is a save that's edited by hand.
-- **A knockout's entrants, and the winner shown for it, are shared, unvetoed, and of its kind or either.** A name is crowned exactly when it's that knockout's latest winner, meets those conditions, and isn't hidden by Settings. A hidden knockout can't be started. Only tested: the kind that a name begins with.
-- **Playing one knockout never changes the other's winner, places or bracket.** Those depend only on the votes, the kinds, which names are new, and its own finished knockouts.
-- **In each knockout, apart from its last winner, no name that has played there takes a place while a fitting shared name that hasn't is left out.** The last winner has a place if it's still shared and fits. A knockout gives a new last winner, and counts its names as having played, exactly when it's left with a winner. Only tested: the order within each group.
-- **A kind changes only at the reveal, for the one shared name that was chosen.** That changes no vote, and no other step of play undoes it.
-- **Spellings fold by their letters and their sound.** Two spellings are one name if they're the same in lower case, or have the same letters, or have the same sound and neither is on the starter list. A name from outside that list never covers a spelling with another sound. Only tested: working out a spelling's letters and sound, and that each listed spelling leads to its starter name. Those tests try every listed spelling, every name that a set of syllables makes, and generated capitals, accents and punctuation.
-- **A typed list loses no name.** It's cut at every comma, semicolon, line break, "&" and word "and", and nowhere else. Each entry that isn't blank is kept, or folded into the first spelling of its name, or unreadable. Each fold, unreadable entry, vote to be replaced and other spelling of a starter name gets a note, though a name gets just one of the last two. Where the starter's usual spelling is the one dropped, the fold's note stands in for the last, so no two read as opposites. If nothing is unreadable, adding the list gives the vote to every name in it and changes no other vote. Otherwise no vote changes. Only tested: which words count as "and", what's dropped as a list marker or a full stop, which text can be a name, how it's tidied, and how the notes are worded and drawn.
-- **No single save in Settings puts one person's votes under the name that the other had.** A save is refused only for that, for an empty name or for two names alike, so votes play no part in it. A refused save changes nothing, and an accepted one changes only the details on the form.
-- **Start over erases only after a question has been answered yes.** Only tested: that starting from the welcome screen never replaces a session that can be read.
+The curtain is the screen that covers a turn or the reveal until someone presses "I’m Sam" or "We’re both here".
 
-**Checked at run time:** a saved session isn't opened if it has a vetoed name waiting in a hand, or a knockout with a name that isn't shared or doesn't fit.
+- **A turn can be seen and played only once the curtain is lifted for that person, in that round.** Ending the turn lowers it. The reveal also has to be uncovered before you can see it, change it or move on. Only tested: that each button lifts the curtain for the person it names, and that it falls on Hide, on a reload, when the page is put away in a turn, and when another tab saves.
+- **Play goes first person, second person, reveal, and then the next round.** No step is skipped or gone back to, and knockouts come only after the reveal.
+- **Undo never changes a vote that was given in Add names or My votes.** It takes back only a vote that was given on a card and hasn't been replaced, and puts that card on top. Only tested: that it's the latest such card, that those it passes over still count as done, and that it's disabled when there's none.
+- **My votes marks a name exactly when it was shared at the last reveal and you still say love or maybe.** So a no or a veto is never marked. The count has each marked name once, and the marks change no vote, hand, shared list or knockout.
+- **No single save in Settings puts one person's votes under the name that the other had.** Three saves can, as Limits explains. A save is refused only for that, for an empty name, or for two names alike, and then nothing changes. An accepted save changes only the details on the form.
+- **Start over erases only after you've answered yes to a question.** Only tested: that it erases the game, and that starting from the welcome screen never replaces a game that can be read. It can leave a copy of the votes in the browser, as Limits and REVIEWS.md explain.
 
-**Also only tested:** that the views draw what they're given, and pass on the name and the vote that were pressed; what's learned of a taste; that hands are full, well mixed and without repeats; the order of the shared list and its groups, and the copy's text; what an older save opens as; which button is bold on a winner's screen; that names side by side line up, and that the marks fit a phone; that a knockout starts, and that its bouts go in order and to the name that's picked; keeping the session in the browser, and the warning when that fails; and that a tab which has missed a save changes nothing. The starter list's origins and meanings are the commonly given ones, and weren't checked against a reference.
+### Knockouts
+
+A name fits a knockout if it's of that kind, girl or boy, or is for either.
+
+- **A knockout's names, and the winner shown for it, are shared and fit it.** A name has a crown exactly when it's that knockout's latest winner, is still shared and fits, and Settings doesn't hide the knockout. A hidden knockout can't be started.
+- **Playing one knockout never changes the other's winner, places or bracket.**
+- **The last winner keeps its place, and names that haven't played go in before those that have.** That's among the shared names that fit. A knockout counts, for its winner and for who has played, exactly when you leave it with a winner. Only tested: the order within each group, that a knockout starts, and that its bouts go in order and to the name that you pick.
+- **A name's kind changes only when you change it at the reveal.** That changes no vote and no other name, and lasts until you change it again. Only tested: the kind that a name begins with.
+
+### Typing names
+
+- **Two spellings are one name if they differ only in capitals, or have the same letters.** So are two that the page hears as the same sound, if neither is on the starter list. Only that list can join two different sounds. Only tested: working out a spelling's letters and sound, and that each listed spelling leads to its starter name.
+- **A typed list loses no entry.** It's cut at every comma, semicolon, line break, "&" and word "and", and nowhere else, so names with only a space or a tab between them are one entry. Each entry that isn't blank is kept, or counted as a spelling of an earlier one, or refused. Only tested: which words count as "and", which text can be a name, and how it's tidied, as by dropping a list marker.
+- **A list is added whole or not at all.** If any entry is refused, no vote changes. Otherwise every name in it gets your vote, and no other vote changes.
+- **Notes warn you before a list is added.** There's one for each refused entry, each spelling that's dropped for an earlier one, and each vote of yours that will be replaced. Another spelling of a starter name gets one too, unless it replaces a vote or a note already links it to the usual spelling.
+
+**Also only tested:** what's learned of a taste; that hands are full and have no repeats; the order of the shared list and its groups, and the copy's text; which button is bold on a winner's screen; that names side by side line up, and that the marks fit a phone; the warning when a save fails; and that a tab which has missed a save changes nothing. The starter list's origins and meanings are the commonly given ones, and weren't checked against a reference.
 
 ## Where the brief is silent
 
@@ -88,7 +102,7 @@ The proofs are in site/src/rules, and are for calls that return. The votes are p
 
 ## The code
 
-site/src/rules has the rules, with no vars or views. state.stet saves the session and keeps the curtain, and views/ draws. Page tests are in site/src. Votes are saved under a starter name's first spelling, or an added name's sound, so changing either of those needs a migration, as does adding a starter name. A digest in folding.tests pins the keys of the starter list and of about 2,000 made-up names. In the code, a contest is the girls' or the boys' run of knockouts. rules/old_saves.stet reads saves from when there was only one.
+site/src/rules has the rules and their proofs, with no vars or views. The proofs are for calls that return. The votes are private to session.stet, and the page sees and plays a turn only through the curtain in privacy.stet. The compiler refuses a call that goes around that, or a view that reads the storage. state.stet saves the session and keeps the curtain, and views/ draws. Page tests are in site/src. Votes are saved under a starter name's first spelling, or an added name's sound, so changing either of those needs a migration, as does adding a starter name. A digest in folding.tests pins the keys of the starter list and of about 2,000 made-up names. In the code, a contest is the girls' or the boys' run of knockouts. rules/old_saves.stet reads saves from when there was only one.
 
 The page uses Stet's look, icons, tabs, dialog, menus, toasts, shortcuts, data_table and gestures. It leaves out:
 
