@@ -13,10 +13,6 @@ stet prove
 stet release        # writes the site to site/dist
 ```
 
-## A question for the owner
-
-**Is it right that the marks in My votes follow the last reveal?** Marks that kept up with both people's votes would break the brief's rule that neither's votes are shown in the other's turn. A mark that appeared would say that the partner likes a name, and one that vanished, that they'd turned it down. So a new match isn't marked until it's been revealed, and if Sam vetoes Otto in round 2, Jo's Otto stays marked until that round's reveal.
-
 ## The rules, and what's proved
 
 Each rule here is proved, except where it says otherwise. Three gaps apply to them all:
@@ -89,7 +85,7 @@ A name fits a knockout if it's of that kind, girl or boy, or is for either.
 
 ## Shared names in My votes
 
-- **A name is marked "Shared" if it was on the list at the last reveal, and you still say love or maybe to it.** That's in your own spelling, whatever its kind, its wins or Settings. Your no or veto takes the mark away at once, and changing back in that turn restores it. Nothing is marked in round 1. Where there's no room beside a name, the mark goes under it.
+- **A name is marked "Shared" if it was on the list at the last reveal, and you still say love or maybe to it.** That's in your own spelling, whatever its kind, its wins or Settings. Your no or veto takes the mark away at once, and changing back in that turn restores it. Your partner's votes since that reveal don't change the marks, which would give them away. Nothing is marked in round 1. Where there's no room beside a name, the mark goes under it.
 - **A line above the search box counts the marked names,** whatever is being searched for. With none, there's no line. Searching and sorting ignore the marks.
 
 ## Limits
