@@ -1,7 +1,7 @@
 // Lists as people write them in a message or a notes app.
 import test_tabs { BrowserTab, css }
 import ./app
-import ./playing { add_names, judge_all, pass_to_jo, resume }
+import ./playing { add_names, begin, finish_round, judge_all, listed, pass_to_jo, press, resume }
 import ./rules/samples { ballot_of }
 
 with test_tabs
@@ -67,4 +67,54 @@ test "a list that drops a starter's usual spelling gets one note, which says wha
   expect notes_for(tab, "Mariah, Maria")
     == ["Maria counts as a spelling of Mariah. Mariah is kept, since it comes first."]
   expect notes_for(tab, "Mariah") == ["Mariah counts as a spelling of Maria."]
+}
+
+test "a spreadsheet's row, or a list with “or”, vetoes each of its names" {
+  five: List<Text> = ["Ada", "Otto", "Hugo", "Iris", "Leo"]
+  tab = begin()
+  for button in ["I’m Sam", "Add names"] { press(tab, button) }
+  tab.paste("Names of your own", "Ada\tOtto\tHugo\nIris or Leo")
+  for button in ["Add as veto", "My votes"] { press(tab, button) }
+  expect tab.texts(css(".voted-name")).reversed() == five
+  expect five.all(name => tab.value("Vote on {name}") == "veto")
+
+  tab.click("Cards")
+  pass_to_jo(tab)
+  add_names(tab, "Ada, Leo", "Add as love")
+  tab.click("Cards")
+  finish_round(tab)
+  expect listed(tab) == ""
+  for button in ["Play round 2", "I’m Sam"] { press(tab, button) }
+  sams = judge_all(tab, _ => "No")
+  pass_to_jo(tab)
+  dealt = sams + judge_all(tab, _ => "No")
+  expect dealt.size == 24 and not dealt.any(name => five.has(name))
+}
+
+test "Or is still a name, and initials keep their capitals" {
+  (typed, saved) = each(
+    ("Nora, Wren, OR Kai", "Nora, Wren, Kai"),
+    ("Or, Orla, Thor", "Or, Orla, Thor"),
+    ("1.\tAda", "Ada"),
+    ("A.J.R., t.j., McKay", "A.J.R., T.J., McKay"),
+  )
+
+  tab = resume(:first, "Leo")
+  tab.click("Add names")
+  tab.paste("Names of your own", typed)
+  expect not tab.screen().contains("counts as one name")
+  tab.click("Add as love")
+  expect tab.is_visible("Saved as “Love”: {saved}")
+}
+
+fn one_name_note(entry: Str) -> Text {
+  "“{entry}” counts as one name. Put commas between different names, and leave off the surname."
+}
+
+test "an entry with a space gets a note, and is added all the same" {
+  tab = resume(:first, "Leo")
+  expect notes_for(tab, "Mary Jane, Hugo Okafor, Anne-Marie")
+    == [one_name_note("Mary Jane"), one_name_note("Hugo Okafor")]
+  tab.click("Add as love")
+  expect tab.is_visible("Saved as “Love”: Mary Jane, Hugo Okafor, Anne-Marie")
 }
