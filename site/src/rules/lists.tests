@@ -2,20 +2,22 @@
 import unicode
 import ./names { NameList, name_of, read_names }
 
-// Several of these have "and", a hyphen or full stops of their own.
+// Several of these have "and", "or", a hyphen or full stops of their own.
 const known = [
   "Otto", "Andrea", "Roland", "Sandy", "Mary Jane", "Roland Andre", "Anna-Lena", "Rock-And-Roll",
   "Zoë", "Νίκος", "Марія", "美咲", "AJ", "T.J.", "DeShawn", "Maximiliana Wilhelminahs",
+  "Or", "Orla", "Thor", "Ben-Or", "A.J.R.", "É.L.-M.",
 ]
 
 // These three would be tidied into another spelling, if they were typed in other capitals.
-const have_own_capitals = ["AJ", "T.J.", "DeShawn"]
+const have_own_capitals = ["AJ", "Or", "DeShawn"]
 
 const markers = ["", "-", "- ", "– ", "* ", "•\t", "•\u{a0} ", "1.", "1. ", "12) ", "  300.  "]
 
 const separators = [
   ",", "; ", "\n", "\r\n", "&", " & ", " and ", " AND ", ", and ", ",aNd,", "\nAnd\n",
   "\u{a0}and\t", " and and ", "\n- and ", "\n•and ", " and.\n", "\n-\n", "\n7.\n",
+  "\t", "\t\t", " or ", " OR ", ", or ", " or\n", "\n- or ", " and or ",
 ]
 
 type Known = Int where 0 <= it < known.size
@@ -64,6 +66,11 @@ test outcome {
   "1 Otto, Hugo 2., 12, (1) Wren"   => "not 1 Otto|not Hugo 2|not 12|not (1) Wren"
   "+ Otto, — Hugo, ) Iris, 1- Wren" => "not + Otto|not — Hugo|not ) Iris|not 1- Wren"
   "Otto and/or Hugo"                => "not Otto and/or Hugo"
+  "Otto or, or Hugo"                => "Otto|Hugo"
+  "Otto and Or"                     => "Otto|Or"
+  "Or or Otto"                      => "Or|Otto"
+  "Otto or Or or Hugo"              => "Otto|Or|Hugo"
+  "2. or ."                         => "Or"
 }
 
 test "the length limit is on what remains of an entry" {

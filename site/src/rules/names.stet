@@ -253,7 +253,7 @@ spec fn as_and(word: Str) -> Text {
 
 // A pasted list may have any of Unicode's line breaks.
 spec fn as_comma(code: Int) -> Int {
-  if code is ';' | '&' | 0xa..=0xd | 0x85 | 0x2028 | 0x2029 { ',' } else { code }
+  if code is ';' | '&' | '\t' | 0xa..=0xd | 0x85 | 0x2028 | 0x2029 { ',' } else { code }
 }
 
 fn split_list(typed: Str) -> List<Text> {

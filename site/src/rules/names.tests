@@ -31,6 +31,7 @@ test with_tidy_capitals {
   "İDİL"      => "İdil"
   "AJ"        => "AJ"
   "T.J."      => "T.J."
+  "st.john"   => "St.John"
   "Mary JANE" => "Mary JANE"
 }
 
@@ -112,14 +113,14 @@ test "a list is split up, and names only once what it spells twice" {
   expect list.unreadable == ["R2D2"]
 }
 
-test "every line break parts two names, and any other space joins them into one" {
+test "a tab and every line break part two names, and any other space joins them into one" {
   // These are Unicode's mandatory breaks.
   line_breaks = [0xa, 0xb, 0xc, 0xd, 0x85, 0x2028, 0x2029]
   for code in 0..0x10000 {
     c = Char.of(code) else continue
     if not c.is_space() { continue }
     spellings = read_names("Zoë{c}Hugo").names.map(name => name.spelling).join("|")
-    expect spellings == if line_breaks.has(code) { "Zoë|Hugo" } else { "Zoë Hugo" }
+    expect spellings == if c == '\t' or line_breaks.has(code) { "Zoë|Hugo" } else { "Zoë Hugo" }
   }
 }
 

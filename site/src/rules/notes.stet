@@ -8,6 +8,7 @@ pub type Note =
   | replaces(Name, Mark)
   | joins_starter(Name, usual: Text)
   | folded(Fold)
+  | has_space(Text)
 
 pub fn notes_on(list: NameList, ballot: Ballot) -> List<Note> {
   // Nothing is left out, and no vote is replaced, without a note.
@@ -24,6 +25,13 @@ pub fn notes_on(list: NameList, ballot: Ballot) -> List<Note> {
     }
   }
 
+  // An entry that might be several names never passes without a warning, whatever becomes of it.
+  claim every text: Text {
+    result.has(:has_space(text)) == (text.has(' ') and (list.unreadable.has(text)
+      or list.names.any(it => it.spelling == text)
+      or list.folds.any(it => it.dropped.spelling == text)))
+  }
+
   // Every note is true.
   claim every note in result {
     match note {
@@ -32,6 +40,7 @@ pub fn notes_on(list: NameList, ballot: Ballot) -> List<Note> {
       :joins_starter(name, usual) =>
         list.names.has(name) and find_starter(name.key)?.spellings[0] == usual
       :folded(fold) => list.folds.has(fold)
+      :has_space(text) => text.has(' ')
     }
   }
 

@@ -66,5 +66,7 @@ fn in_words(note: Note) -> Text {
     :joins_starter(name, usual) => "{name.spelling} counts as a spelling of {usual}."
     :folded(fold) => "{fold.dropped.spelling} counts as a spelling of {fold.kept.spelling}. "
       + "{fold.kept.spelling} is kept, since it comes first."
+    :has_space(text) =>
+      "“{text}” counts as one name. Put commas between different names, and leave off the surname."
   }
 }
