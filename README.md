@@ -50,9 +50,9 @@ A name fits a knockout if it's of that kind, girl or boy, or is for either.
 ### Typing names
 
 - **Two spellings are one name if they differ only in capitals, or have the same letters.** So are two that the page hears as the same sound, if neither is on the starter list. Only that list can join two different sounds. Only tested: working out a spelling's letters and sound, and that each listed spelling leads to its starter name.
-- **A typed list loses no entry.** It's cut at every comma, semicolon, line break, "&" and word "and", and nowhere else, so names with only a space or a tab between them are one entry. Each entry that isn't blank is kept, or counted as a spelling of an earlier one, or refused. Only tested: which words count as "and", which text can be a name, and how it's tidied, as by dropping a list marker.
+- **A typed list loses no entry.** It's cut at every comma, semicolon, tab, line break, "&" and word "and" or "or", and nowhere else. Each entry that isn't blank is kept, or counted as a spelling of an earlier one, or refused. Only tested: which words count as "and" or "or", when Or is kept as a name, which text can be a name, and how it's tidied, as by dropping a list marker.
 - **A list is added whole or not at all.** If any entry is refused, no vote changes. Otherwise every name in it gets your vote, and no other vote changes.
-- **Notes warn you before a list is added.** There's one for each refused entry, each spelling that's dropped for an earlier one, and each vote of yours that will be replaced. Another spelling of a starter name gets one too, unless it replaces a vote or a note already links it to the usual spelling.
+- **Notes warn you before a list is added.** There's one for each refused entry, each entry with a space, each spelling that's dropped for an earlier one, and each vote of yours that will be replaced. Another spelling of a starter name gets one too, unless it replaces a vote or a note already links it to the usual spelling.
 
 **Also only tested:** what's learned of a taste; that hands are full and have no repeats; the order of the shared list and its groups, and the copy's text; which button is bold on a winner's screen; that names side by side line up, and that the marks fit a phone; the warning when a save fails; and that a tab which has missed a save changes nothing. The starter list's origins and meanings are the commonly given ones, and weren't checked against a reference.
 
@@ -64,7 +64,7 @@ A name fits a knockout if it's of that kind, girl or boy, or is for either.
 - **Cards show no meanings,** since an added name has none and would stand out as the partner's.
 - **A name that your partner has vetoed stays among your own votes,** and can even be added. Refusing or hiding it would show you their veto. It goes no further.
 - **A vote covers every spelling.** Spellings are folded by the starter list and by rules of English sound, which can be wrong. The page says when a typed name will be folded into a starter name, one of your own, or an earlier one in the same list. In a list, the first spelling is kept, and the same spelling twice is one name, whatever its capitals. If you chose different spellings, the reveal and the copied list show both.
-- **A list can be typed or pasted as people write it.** "&", and "and" as a word of its own in any capitals, part names as a comma does. Rock-and-Roll is one name. One marker at the start of an entry is dropped (-, –, *, •, or digits and then "." or ")"), and then a final full stop if it's the only one left. What remains is skipped if it's blank, and can have 24 characters. A name in lower case is capitalized after each space or hyphen, and one with three or more capitals and no small letters is tidied in the same way, so O'BRIEN becomes O'brien. Mixed capitals, and spellings already saved, stay as they are.
+- **A list can be typed or pasted as people write it.** A tab, "&", and "and" or "or" as a word of its own in any capitals, part names as a comma does. Rock-and-Roll is one name. So is Or when it's a whole entry, as in "Or, Orla" or "Ada or Or". One marker at the start of an entry is dropped (-, –, *, •, or digits and then "." or ")"), and then a final full stop if it's the only one left. What remains is skipped if it's blank, and can have 24 characters. A name in lower case is capitalized after each space, hyphen or full stop, and one with three or more capitals and no small letters is tidied in the same way, so O'BRIEN becomes O'brien. Mixed capitals, and spellings already saved, stay as they are.
 - **A name can't have an invisible character or a styled letter, or mix Latin, Greek and Cyrillic,** since it would look like a vetoed name without counting as it. The page asks for it to be retyped. A styled letter is one such as a ligature or a half-width kana, apart from five that Armenian, Thai and Lao are normally typed with. Other look-alikes still make a different name.
 - **If a save fails, play goes on,** under a warning that stays until a later save works. A reload before then loses what wasn't saved.
 - **In a tab that has missed another's save,** a press that would save only brings it up to date, with the curtain down. Start over still erases everything.
@@ -91,6 +91,7 @@ A name fits a knockout if it's of that kind, girl or boy, or is for either.
 ## Limits
 
 - **The sound rules miss some spellings, and join a few that differ.** Someone who has vetoed Catherine, Chloe, Phoebe, Ka'iulani or Max is still dealt Katharine, Cloe, Phœbe, Kaʻiulani with an ʻokina, or an all-Cyrillic Мах, if their partner adds it. Ellen and Elin count as one name, so a like for each makes a match.
+- **A space doesn't part names,** because of Mary Jane. So a veto on "Ada Otto" or "Hugo Okafor" doesn't stop Ada, Otto or Hugo. Such an entry gets a note, which doesn't stop it from being added.
 - **Settings doesn't remember earlier names.** Three saves (Sam to X, Jo to Sam, X to Jo) put Sam's votes under Jo's name. Nor can it tell a corrected name from another person, as in Sam to Joanna and Jo to Samuel.
 - **The page that had one knockout can't read this one's saves.** In a tab left open since then, or after a rollback, it offers a fresh start. Reload instead.
 - **A list that's typed but not yet added is lost on a reload.**

@@ -34,7 +34,8 @@ test "a list's markers and shouted capitals are tidied away, and its names are l
   )
 
   tab = resume(:first, "Leo")
-  expect notes_for(tab, typed) == []
+  expect notes_for(tab, typed)
+    == if saved.contains("Mary Jane") { [one_name_note("Mary Jane")] } else { [] }
   tab.click("Add as love")
   expect tab.is_visible("Saved as “Love”: {saved}")
 }
@@ -117,4 +118,17 @@ test "an entry with a space gets a note, and is added all the same" {
     == [one_name_note("Mary Jane"), one_name_note("Hugo Okafor")]
   tab.click("Add as love")
   expect tab.is_visible("Saved as “Love”: Mary Jane, Hugo Okafor, Anne-Marie")
+}
+
+test "the note on a space comes besides any other" {
+  tab = resume(:first, "Leo", sam: ballot_of(no: "Maryjane"))
+  expect notes_for(tab, "mary jane, MARY JANE, Annemarie, Anne Marie, Ada Otto Hugo Iris Leo Wren")
+    == [
+      "“Ada Otto Hugo Iris Leo Wren” can’t be added. Use up to 24 letters, with no digits or symbols.",
+      "You said “No” to Maryjane. Adding Mary Jane replaces that.",
+      "Anne Marie counts as a spelling of Annemarie. Annemarie is kept, since it comes first.",
+      one_name_note("Ada Otto Hugo Iris Leo Wren"),
+      one_name_note("Mary Jane"),
+      one_name_note("Anne Marie"),
+    ]
 }

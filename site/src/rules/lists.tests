@@ -70,6 +70,7 @@ test outcome {
   "Otto and Or"                     => "Otto|Or"
   "Or or Otto"                      => "Or|Otto"
   "Otto or Or or Hugo"              => "Otto|Or|Hugo"
+  "1.\tOtto, or 2.\tHugo"           => "Otto|Hugo"
   "2. or ."                         => "Or"
 }
 

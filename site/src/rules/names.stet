@@ -168,8 +168,8 @@ pub spec fn are_different(names: [Name]) -> Bool {
   }
 }
 
-// Reads names that have commas, semicolons, line breaks, "&" or "and" between them. Of two
-// spellings, the first is kept.
+// Reads names that have commas, semicolons, tabs, line breaks, "&", "and" or "or" between them. Of
+// two spellings, the first is kept.
 pub fn read_names(typed: Str) -> NameList {
   claim every entry in entries_of(typed) { accounts_for(result, entry) }
   claim every fold in result.folds {
@@ -205,11 +205,34 @@ fn entries_of(typed: Str) -> List<Text> {
   // Whatever is between two separators is an entry, and nothing else is.
   claim every entry: Text {
     result.has(entry) == any piece in split_list(typed) {
-      any words in split_at_and(piece) { entry == as_entry(words) }
+      any words in split_at("and", words_of(piece)) { alternatives(words).has(entry) }
     }
   }
 
-  split_list(typed).flat_map(split_at_and).map(as_entry)
+  split_list(typed).flat_map(piece => split_at("and", words_of(piece))).flat_map(alternatives)
+}
+
+fn words_of(piece: Str) -> List<Text> { unicode.words(piece).map(word => "{word}") }
+
+// The entries that "or" parts. Or is also a name, so it's kept where it's a whole entry.
+fn alternatives(words: [Text]) -> List<Text> {
+  claim every run in split_at("or", words) { result.has(as_entry(run)) }
+  claim every entry in result {
+    is_word("or", entry) or any run in split_at("or", words) { entry == as_entry(run) }
+  }
+
+  runs = split_at("or", words)
+  ors = words.filter(word => is_word("or", word))
+  var entries = List<Text>()
+  for at, run in runs {
+    entries.push(as_entry(run))
+    if ors.get(at) is some(word) {
+      uncut = as_entry(run + [word] + runs[at + 1])
+      if is_word("or", uncut) { entries.push(uncut) }
+    }
+  }
+
+  entries
 }
 
 fn as_entry(words: [Text]) -> Text { bare(words.join(" ")) }
@@ -227,31 +250,32 @@ fn without_marker(entry: Str) -> Str {
   if is_marker { rest.trim_prefix(sign) } else { entry }
 }
 
-// It's a word of its own in "•and" or "and.", but not in "Rock-and-Roll".
-fn is_and(word: Str) -> Bool { bare(word).equals_no_case_ascii("and") }
+// "and" is a word of its own in "•and" or "and.", but not in "Rock-and-Roll".
+fn is_word(conjunction: Str, word: Str) -> Bool { bare(word).equals_no_case_ascii(conjunction) }
 
-fn split_at_and(piece: Str) -> List<List<Text>> {
-  // The runs are all of the words, in order, cut at every "and" and nowhere else.
-  claim result.flat_map(run => run + ["and"]) == unicode.words(piece).map(as_and) + ["and"]
-  claim every run in result { not run.any(word => is_and(word)) }
+fn split_at(conjunction: Str, words: [Text]) -> List<List<Text>> {
+  // The runs are all of the words, in order, cut at every such conjunction and nowhere else.
+  claim result.flat_map(run => run + [""]) == words.map(word => as_cut(conjunction, word)) + [""]
+  claim every run in result { not run.any(word => is_word(conjunction, word)) }
 
   var runs = List<List<Text>>(), run = List<Text>()
-  words = unicode.words(piece)
   for at, word in words {
-    invariant runs.flat_map(done => done + ["and"]) + run == words[..at].map(as_and)
+    invariant runs.flat_map(done => done + [""]) + run
+      == words[..at].map(done => as_cut(conjunction, done))
 
-    if is_and(word) { runs.push(replace(edit run, [])) } else { run.push(word) }
+    if is_word(conjunction, word) { runs.push(replace(edit run, [])) } else { run.push(word) }
   }
 
   runs.push(run)
   runs
 }
 
-spec fn as_and(word: Str) -> Text {
-  if is_and(word) { "and" } else { word }
+// No word is empty, so an empty one can stand for a cut.
+spec fn as_cut(conjunction: Str, word: Str) -> Text {
+  if is_word(conjunction, word) { "" } else { word }
 }
 
-// A pasted list may have any of Unicode's line breaks.
+// A pasted list may have a spreadsheet's tabs, and any of Unicode's line breaks.
 spec fn as_comma(code: Int) -> Int {
   if code is ';' | '&' | '\t' | 0xa..=0xd | 0x85 | 0x2028 | 0x2029 { ',' } else { code }
 }
@@ -269,7 +293,7 @@ fn split_list(typed: Str) -> List<Text> {
         + utf8_chars(_rest).map(as_comma)
       == utf8_chars(typed).map(as_comma)
 
-    if c is ',' | ';' | '&' | '\n'..='\r' | '\u{85}' | '\u{2028}' | '\u{2029}' {
+    if c is ',' | ';' | '&' | '\t' | '\n'..='\r' | '\u{85}' | '\u{2028}' | '\u{2029}' {
       pieces.push(replace(edit piece, ""))
     } else {
       piece.push_char(c)
@@ -298,7 +322,7 @@ fn capitalized(name: Str) -> Text {
   var text = "", starts_word = true
   for c in name.chars {
     text.push_char(if starts_word { unicode.title_char(c) } else { c })
-    starts_word = c is ' ' | '-'
+    starts_word = c is ' ' | '-' | '.'
   }
 
   text

@@ -55,9 +55,12 @@ pub fn notes_on(list: NameList, ballot: Ballot) -> List<Note> {
     }
   }
 
+  entries =
+    list.unreadable + list.names.map(it => it.spelling) + list.folds.map(it => it.dropped.spelling)
   list.unreadable.map(text => Note.unreadable(text))
     + list.names.filter_map(name => note_on(name, list.folds, ballot))
     + list.folds.map(fold => Note.folded(fold))
+    + entries.filter(text => text.has(' ')).map(text => Note.has_space(text))
 }
 
 fn note_on(name: Name, folds: [Fold], ballot: Ballot) -> Note? {
