@@ -1,6 +1,6 @@
 #!/usr/bin/env python3
 """Drags a card in Chromium with each of the mouse's buttons, which a page test can't press."""
-import fcntl, functools, http.server, json, os, shutil, signal, subprocess, tempfile, threading, time
+import fcntl, functools, http.server, json, os, random, shutil, signal, subprocess, tempfile, threading, time
 
 KEY = "names-we-both-like"
 GAME = {"session": {
@@ -133,6 +133,55 @@ def test_only_the_main_button_swipes(tab):
             assert take_vote(tab) == due, f"a drag with the {button} button"
 
 
+def test_any_use_of_the_mouse_votes_just_when_it_is_a_swipe(tab):
+    """A swipe lasts from the main button's press to its release, with no other button down at either."""
+    rng, mouse, steps, votes = random.Random(1), Pointer(tab), [], []
+    swiped_from = None
+    for _ in range(1500):
+        step = rng.choice(["left", "left", "left", "right", "middle", "unheard", -120, 0, 120])
+        steps.append(step)
+        due = None
+        if step == "unheard":
+            mouse.let_go_unheard()
+            swiped_from = None
+            continue  # The page can't know yet.
+        elif step not in BUTTONS:
+            if step == mouse.x:
+                continue
+            mouse.move(step)
+        elif step not in mouse.held:
+            if step == "left" and not mouse.held:
+                swiped_from = mouse.x
+            mouse.press(step)
+        else:
+            mouse.release(step)
+            if step == "left":
+                if swiped_from not in (None, mouse.x) and not mouse.held:
+                    due = "love" if mouse.x > swiped_from else "no"
+                    votes.append(due)
+                swiped_from = None
+
+        assert take_vote(tab) == due, f"the vote isn't {due} after {steps[-12:]}"
+        assert is_still(tab) == (swiped_from in (None, mouse.x)), f"the card is misplaced after {steps[-12:]}"
+
+    assert "love" in votes and "no" in votes
+
+
+def test_a_pen_swipes_only_while_it_is_down(tab):
+    pen = Pointer(tab, "pen")
+    for button in ["left", "right"]:  # Its tip, and the button on its barrel.
+        pen.press(button)
+        pen.let_go_unheard()
+        pen.move(120)
+        assert is_still(tab), "the card follows a pen that's been lifted"
+        pen.move(0)
+
+    pen.press("left")
+    pen.move(120)
+    pen.release("left")
+    assert take_vote(tab) == "love"
+
+
 class Site(http.server.SimpleHTTPRequestHandler):
     def log_message(self, *_):
         pass
@@ -150,7 +199,9 @@ def main():
             tab.ask(f"localStorage['{KEY}'] = {json.dumps(json.dumps(GAME))}")
             tab.call("Page.reload")
             tab.click("I’m Sam")
+            test_any_use_of_the_mouse_votes_just_when_it_is_a_swipe(tab)
             test_only_the_main_button_swipes(tab)
+            test_a_pen_swipes_only_while_it_is_down(tab)
         finally:
             tab.close()
 
