@@ -8,7 +8,7 @@ A baby name chooser for two people and one screen. It's a web page with no serve
 
 ```sh
 stet run --watch    # serves the page
-stet test
+stet test --scripts
 stet prove
 stet release        # writes the site to site/dist
 ```
@@ -54,7 +54,7 @@ A name fits a knockout if it's of that kind, girl or boy, or is for either.
 - **A list is added whole or not at all.** If any entry is refused, no vote changes. Otherwise every name in it gets your vote, and no other vote changes.
 - **Notes warn you before a list is added.** There's one for each refused entry, each entry with a space, each spelling that's dropped for an earlier one, and each vote of yours that will be replaced. Another spelling of a starter name gets one too, unless it replaces a vote or a note already links it to the usual spelling.
 
-**Also only tested:** what's learned of a taste; that hands are full and have no repeats; the order of the shared list and its groups, and the copy's text; which button is bold on a winner's screen; that names side by side line up, and that the marks fit a phone; the warning when a save fails; and that a tab which has missed a save changes nothing. The starter list's origins and meanings are the commonly given ones, and weren't checked against a reference.
+**Also only tested:** that a card gets a vote only from its buttons, its keys or a swipe; what's learned of a taste; that hands are full and have no repeats; the order of the shared list and its groups, and the copy's text; which button is bold on a winner's screen; that names side by side line up, and that the marks fit a phone; the warning when a save fails; and that a tab which has missed a save changes nothing. The starter list's origins and meanings are the commonly given ones, and weren't checked against a reference.
 
 ## Where the brief is silent
 
@@ -66,6 +66,7 @@ A name fits a knockout if it's of that kind, girl or boy, or is for either.
 - **A vote covers every spelling.** Spellings are folded by the starter list and by rules of English sound, which can be wrong. The page says when a typed name will be folded into a starter name, one of your own, or an earlier one in the same list. In a list, the first spelling is kept, and the same spelling twice is one name, whatever its capitals. If you chose different spellings, the reveal and the copied list show both.
 - **A list can be typed or pasted as people write it.** A tab, "&", and "and" or "or" as a word of its own in any capitals, part names as a comma does. Rock-and-Roll is one name. So is Or when it's a whole entry, as in "Or, Orla" or "Ada or Or". One marker at the start of an entry is dropped (-, –, *, •, or digits and then "." or ")"), and then a final full stop if it's the only one left. What remains is skipped if it's blank, and can have 24 characters. A name in lower case is capitalized after each space, hyphen or full stop, and one with three or more capitals and no small letters is tidied in the same way, so O'BRIEN becomes O'brien. Mixed capitals, and spellings already saved, stay as they are.
 - **A name can't have an invisible character or a styled letter, or mix Latin, Greek and Cyrillic,** since it would look like a vetoed name without counting as it. The page asks for it to be retyped. A styled letter is one such as a ligature or a half-width kana, apart from five that Armenian, Thai and Lao are normally typed with. Other look-alikes still make a different name.
+- **A swipe is a drag by finger, by pen, or with the mouse's main button held throughout.** Nothing else drags a card. Letting go of that button while another is down puts the card back with no vote, and so does a release that the browser's menu takes.
 - **If a save fails, play goes on,** under a warning that stays until a later save works. A reload before then loses what wasn't saved.
 - **In a tab that has missed another's save,** a press that would save only brings it up to date, with the curtain down. Start over still erases everything.
 - **In a turn that an earlier version saved, the cards already done can't be undone,** since that save doesn't say where their votes were given. My votes can still change them.
@@ -99,7 +100,7 @@ A name fits a knockout if it's of that kind, girl or boy, or is for either.
 
 ## The code
 
-site/src/rules has the rules and their proofs, with no vars or views. The proofs are for calls that return. The votes are private to session.stet, and the page sees and plays a turn only through the curtain in privacy.stet. The compiler refuses a call that goes around that, or a view that reads the storage. state.stet saves the session and keeps the curtain, and views/ draws. Page tests are in site/src. Votes are saved under a starter name's first spelling, or an added name's sound, so changing either of those needs a migration, as does adding a starter name. A digest in folding.tests pins the keys of the starter list and of about 2,000 made-up names. In the code, a contest is the girls' or the boys' run of knockouts. rules/old_saves.stet reads saves from when there was only one.
+site/src/rules has the rules and their proofs, with no vars or views. The proofs are for calls that return. The votes are private to session.stet, and the page sees and plays a turn only through the curtain in privacy.stet. The compiler refuses a call that goes around that, or a view that reads the storage. state.stet saves the session and keeps the curtain, and views/ draws. Page tests are in site/src, and site/test/swipes.py tries the mouse's buttons in Chromium. Votes are saved under a starter name's first spelling, or an added name's sound, so changing either of those needs a migration, as does adding a starter name. A digest in folding.tests pins the keys of the starter list and of about 2,000 made-up names. In the code, a contest is the girls' or the boys' run of knockouts. rules/old_saves.stet reads saves from when there was only one.
 
 The page uses Stet's look, icons, tabs, dialog, menus, toasts, shortcuts, data_table and gestures. It leaves out:
 

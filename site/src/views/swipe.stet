@@ -1,3 +1,4 @@
+import browser
 import extra/gestures
 import ../rules/votes { Vote }
 
@@ -16,24 +17,41 @@ pub view Swipe(card: view(Vote?), on.vote: Vote) {
     none
   }
 
-  fn let_go() {
-    chosen = @vote
+  // Puts the card back, and returns true, if this pointer was dragging it.
+  fn end_drag(pointer: PointerEvent) -> ignorable Bool {
+    before = @pointers.count()
+    @pointers.cancel(pointer)
+    if @pointers.count() == before { return false }
     @offset = 0.0
-    if chosen is some(vote) { on.vote(vote) }
+    true
+  }
+
+  // The browser's menu can take a release, so each press and move checks what's really held.
+  fn press(pointer: PointerEvent) {
+    end_drag(pointer)
+    if is_held(pointer) { @pointers.press(pointer) }
+  }
+
+  fn follow(pointer: PointerEvent) {
+    if not is_held(pointer) {
+      end_drag(pointer)
+    } else if @pointers.move(pointer) is some(motion) {
+      @offset += motion.dx
+    }
+  }
+
+  fn let_go(pointer: PointerEvent) {
+    chosen = @vote
+    is_main = pointer.touch or pointer.pen or pointer.button == 0
+    if end_drag(pointer) and is_main and chosen is some(vote) { on.vote(vote) }
   }
 
   <div
     class="swipe"
-    on.pointerdown={@pointers.press(event)}
-    on.pointermove={if @pointers.move(event) is some(motion) { @offset += motion.dx }}
-    on.pointerup={
-      @pointers.lift(event)
-      let_go()
-    }
-    on.pointercancel={
-      @pointers.cancel(event)
-      @offset = 0.0
-    }
+    on.pointerdown={press(event)}
+    on.pointermove={follow(event)}
+    on.pointerup={let_go(event)}
+    on.pointercancel={end_drag(event)}
   >
     <div
       class.held={@offset != 0.0}
@@ -43,4 +61,13 @@ pub view Swipe(card: view(Vote?), on.vote: Vote) {
       card(@vote)
     </div>
   </div>
+}
+
+// Whether it's a finger, a pen that's down, or a mouse whose main button is held.
+fn is_held(pointer: PointerEvent) -> Bool {
+  if pointer.touch { return true }
+  event = browser.event_of(pointer.handle)?.as<MouseEvent>() else panic("it's being handled")
+
+  // The main button is the lowest bit.
+  if pointer.pen { event.buttons != 0 } else { event.buttons & 1 == 1 }
 }
