@@ -22,13 +22,21 @@ pub fn begin() -> BrowserTab {
   tab
 }
 
+const sam_and_jo = Couple { first: "Sam", second: "Jo", surname: "Okafor", pool: :everything }
+
 // Opens a saved session in the middle of a turn, with these names still to judge.
 pub fn resume(voter: Person, hand: Str, sam: Ballot = Map(), jo: Ballot = Map()) -> BrowserTab {
-  couple = Couple { first: "Sam", second: "Jo", surname: "Okafor", pool: :everything }
+  tab = open_saved_turn(voter, hand, sam: sam, jo: jo)
+  press(tab, "I’m {sam_and_jo.name(voter)}")
+  tab
+}
+
+// The same, with the curtain still down.
+pub fn open_saved_turn(voter: Person, hand: Str, sam: Ballot = Map(), jo: Ballot = Map()) -> BrowserTab {
   waiting = hand.words().list().map(spelling => name_of(spelling))
   saved = json.fill(
     `{"session": {"couple": ?, "round": 1, "votes": ?, "stage": {"turn": {"voter": ?, "waiting": ?}}}}`,
-    couple,
+    sam_and_jo,
     Votes { first: sam, second: jo },
     voter.name,
     waiting,
@@ -37,7 +45,6 @@ pub fn resume(voter: Person, hand: Str, sam: Ballot = Map(), jo: Ballot = Map())
   tab = open_tab("/")
   tab.store(:local, "names-we-both-like", saved)
   tab.reload()
-  press(tab, "I’m {couple.name(voter)}")
   tab
 }
 
