@@ -1,8 +1,14 @@
 // A choice of names to suggest applies to a turn until it's first uncovered.
-import test_tabs { BrowserTab }
+import json { Json }
+import random
+import test_tabs { BrowserTab, css, open_tab }
 import ./app
-import ./playing { add_names, begin, judge_all, open_saved_turn, pass_to_jo, press, suggest }
+import ./playing {
+  add_names, begin, judge_all, open_saved_turn, pass_to_jo, press, suggest, top_card,
+}
+import ./rules/couple { Pool }
 import ./rules/names { Kind, find_starter, name_of }
+import ./rules/session { Session }
 
 with test_tabs
 
@@ -63,4 +69,67 @@ test "a turn that an earlier version saved keeps its hand" {
   suggest(tab, "Boys’ names")
   press(tab, "I’m Sam")
   expect look_through(tab) == ["Ada", "Iris"]
+}
+
+data Stored { session: Session }
+Stored is Json { is_saved = true }
+
+// Unlike `look_through`, this saves nothing, and works with the curtain down.
+fn saved_hand(tab: BrowserTab) -> List<Text> {
+  saved = tab.stored(:local, "names-we-both-like") else panic("a session is saved")
+  :turn(turn, _, _) = json.decode_saved<Stored>(saved).session.scene() else panic("it's a turn")
+  turn.waiting.map(name => name.spelling)
+}
+
+// Nobody likes a name here, so every card has to come from the names to suggest.
+test "in any two tabs, a hand follows the choice until it's first uncovered, and then stays" {
+  set_time_limit(120s)
+  tabs = [begin(), open_tab("/")]
+  var rng = random.new(each(1, 2)), pool = Pool.everything, turns_done = 0
+  var hand = saved_hand(tabs[0]), has_been_seen = false
+  for step in 0..100 {
+    tab = tabs[rng.below(2)]
+    voter = if turns_done % 2 == 0 { "Sam" } else { "Jo" }
+    var is_due_a_deal = false
+    match rng.below(6) {
+      0 => tab.reload()
+      1 => {
+        tab.click("Settings")
+        tab.type("Baby’s surname", "Reed {step}")
+        press(tab, "Save")
+      }
+      2 | 3 => {
+        chosen = Pool.all[rng.below(3)]
+        suggest(tab, chosen.label)
+        is_due_a_deal = chosen != pool and not has_been_seen
+        pool = chosen
+      }
+      _ if tab.texts(css("h1")) == ["Over to {voter}"] => {
+        press(tab, "I’m {voter}")
+        expect top_card(tab) == hand[0]
+        has_been_seen = true
+      }
+      4 => press(tab, "Hide")
+      else => {
+        press(tab, "End turn")
+        turns_done += 1
+        if voter == "Jo" {
+          for button in ["We’re both here", "Play round {turns_done / 2 + 1}"] {
+            press(tab, button)
+          }
+        }
+
+        is_due_a_deal = true
+        has_been_seen = false
+      }
+    }
+
+    expect (saved_hand(tab) != hand) == is_due_a_deal
+    hand = saved_hand(tab)
+    if not has_been_seen and pool != :everything {
+      expect are_twelve_for(if pool == :girls { :girl } else { :boy }, hand)
+    }
+  }
+
+  expect turns_done >= 2
 }
