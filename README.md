@@ -35,7 +35,8 @@ The curtain is the screen that covers a turn or the reveal until someone presses
 - **Play goes first person, second person, reveal, and then the next round.** No step is skipped or gone back to, and knockouts come only after the reveal.
 - **Undo never changes a vote that was given in Add names or My votes.** It takes back only a vote that was given on a card and hasn't been replaced, and puts that card on top. Only tested: that it's the latest such card, that those it passes over still count as done, and that it's disabled when there's none.
 - **My votes marks a name exactly when it was shared at the last reveal and you still say love or maybe.** So a no or a veto is never marked. The count has each marked name once, and the marks change no vote, hand, shared list or knockout.
-- **No single save in Settings puts one person's votes under the name that the other had.** Three saves can, as Limits explains. A save is refused only for that, for an empty name, or for two names alike, and then nothing changes. An accepted save changes only the details on the form.
+- **No single save in Settings puts one person's votes under the name that the other had.** Three saves can, as Limits explains. A save is refused only for that, for an empty name, or for two names alike, and then nothing changes. An accepted save changes only the details on the form, and a hand as the next rule says.
+- **Once a turn has been uncovered, no save in Settings changes its cards.** Before that, a different choice of names to suggest deals its hand again, and nothing else in Settings does. Only tested: that the new hand suits the choice.
 - **Start over erases only after you've answered yes to a question.** Only tested: that it erases the game, and that starting from the welcome screen never replaces a game that can be read. It can leave a copy of the votes in the browser, as Limits and REVIEWS.md explain.
 
 ### Knockouts
@@ -61,6 +62,7 @@ A name fits a knockout if it's of that kind, girl or boy, or is for either.
 - **The curtain is on trust.** There's no password. It falls at each hand-over, on Hide, on a reload, and when the page is put away during a turn.
 - **Once play has begun, the order of turns is fixed.** Settings only corrects what each person is called, and they keep their votes and their place. A save that would give either person the name that the other has now is refused whole, with the reason. Capitals and surrounding spaces don't count, but accents do. To change who goes first, start over.
 - **A hand** has up to five names that the partner liked, two at random, and the rest chosen to suit both tastes, all shuffled. When fresh names run out, it's filled with more of the partner's likes, and then with starter names that they said no to.
+- **A choice of names to suggest applies to a turn until it's first uncovered.** After that it begins with the following turn, even after Hide or a reload. A turn that was saved before the page kept track of this keeps its hand.
 - **Cards show no meanings,** since an added name has none and would stand out as the partner's.
 - **A name that your partner has vetoed stays among your own votes,** and can even be added. Refusing or hiding it would show you their veto. It goes no further.
 - **A vote covers every spelling.** Spellings are folded by the starter list and by rules of English sound, which can be wrong. The page says when a typed name will be folded into a starter name, one of your own, or an earlier one in the same list. In a list, the first spelling is kept, and the same spelling twice is one name, whatever its capitals. If you chose different spellings, the reveal and the copied list show both.

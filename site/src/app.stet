@@ -25,6 +25,7 @@ claim never uses Session.set_kind except [Curtain.set_kind]
 claim never uses Session.start_knockout except [Curtain.start_knockout]
 claim never uses Session.next_round except [Curtain.next_round]
 claim never uses Curtain.lift except [TurnCurtain, RevealCurtain]
+claim never uses Session.mark_seen except [state.uncover]
 
 // Only the cards give a vote that Undo can take back.
 claim never uses Curtain.judge except [Deck]

@@ -36,7 +36,7 @@ test "on every screen, there's a warning exactly when the latest change isn't st
     tab.set_storage_full(fills_at <= at < fills_at + 3)
     before = tab.stored(:local, "names-we-both-like")
     press(tab, button)
-    if button is not ("I’m Jo" | "We’re both here") {
+    if button != "We’re both here" {
       is_behind = tab.stored(:local, "names-we-both-like") == before
     }
 

@@ -32,7 +32,12 @@ pub fn resume(voter: Person, hand: Str, sam: Ballot = Map(), jo: Ballot = Map())
 }
 
 // The same, with the curtain still down.
-pub fn open_saved_turn(voter: Person, hand: Str, sam: Ballot = Map(), jo: Ballot = Map()) -> BrowserTab {
+pub fn open_saved_turn(
+  voter: Person,
+  hand: Str,
+  sam: Ballot = Map(),
+  jo: Ballot = Map(),
+) -> BrowserTab {
   waiting = hand.words().list().map(spelling => name_of(spelling))
   saved = json.fill(
     `{"session": {"couple": ?, "round": 1, "votes": ?, "stage": {"turn": {"voter": ?, "waiting": ?}}}}`,

@@ -1,7 +1,7 @@
 // A tab that's frozen in the background can miss another tab's saves, and go on showing the past.
 import test_tabs { BrowserTab, css, open_tab }
 import ./app
-import ./playing { open_reveal, press, resume, set_kind }
+import ./playing { begin, open_reveal, press, resume, set_kind, suggest }
 import ./rules/samples { ballot_of }
 
 with test_tabs
@@ -39,6 +39,16 @@ test "Sam's old turn doesn't vote for Jo, once they've started over in the other
   press(tab, "Veto")
   expect saved_in(tab) == newer
   expect tab.texts(css("h1")) == ["Over to Jo"]
+}
+
+test "an old hand-over doesn't change a hand that's been seen since, or uncover another" {
+  tab = begin()
+  newer = saved_in(tab).replace(`"is_unseen":true`, `"is_unseen":false`)
+  expect newer != saved_in(tab)
+  save_unheard(tab, newer)
+  if each(false, true) { suggest(tab, "Boys’ names") } else { press(tab, "I’m Sam") }
+  expect saved_in(tab) == newer
+  expect not tab.is_visible("Sam’s turn")
 }
 
 test "an old reveal neither skips a later one nor gives its names away" {

@@ -34,7 +34,11 @@ pub fn cover() { @curtain.lower() }
 
 // Takes the word of whoever is holding the device. With no person, they're both here.
 pub fn uncover(person: Person?) {
-  if accept_press() { @curtain.lift(Phase { round: @round, voter: person }) }
+  if not accept_press() { return }
+
+  // From now on the hand has to stay, even after a reload, so that's saved before it's shown.
+  if @saved.value.session?.is_unseen() == true and change(it => it.mark_seen()) is none { return }
+  @curtain.lift(Phase { round: @round, voter: person })
 }
 
 task cover_when_put_away {
@@ -84,7 +88,10 @@ pub fn begin(chosen: Couple) {
 }
 
 // Returns false if the change is refused.
-pub fn set_couple(changed: Couple) -> Bool { change(it => it.set_couple(changed)) else false }
+pub fn set_couple(changed: Couple) -> Bool {
+  seed = new_seed()
+  change(it => it.set_couple(changed, seed)) else false
+}
 
 pub fn erase() {
   @saved.set(Saved {})

@@ -27,9 +27,11 @@ pub fn notes_on(list: NameList, ballot: Ballot) -> List<Note> {
 
   // An entry that might be several names never passes without a warning, whatever becomes of it.
   claim every text: Text {
-    result.has(:has_space(text)) == (text.has(' ') and (list.unreadable.has(text)
-      or list.names.any(it => it.spelling == text)
-      or list.folds.any(it => it.dropped.spelling == text)))
+    result.has(:has_space(text))
+      == (text.has(' ')
+        and (list.unreadable.has(text)
+          or list.names.any(it => it.spelling == text)
+          or list.folds.any(it => it.dropped.spelling == text)))
   }
 
   // Every note is true.

@@ -26,15 +26,18 @@ pub fn Curtain.lower(edit self) {
   @lifted_for = none
 }
 
-// It's this person's turn, and they lifted the curtain in this round.
+// It's this person's turn, they lifted the curtain in this round, and the session has noted that.
 spec fn Curtain.admits(self, person: Person, session: Session) -> Bool {
   session.phase().voter == person
     and @lifted_for is some(lifted)
     and lifted.voter == person
     and lifted.round == session.round
+    and not session.is_unseen()
 }
 
-fn Curtain.is_up(self, session: Session) -> Bool { @lifted_for == session.phase() }
+fn Curtain.is_up(self, session: Session) -> Bool {
+  @lifted_for == session.phase() and not session.is_unseen()
+}
 
 fn Curtain.voter(self, session: Session) -> Person? {
   if @is_up(session) { session.phase().voter } else { none }
@@ -48,6 +51,9 @@ pub fn Curtain.scene(self, session: Session) -> Scene? {
     :together(_, _) => @lifted_for == Phase { round: session.round, voter: none }
     :knockout(_, _, _) => true
   }
+
+  // Nobody is shown a hand that Settings could still deal again.
+  claim if result is not none { not session.is_unseen() }
 
   // Whoever lifted the curtain is shown no ballot but their own.
   claim if result is some(:turn(_, ballot, _)) {
@@ -129,7 +135,7 @@ pub fn Curtain.add_names(self, edit session: Session, typed: Str, vote: Vote) ->
   if @voter(session) is none or not list.unreadable.is_empty() { return [] }
   spec voter = session.phase().voter else never
   for at, name in list.names {
-    invariant session.phase() == (old session).phase()
+    invariant session.phase() == (old session).phase() and not session.is_unseen()
     invariant identical(session.ballot(voter.partner()), (old session).ballot(voter.partner()))
     invariant every done in list.names[..at] {
       session.ballot(voter).get(done.key) == Mark { vote, spelling: done.spelling }

@@ -5,6 +5,8 @@ test "a curtain that was lifted for an earlier turn shows nothing, and does noth
   var session = Session(Couple { first: "Sam", second: "Jo", surname: "", pool: :everything }, 1)
   var curtain = Curtain()
   curtain.lift(session.phase())
+  expect curtain.scene(session) is none
+  session.mark_seen()
   curtain.vote(edit session, name_of("Ada"), :love)
   expect curtain.scene(session) is some(:turn(_, ballot, _)) and ballot.keys() == ["Ada"]
 
@@ -15,6 +17,7 @@ test "a curtain that was lifted for an earlier turn shows nothing, and does noth
     session.next_round(1)
   }
 
+  session.mark_seen()
   :turn(turn, _, _) = session.scene() else panic("it's somebody's turn")
   session.judge(turn.voter, turn.waiting[0], :maybe)
 
@@ -31,6 +34,7 @@ test "a reveal that's still covered can't be changed, skipped, or shown by start
   var session = Session(Couple { first: "Sam", second: "Jo", surname: "", pool: :everything }, 1)
   var curtain = Curtain()
   for _ in Person.all {
+    session.mark_seen()
     curtain.lift(session.phase())
     _ = curtain.add_names(edit session, "Ada, Iris", :love)
     curtain.end_turn(edit session, 1)

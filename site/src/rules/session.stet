@@ -22,6 +22,8 @@ pub data Turn {
   // The judged cards that still have the vote given on them, oldest first. A save from before this
   // was kept has none, since any of its votes may have been replaced.
   undoable: List<Name> = [],
+  // True until the turn is first uncovered. One from a save that doesn't say may have been seen.
+  is_unseen: Bool = false,
 }
 
 type Stage = turn(Turn) | together | knockout(Contest, Knockout)
@@ -88,6 +90,11 @@ pub type Session {
     @phase() == (old self).phase() or follows(@phase(), (old self).phase())
   }
   claim every method except [end_turn, next_round] { @phase() == (old self).phase() }
+  // Each turn begins unseen, and once it's been seen, it stays so.
+  claim every method except [mark_seen] {
+    @is_unseen()
+      == if @phase() == (old self).phase() { (old self).is_unseen() } else { @stage is :turn(_) }
+  }
   // A knockout counts only once it's left, since until then its picks can be undone.
   claim every method except [leave_knockout, next_round] {
     @girls == old @girls and @boys == old @boys
@@ -128,13 +135,14 @@ pub fn Session.new(take couple: Couple, seed: Int) -> Session {
   claim result.couple == couple
   claim every person: Person { result.votes.ballot(person).is_empty() }
   claim result.revealed.is_empty()
+  claim result.is_unseen()
 
   stage = new_turn(Votes {}, :first, couple, seed)
   Session { couple, round: 1, votes: Votes {}, stage }
 }
 
 fn new_turn(votes: Votes, voter: Person, couple: Couple, seed: Int) -> Stage {
-  :turn(Turn { voter, waiting: deal(votes, voter, couple.pool, seed) })
+  :turn(Turn { voter, waiting: deal(votes, voter, couple.pool, seed), is_unseen: true })
 }
 
 fn Session.is_turn_of(self, person: Person) -> Bool {
@@ -158,8 +166,22 @@ pub spec fn Session.can_undo(self, person: Person, key: Str) -> Bool {
   @stage is :turn(turn) and turn.voter == person and turn.undoable.any(card => card.key == key)
 }
 
+// Whether it's a turn that has never been uncovered, so that its hand can still be dealt again.
+pub fn Session.is_unseen(self) -> Bool { @stage is :turn(turn) and turn.is_unseen }
+
+pub fn Session.mark_seen(edit self) {
+  claim not @is_unseen()
+  claim if (old @stage) is :turn(turn) {
+    identical(self, Session { ..old self, stage: :turn(Turn { ..turn, is_unseen: false }) })
+  } else {
+    identical(self, old self)
+  }
+
+  if edit @stage is :turn(turn) { turn.is_unseen = false }
+}
+
 // Corrects the couple's details. Returns false if the change is refused.
-pub fn Session.set_couple(edit self, couple: Couple) -> Bool {
+pub fn Session.set_couple(edit self, couple: Couple, seed: Int) -> Bool {
   spec first = unicode.name_key(couple.first)
   spec second = unicode.name_key(couple.second)
   spec are_two_names = couple.first != "" and couple.second != "" and first != second
@@ -167,10 +189,27 @@ pub fn Session.set_couple(edit self, couple: Couple) -> Bool {
     first == unicode.name_key(old @couple.second) or second == unicode.name_key(old @couple.first)
 
   claim result == (are_two_names and not takes_partners_name)
-  claim if result { identical(self, Session { ..old self, couple }) }
+  claim if result {
+    identical(self, Session { ..old self, couple, stage: @stage })
+  }
+
   claim if not result { identical(self, old self) }
 
+  // Only a new choice of names to suggest changes a hand, and only one that nobody has seen.
+  claim if result
+      and couple.pool != old @couple.pool
+      and (old @stage) is :turn(before)
+      and before.is_unseen {
+    @stage is :turn(now) and now.waiting == deal(@votes, before.voter, couple.pool, seed)
+  } else {
+    identical(@stage, old @stage)
+  }
+
   if couple.problem_replacing(@couple) is not none { return false }
+  if couple.pool != @couple.pool and @stage is :turn(turn) and turn.is_unseen {
+    @stage = new_turn(@votes, turn.voter, couple, seed)
+  }
+
   @couple = couple
   true
 }

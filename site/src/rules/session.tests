@@ -334,7 +334,7 @@ test "over any rounds, each knockout has the names that are due a place, and its
         session.set_kind(key, kind)
       }
 
-      expect session.set_couple(Couple { ..session.couple, pool: play.pool })
+      expect session.set_couple(Couple { ..session.couple, pool: play.pool }, 1)
       model.pool = play.pool
       due = model.bracket(model.checked_reveal(session), play.contest)
       session.start_knockout(play.contest)
