@@ -54,3 +54,47 @@ test "nothing is left of a save from the page that had one knockout" {
   tab.reload()
   expect not has_a_name(tab) and tab.is_visible("Who’s choosing?")
 }
+
+// The last has a field that this page doesn't know, as it might after a rollback.
+const saves: List<Text> = [
+  old_save,
+  old_save.replace(`,"favorite":"Ada","played":["Ada","Wren"]`, ""),
+  old_save.replace(`"round":1`, `"round":1,"nickname":"Wren"`),
+]
+
+test "whatever came before, all that's left is an empty save, and any copy of an unreadable one" {
+  tab = open_tab("/")
+  var due: List<Text> = []
+  if each(false, true) {
+    tab.store(:local, slot, "Tycho, cut short")
+    tab.reload()
+    tab.type("Who goes first", "Alex")
+    tab.type("Who goes second", "Kim")
+    press(tab, "Start the first round")
+    due.push("{slot}.unread = Tycho, cut short")
+  }
+
+  tab.store(:local, slot, saves[each(0..saves.size)])
+  tab.reload()
+  if each(false, true) {
+    play_on(tab)
+    tab.click("Add names")
+    tab.type("Names of your own", "Marig")
+  }
+
+  tab.set_storage_full(each(false, true))
+  erase(tab)
+  for _ in 0..2 {
+    expect Set.of(all_stored(tab).filter(text => text != "{slot} = \{}")) == Set.of(due)
+    expect tab.is_visible("Who’s choosing?")
+    tab.reload()
+  }
+}
+
+test "a copy that an earlier Start over left behind goes when the page opens" {
+  (saved, is_kept) = each(("\{}", false), ("cut short", true))
+  tab = open_with(saved)
+  tab.store(:local, "{slot}.replaced", old_save)
+  tab.reload()
+  expect has_a_name(tab) == is_kept
+}
