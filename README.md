@@ -37,7 +37,7 @@ The curtain is the screen that covers a turn or the reveal until someone presses
 - **My votes marks a name exactly when it was shared at the last reveal and you still say love or maybe.** So a no or a veto is never marked. The count has each marked name once, and the marks change no vote, hand, shared list or knockout.
 - **No single save in Settings puts one person's votes under the name that the other had.** Three saves can, as Limits explains. A save is refused only for that, for an empty name, or for two names alike, and then nothing changes. An accepted save changes only the details on the form, and a hand as the next rule says.
 - **Once a turn has been uncovered, no save in Settings changes its cards.** Before that, a different choice of names to suggest deals its hand again, and nothing else in Settings does. Only tested: that the new hand suits the choice.
-- **Start over erases only after you've answered yes to a question.** Only tested: that it erases the game, and that starting from the welcome screen never replaces a game that can be read. It can leave a copy of the votes in the browser, as Limits and REVIEWS.md explain.
+- **Start over erases only after you've answered yes to a question.** Only tested: that it leaves no name or vote of a game that could be read anywhere in the browser's storage, and that starting from the welcome screen never replaces a game that can be read. The copy of a save that couldn't be read stays, as Limits explains.
 
 ### Knockouts
 
@@ -71,6 +71,7 @@ A name fits a knockout if it's of that kind, girl or boy, or is for either.
 - **A swipe is a drag by finger, by pen, or with the mouse's main button held throughout.** Nothing else drags a card. Letting go of that button while another is down puts the card back with no vote, and so does a release that the browser's menu takes.
 - **If a save fails, play goes on,** under a warning that stays until a later save works. A reload before then loses what wasn't saved.
 - **In a tab that has missed another's save,** a press that would save only brings it up to date, with the curtain down. Start over still erases everything.
+- **If an earlier version's Start over left a copy of the game,** that's removed when the page opens with no game, or else at the next Start over.
 - **In a turn that an earlier version saved, the cards already done can't be undone,** since that save doesn't say where their votes were given. My votes can still change them.
 - **A veto teaches nothing about taste,** since it's usually about a person.
 

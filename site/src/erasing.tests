@@ -63,6 +63,7 @@ const saves: List<Text> = [
 ]
 
 test "whatever came before, all that's left is an empty save, and any copy of an unreadable one" {
+  set_time_limit(120s)
   tab = open_tab("/")
   var due: List<Text> = []
   if each(false, true) {

@@ -11,8 +11,9 @@ import ./rules/votes { Person, Vote }
 data Saved { session: Session? = none }
 Saved is Json { is_saved = true }
 
-live saved =
-  storage.slot("names-we-both-like", Saved {}, shows_notice: false, on.outside_change: cover())
+const slot_key = "names-we-both-like"
+
+live saved = storage.slot(slot_key, Saved {}, shows_notice: false, on.outside_change: cover())
 
 pub live is_unreadable = @saved.is_unreadable
 pub live is_unsaved = @saved.has_failed
@@ -95,7 +96,19 @@ pub fn set_couple(changed: Couple) -> Bool {
 
 pub fn erase() {
   @saved.set(Saved {})
+
+  // Storage that takes no more saves still lets one be removed.
+  if @saved.has_failed { _ = Storage.set(:local, slot_key, none) }
+  erase_copy()
   cover()
+}
+
+// The slot keeps the last save that lost a field when it was rewritten, as an upgraded one does.
+fn erase_copy() { _ = Storage.set(:local, "{slot_key}.replaced", none) }
+
+// Earlier versions left that copy when they erased a game, and with no game there's no Start over.
+task erase_leftover_copy {
+  if @couple is none and not @is_unreadable { erase_copy() }
 }
 
 // Votes on the top card. Returns false if the press was ignored.
