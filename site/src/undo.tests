@@ -60,3 +60,22 @@ test "a save that doesn't say where its votes were given opens, and only later c
   expect top_card(tab) == "Hugo" and tab.is_visible("2 of 3 done") and tab.is_disabled("Undo")
   expect my_votes(tab) == ["Ada: veto", "Otto: no"]
 }
+
+fn offered(tab: BrowserTab) -> List<Text> { tab.texts(css(".swipe .spellings button")) }
+
+fn reload_turn(tab: BrowserTab) {
+  tab.reload()
+  press(tab, "I’m Sam")
+}
+
+test "each card comes back in the spelling that it was voted in" {
+  tab = resume(:first, "Catherine Caitlin Ada")
+  for button in ["Kathryn", "Love", "Katelyn", "Maybe"] { press(tab, button) }
+  if each(false, true) { reload_turn(tab) }
+  press(tab, "Undo")
+  expect top_card(tab) == "Katelyn"
+  press(tab, "Undo")
+  expect top_card(tab) == "Kathryn" and offered(tab) == ["Catherine", "Katherine", "Kathryn"]
+  press(tab, "Love")
+  expect top_card(tab) == "Katelyn" and my_votes(tab) == ["Kathryn: love"]
+}
