@@ -1,4 +1,5 @@
 // Undo is for the cards. It leaves alone whatever was said in Add names or My votes.
+import random
 import test_tabs { BrowserTab, css, open_tab }
 import ./app
 import ./playing { add_names, press, resume, top_card }
@@ -78,4 +79,53 @@ test "each card comes back in the spelling that it was voted in" {
   expect top_card(tab) == "Kathryn" and offered(tab) == ["Catherine", "Katherine", "Kathryn"]
   press(tab, "Love")
   expect top_card(tab) == "Katelyn" and my_votes(tab) == ["Kathryn: love"]
+}
+
+// Kathrin is a partner's own spelling, so it's offered only because it's the one that was dealt.
+test "after any votes and reloads, in either of two tabs, Undo restores the card that was voted on" {
+  set_time_limit(120s)
+  tabs = [resume(:first, "Kathrin Caitlin Sarah Sophia"), open_tab("/")]
+  var rng = random.new(each(1, 2)), tab = tabs[0], undos = 0
+
+  // Each card as it was when it got its vote. The latest is last.
+  var voted = List<(Text, List<Text>)>()
+  for _ in 0..120 {
+    match rng.below(8) {
+      0 => reload_turn(tab)
+      1 => {
+        tab = tabs[rng.below(2)]
+        if tab.is_visible("I’m Sam") { press(tab, "I’m Sam") }
+      }
+      2 if voted.size < 4 => tab.click(offered(tab)[rng.below(offered(tab).size)])
+      3 | 4 | 5 if voted.size < 4 => {
+        tab.click(offered(tab)[rng.below(offered(tab).size)])
+        voted.push((top_card(tab), offered(tab)))
+        press(tab, ["Love", "Maybe", "No", "Veto"][rng.below(4)])
+      }
+      else => if voted.pop() is some(card) {
+        press(tab, "Undo")
+        expect (top_card(tab), offered(tab)) == card
+        undos += 1
+      }
+    }
+  }
+
+  expect undos >= 10
+}
+
+test "a card that an earlier version saved comes back in its vote's spelling too" {
+  tab = open_tab("/")
+  tab.store(
+    :local,
+    "names-we-both-like",
+    `{"session":{"couple":{"first":"Sam","second":"Jo","surname":"Okafor","pool":"everything"},`
+      + `"round":1,"votes":{"first":{"Sarah":{"vote":"no","spelling":"Sara"}}},`
+      + `"stage":{"turn":{"voter":"first","waiting":[],"judged":[{"key":"Sarah","spelling":"Sarah"}],`
+      + `"undoable":[{"key":"Sarah","spelling":"Sarah"}]}}}}`,
+  )
+
+  reload_turn(tab)
+  press(tab, "Undo")
+  reload_turn(tab)
+  expect top_card(tab) == "Sara" and offered(tab) == ["Sarah", "Sara"]
 }
