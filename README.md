@@ -33,7 +33,7 @@ The curtain is the screen that covers a turn or the reveal until someone presses
 
 - **A turn can be seen and played only once the curtain is lifted for that person, in that round.** Ending the turn lowers it. The reveal also has to be uncovered before you can see it, change it or move on. Only tested: that each button lifts the curtain for the person it names, and that it falls on Hide, on a reload, when the page is put away in a turn, and when another tab saves.
 - **Play goes first person, second person, reveal, and then the next round.** No step is skipped or gone back to, and knockouts come only after the reveal.
-- **Undo never changes a vote that was given in Add names or My votes.** It takes back only a vote that was given on a card and hasn't been replaced, and puts that card on top. Only tested: that it's the latest such card, that those it passes over still count as done, and that it's disabled when there's none.
+- **Undo never changes a vote that was given in Add names or My votes.** It takes back only a vote that was given on a card and hasn't been replaced, and puts that card on top, in the spelling that it was voted in. Only tested: that it's the latest such card, that it offers the same spellings as before, that those it passes over still count as done, and that it's disabled when there's none.
 - **My votes marks a name exactly when it was shared at the last reveal and you still say love or maybe.** So a no or a veto is never marked. The count has each marked name once, and the marks change no vote, hand, shared list or knockout.
 - **No single save in Settings puts one person's votes under the name that the other had.** Three saves can, as Limits explains. A save is refused only for that, for an empty name, or for two names alike, and then nothing changes. An accepted save changes only the details on the form, and a hand as the next rule says.
 - **Once a turn has been uncovered, no save in Settings changes its cards.** Before that, a different choice of names to suggest deals its hand again, and nothing else in Settings does. Only tested: that the new hand suits the choice.

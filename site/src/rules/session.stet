@@ -24,6 +24,14 @@ pub data Turn {
   undoable: List<Name> = [],
   // True until the turn is first uncovered. One from a save that doesn't say may have been seen.
   is_unseen: Bool = false,
+  // The spellings of the votes that Undo took back. The cards themselves stay as they were dealt.
+  undone_spellings: Map<Key, Text> = Map(),
+}
+
+// The card on top, in the spelling that it's first shown in.
+pub fn Turn.top(self) -> Name? {
+  dealt = try @waiting.first()
+  Name { key: dealt.key, spelling: @undone_spellings.get(dealt.key) else dealt.spelling }
 }
 
 type Stage = turn(Turn) | together | knockout(Contest, Knockout)
@@ -265,7 +273,7 @@ fn Session.top_card(self, voter: Person) -> Name? {
 }
 
 // Takes back the latest vote that was given on a card and still stands. That card goes on top
-// again.
+// again, in the spelling that it was voted in.
 pub fn Session.undo_vote(edit self, voter: Person) {
   claim identical(@votes.ballot(voter.partner()), (old @votes).ballot(voter.partner()))
   claim every key: Key {
@@ -279,11 +287,18 @@ pub fn Session.undo_vote(edit self, voter: Person) {
     @votes.by(voter, card.key) is none
       and @stage is :turn(now)
       and now.waiting == [card] + before.waiting
+      and if (old self).ballot(voter).get(card.key) is some(mark) {
+        now.top() == Name { key: card.key, spelling: mark.spelling }
+      }
   }
 
   if edit @stage is :turn(turn) and turn.voter == voter {
     name = turn.undoable.pop() else return
     turn.judged.retain(other => other.key != name.key)
+    if @votes.ballot(voter).get(name.key) is some(mark) {
+      turn.undone_spellings[name.key] = mark.spelling
+    }
+
     @votes.withdraw(voter, name.key)
     turn.waiting.insert(0, name)
   }

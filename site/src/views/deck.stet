@@ -21,9 +21,9 @@ table icon_for(vote: Vote) -> icons.Drawing {
 pub view Deck(couple: Couple, turn: Turn, edit respelled: Name?) {
   var leaving: Departure? = none
 
-  live top: Name? = turn.waiting.first().map(dealt => match @respelled {
-    some(name) if name.key == dealt.key => name
-    else => dealt
+  live top: Name? = turn.top().map(card => match @respelled {
+    some(name) if name.key == card.key => name
+    else => card
   })
 
   // These go by the name as it was dealt, so choosing one doesn't change which are offered.
@@ -31,7 +31,20 @@ pub view Deck(couple: Couple, turn: Turn, edit respelled: Name?) {
 
   fn judge(vote: Vote, was_swiped: Bool = false) {
     departure = Departure { name: @top else return, spellings: @offered, vote, was_swiped }
-    if state.judge(departure.name, vote) { send_off(departure) }
+    if state.judge(departure.name, vote) {
+      forget_choice(departure.name)
+      send_off(departure)
+    }
+  }
+
+  fn undo() {
+    forget_choice(turn.undoable.last() else return)
+    state.undo_vote()
+  }
+
+  // Once a card has a vote, that has its spelling, even if another tab gave it.
+  fn forget_choice(card: Name) {
+    if @respelled?.key == card.key { @respelled = none }
   }
 
   // The vote is already saved. This only shows its card flying away.
@@ -80,12 +93,12 @@ pub view Deck(couple: Couple, turn: Turn, edit respelled: Name?) {
         </button>
       }
     </div>
-    <Progress turn={turn}/>
+    <Progress turn={turn} on.undo={undo()}/>
     <Hints/>
   </section>
 }
 
-view Progress(turn: Turn) {
+view Progress(turn: Turn, on.undo) {
   live total = turn.judged.size + turn.waiting.size
 
   <footer>
@@ -93,7 +106,7 @@ view Progress(turn: Turn) {
       class="ghost"
       aria-keyshortcuts="u"
       disabled={turn.undoable.is_empty()}
-      on.click={state.undo_vote()}
+      on.click={on.undo()}
     >
       <Icon name={icons.undo_2}/>"Undo"
     </button>
