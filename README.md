@@ -13,6 +13,10 @@ stet prove
 stet release        # writes the site to site/dist
 ```
 
+## A question for the owner
+
+**Should "Erase everything" also remove a save that only an older page couldn't read?** After a rollback, a fresh start on the page that had one knockout sets the real game aside as unreadable, though today's page could read it. For now it stays, like any other such copy, since it's the only way to recover those votes.
+
 ## The rules, and what's proved
 
 Each rule here is proved, except where it says otherwise. Three gaps apply to them all:
@@ -36,7 +40,7 @@ The curtain is the screen that covers a turn or the reveal until someone presses
 - **Undo never changes a vote that was given in Add names or My votes.** It takes back only a vote that was given on a card and hasn't been replaced, and puts that card on top, in the spelling that it was voted in. Only tested: that it's the latest such card, that it offers the same spellings as before, that those it passes over still count as done, and that it's disabled when there's none.
 - **My votes marks a name exactly when it was shared at the last reveal and you still say love or maybe.** So a no or a veto is never marked. The count has each marked name once, and the marks change no vote, hand, shared list or knockout.
 - **No single save in Settings puts one person's votes under the name that the other had.** Three saves can, as Limits explains. A save is refused only for that, for an empty name, or for two names alike, and then nothing changes. An accepted save changes only the details on the form, and a hand as the next rule says.
-- **Once a turn has been uncovered, no save in Settings changes its cards.** Before that, a different choice of names to suggest deals its hand again, and nothing else in Settings does. Only tested: that the new hand suits the choice.
+- **Once a turn has been uncovered, no save in Settings changes its cards.** Before that, a different choice of names to suggest deals its hand again, and nothing else in Settings does. Only tested: that the new hand suits the choice, and that uncovering a turn is saved.
 - **Start over erases only after you've answered yes to a question.** Only tested: that it leaves no name or vote of a game that could be read anywhere in the browser's storage, and that starting from the welcome screen never replaces a game that can be read. The copy of a save that couldn't be read stays, as Limits explains.
 
 ### Knockouts
@@ -69,7 +73,7 @@ A name fits a knockout if it's of that kind, girl or boy, or is for either.
 - **A list can be typed or pasted as people write it.** A tab, "&", and "and" or "or" as a word of its own in any capitals, part names as a comma does. Rock-and-Roll is one name. So is Or when it's a whole entry, as in "Or, Orla" or "Ada or Or". One marker at the start of an entry is dropped (-, –, *, •, or digits and then "." or ")"), and then a final full stop if it's the only one left. What remains is skipped if it's blank, and can have 24 characters. A name in lower case is capitalized after each space, hyphen or full stop, and one with three or more capitals and no small letters is tidied in the same way, so O'BRIEN becomes O'brien. Mixed capitals, and spellings already saved, stay as they are.
 - **A name can't have an invisible character or a styled letter, or mix Latin, Greek and Cyrillic,** since it would look like a vetoed name without counting as it. The page asks for it to be retyped. A styled letter is one such as a ligature or a half-width kana, apart from five that Armenian, Thai and Lao are normally typed with. Other look-alikes still make a different name.
 - **A swipe is a drag by finger, by pen, or with the mouse's main button held throughout.** Nothing else drags a card. Letting go of that button while another is down puts the card back with no vote, and so does a release that the browser's menu takes.
-- **If a save fails, play goes on,** under a warning that stays until a later save works. A reload before then loses what wasn't saved.
+- **If a save fails, play goes on,** under a warning that stays until a later save works. A reload before then loses what wasn't saved, which includes that a turn was uncovered.
 - **In a tab that has missed another's save,** a press that would save only brings it up to date, with the curtain down. Start over still erases everything.
 - **If an earlier version's Start over left a copy of the game,** that's removed when the page opens with no game, or else at the next Start over.
 - **In a turn that an earlier version saved, the cards already done can't be undone,** since that save doesn't say where their votes were given. My votes can still change them.

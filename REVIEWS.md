@@ -1,5 +1,7 @@
 # Reviews
 
+Mended since: the first review's bug, the second's bugs 1 and 2, and the owner's items 3 and 9. In items 3 and 8, a name with a space now gets a note. The owner has accepted item 5.
+
 ## 2027-01-08, of 35e3fea
 
 **Tried,** on the built page in Chromium: 36 rounds of random votes, Undo, changed votes and knockouts against a plain model, past the end of the starter list. Keys under dialogs, mouse drags, and double clicks and taps on Settings. About 80 pairs of spellings, names in five alphabets, odd lists, and 4,000 names pasted, shared and marked. Two tabs, full storage, a save cut short, and saves made by the page that had one knockout. The brief's three rules held, apart from the known gaps below.
