@@ -99,3 +99,15 @@ test "a copy that an earlier Start over left behind goes when the page opens" {
   tab.reload()
   expect has_a_name(tab) == is_kept
 }
+
+test "a game that was erased while storage was full can be followed by one that's saved" {
+  tab = open_with(old_save)
+  tab.set_storage_full(true)
+  erase(tab)
+  tab.set_storage_full(false)
+  tab.type("Who goes first", "Alex")
+  tab.type("Who goes second", "Kim")
+  press(tab, "Start the first round")
+  tab.reload()
+  expect tab.is_visible("Over to Alex")
+}

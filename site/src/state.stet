@@ -97,8 +97,13 @@ pub fn set_couple(changed: Couple) -> Bool {
 pub fn erase() {
   @saved.set(Saved {})
 
-  // Storage that takes no more saves still lets one be removed.
-  if @saved.has_failed { _ = Storage.set(:local, slot_key, none) }
+  // Storage that takes no more saves still lets one be removed. The slot has to try again after
+  // that, or it would take the removal for another tab's save, and never write over it.
+  if @saved.has_failed {
+    _ = Storage.set(:local, slot_key, none)
+    @saved.set(Saved {})
+  }
+
   erase_copy()
   cover()
 }
