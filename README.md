@@ -13,10 +13,6 @@ stet prove
 stet release        # writes the site to site/dist
 ```
 
-## A question for the owner
-
-**Should "Erase everything" also remove a save that only an older page couldn't read?** After a rollback, a fresh start on the page that had one knockout sets the real game aside as unreadable, though today's page could read it. For now it stays, like any other such copy, since it's the only way to recover those votes.
-
 ## The rules, and what's proved
 
 Each rule here is proved, except where it says otherwise. Three gaps apply to them all:
@@ -101,9 +97,11 @@ A name fits a knockout if it's of that kind, girl or boy, or is for either.
 - **The sound rules miss some spellings, and join a few that differ.** Someone who has vetoed Catherine, Chloe, Phoebe, Ka'iulani or Max is still dealt Katharine, Cloe, Phœbe, Kaʻiulani with an ʻokina, or an all-Cyrillic Мах, if their partner adds it. Ellen and Elin count as one name, so a like for each makes a match.
 - **A space doesn't part names,** because of Mary Jane. So a veto on "Ada Otto" or "Hugo Okafor" doesn't stop Ada, Otto or Hugo. Such an entry gets a note, which doesn't stop it from being added.
 - **Settings doesn't remember earlier names.** Three saves (Sam to X, Jo to Sam, X to Jo) put Sam's votes under Jo's name. Nor can it tell a corrected name from another person, as in Sam to Joanna and Jo to Samuel.
-- **The page that had one knockout can't read this one's saves.** In a tab left open since then, or after a rollback, it offers a fresh start. Reload instead.
-- **A list that's typed but not yet added is lost on a reload.**
-- **Start over leaves the copy of a save that couldn't be read.** That stays in the browser, where the page never shows it, and is the only way to recover those votes.
+- **The page that had one knockout can't read this one's saves.** If it's loaded after a rollback, it offers a fresh start, which sets the game aside as unreadable. In a tab that was left open, it only warns that it can't save, and overwrites nothing.
+- **Endings in My taste are a guess.** Margot counts under -t, Margaux under -s and Dafne under -n.
+- **The copied list can't be pasted back into Add names,** since its headings and surnames are read as names.
+- **A list that's typed but not added is lost** on a reload, and when the turn ends.
+- **"Erase everything" leaves any copy that was set aside as unreadable,** even after a rollback. That stays in the browser, where the page never shows it, and is the only way to recover those votes.
 
 ## The code
 
