@@ -241,3 +241,16 @@ test "the three buttons share one row evenly" {
     }
   }
 }
+
+test "a list that isn't added is gone by the next turn" {
+  tab = resume(:first, "Ada")
+  tab.click("Add names")
+  tab.type("Names of your own", "Otto, Hugo")
+  tab.click("Cards")
+  pass_to_jo(tab)
+  finish_round(tab)
+  for button in ["Play round 2", "I’m Sam", "Add names"] { press(tab, button) }
+  expect tab.value("Names of your own") == ""
+  tab.click("My votes")
+  expect tab.is_visible("0 votes so far")
+}

@@ -1,5 +1,5 @@
 import test_tabs { css, open_tab }
-import ./playing { begin, finish_round, judge_all, pass_to_jo, press, resume }
+import ./playing { add_names, begin, copy_of, finish_round, judge_all, pass_to_jo, press, resume }
 import ./rules/names { find_starter }
 import ./rules/samples { ballot_of }
 
@@ -116,4 +116,22 @@ test "random use never breaks the page" {
   tab = resume(:second, "Sarah Leo", sam: ballot, jo: ballot)
   if each(false, true) { finish_round(tab) }
   tab.run_random_steps(40)
+}
+
+test "README.md’s first round plays as it says" {
+  tab = begin()
+  press(tab, "I’m Sam")
+  add_names(tab, "Ada, Iris, Kathryn", "Add as love")
+  add_names(tab, "Otto", "Add as veto")
+  tab.click("Cards")
+  pass_to_jo(tab)
+  add_names(tab, "Ada, Catherine, Otto", "Add as love")
+  tab.click("Cards")
+  finish_round(tab)
+  expect tab.texts(css("h1, .fresh .given")) == ["2 new names you both like", "Ada", "Kathryn"]
+  expect tab.texts(css(".contests > div"))
+    == ["Girls’ knockout", "There’s a boys’ knockout once you share two names for a boy or either."]
+  for button in ["Girls’ knockout", "Keep Ada"] { press(tab, button) }
+  expect copy_of(tab)
+    == "For a girl: Ada Okafor\n\nGirls\nAda Okafor\nKathryn Okafor (or spelled Catherine)"
 }

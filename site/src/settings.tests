@@ -1,6 +1,6 @@
 import test_tabs { BrowserTab, css, open_tab, role }
 import ./app
-import ./playing { open_reveal, pass_to_jo, press, resume }
+import ./playing { both_love, copy_of, open_reveal, pass_to_jo, press, resume }
 import ./rules/samples { ballot_of }
 
 with test_tabs
@@ -102,4 +102,30 @@ test "after starting over, the two can go in the other order" {
   tab.type("Who goes second", "Sam")
   press(tab, "Start the first round")
   expect tab.is_visible("Over to Jo")
+}
+
+fn set_surname(tab: BrowserTab, surname: Str) {
+  tab.click("Settings")
+  tab.type("Baby’s surname", surname)
+  press(tab, "Save")
+}
+
+test "a card's remark follows the surname" {
+  tab = resume(:first, "Alice")
+  for (surname, shown) in [
+    ("Smith", "Alice Smith/Runs into the surname when said quickly"),
+    ("Adams", "Alice Adams/Matching initials: A.A."),
+    ("", "Alice"),
+  ] {
+    set_surname(tab, surname)
+    expect tab.texts(css(".name-card h2, .remark")).join("/") == shown
+  }
+}
+
+test "with no surname, the winner's screen and the copy have just the names" {
+  tab = both_love("Ada Iris")
+  set_surname(tab, "")
+  for button in ["Girls’ knockout", "Keep Ada"] { press(tab, button) }
+  expect tab.texts(css("h1")) == ["Ada"] and tab.is_visible("“Please welcome Ada.”")
+  expect copy_of(tab) == "For a girl: Ada\n\nGirls\nAda\nIris"
 }

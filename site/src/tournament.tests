@@ -1,7 +1,7 @@
 import test_tabs { BrowserTab, css }
 import ./app
 import ./playing {
-  enter, finish_round, listed, open_reveal, pass_to_jo, play_out, play_round, press,
+  both_love, enter, finish_round, listed, open_reveal, pass_to_jo, play_out, play_round, press,
 }
 import ./rules/samples { ballot_of }
 
@@ -131,4 +131,14 @@ test "the two names in a bout line up, though only one has a meaning" {
     right = tab.bounding_box(css(".bout button:nth-child(2) {part}"))
     expect left.y == right.y and left.height == right.height
   }
+}
+
+test "the coin's line goes on Undo, and after a bout that the couple decide" {
+  tab = both_love("Ada Iris Nora")
+  for button in ["Girls’ knockout", "Can’t agree? Toss a coin"] { press(tab, button) }
+  expect tab.is_visible("The coin chose {tab.texts(css(".bout .given"))[1]}.")
+  press(tab, "Undo")
+  expect tab.is_visible("Semifinal · 1 of 2") and not tab.screen().contains("The coin")
+  for button in ["Can’t agree? Toss a coin", "Keep Ada"] { press(tab, button) }
+  expect tab.texts(css("h1")) == ["Ada Okafor"] and not tab.screen().contains("coin")
 }

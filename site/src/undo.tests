@@ -129,3 +129,21 @@ test "a card that an earlier version saved comes back in its vote's spelling too
   reload_turn(tab)
   expect top_card(tab) == "Sara" and offered(tab) == ["Sarah", "Sara"]
 }
+
+test "a spelling that's chosen outlasts the curtain, and one that was voted in outlasts a reload" {
+  tab = resume(:first, "Catherine Ada")
+  for button in ["Kathryn", "Love", "Undo", "Katherine", "Hide", "I’m Sam"] { press(tab, button) }
+  expect top_card(tab) == "Katherine"
+  reload_turn(tab)
+  expect top_card(tab) == "Kathryn" and my_votes(tab).is_empty()
+  for button in ["Katherine", "Maybe", "Undo"] { press(tab, button) }
+  expect top_card(tab) == "Katherine"
+}
+
+test "a spelling that's chosen waits while an earlier card is undone" {
+  tab = resume(:first, "Ada Catherine")
+  for button in ["Love", "Kathryn", "Undo"] { press(tab, button) }
+  expect top_card(tab) == "Ada"
+  press(tab, "No")
+  expect top_card(tab) == "Kathryn"
+}

@@ -71,6 +71,9 @@ test outcome {
   "Or or Otto"                      => "Or|Otto"
   "Otto or Or or Hugo"              => "Otto|Or|Hugo"
   "1.\tOtto, or 2.\tHugo"           => "Otto|Hugo"
+  "Ada or"                          => "Ada"
+  "Ada, or"                         => "Ada|Or"
+  "a or b"                          => "A|B"
   "2. or ."                         => "Or"
 }
 
