@@ -3,6 +3,7 @@ import test_tabs { css }
 import ./app
 import ./playing { add_names, finish_round, judge_all, pass_to_jo, press, resume }
 import ./rules/samples { ballot_of }
+import ./saves { saved_in }
 
 with test_tabs
 
@@ -177,7 +178,7 @@ test "every name that's typed is saved, or has a note that says why not" {
     tab.type("Names of your own", entries.map(it => it.typed).join(","))
     notes = tab.texts(css(".alert")).filter(note => note.contains(" is kept"))
     tab.click("Add as love")
-    saved = tab.stored(:local, "names-we-both-like") else panic("a session is saved")
+    saved = saved_in(tab)
     for entry in entries {
       is_saved = saved.contains(`"spelling":"` + entry.shown + `"`)
       expect notes.count(note => note.starts_with("{entry.shown} ")) == if is_saved { 0 } else { 1 }

@@ -2,6 +2,7 @@ import test_tabs { css, open_tab }
 import ./playing { add_names, begin, copy_of, finish_round, judge_all, pass_to_jo, press, resume }
 import ./rules/names { find_starter }
 import ./rules/samples { ballot_of }
+import ./saves { reload_with, saved_in, slot, store }
 
 with test_tabs
 
@@ -25,17 +26,16 @@ test "the two people need names, and different ones" {
 
 test "a damaged save is explained" {
   tab = begin()
-  tab.store(:local, "names-we-both-like", "nonsense")
-  tab.reload()
+  reload_with(tab, "nonsense")
   expect tab.is_visible("The votes saved here couldn’t be read, so this is a fresh start.")
 }
 
 test "a fresh start replaces a damaged save, and keeps a copy of it" {
-  open_tab("/").store(:local, "names-we-both-like", "nonsense")
+  store(open_tab("/"), "nonsense")
   tab = begin()
   tab.reload()
   expect tab.is_visible("Over to Sam")
-  expect tab.stored(:local, "names-we-both-like.unread") == "nonsense"
+  expect tab.stored(:local, "{slot}.unread") == "nonsense"
 }
 
 test "a new surname shows on the cards, and the votes are kept" {
@@ -64,9 +64,9 @@ test "starting over asks first, and then erases the votes" {
   tab = resume(:first, "Ada")
   for button in ["Love", "Settings", "Start over"] { press(tab, button) }
   tab.press("escape")
-  expect tab.stored(:local, "names-we-both-like")?.contains("Ada") == true
+  expect saved_in(tab).contains("Ada")
   for button in ["Start over", "Erase everything"] { press(tab, button) }
-  expect tab.is_visible("Who’s choosing?") and tab.stored(:local, "names-we-both-like") == "\{}"
+  expect tab.is_visible("Who’s choosing?") and saved_in(tab) == "\{}"
 }
 
 test "every screen fits a small phone, even with long names" {

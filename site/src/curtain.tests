@@ -2,17 +2,18 @@ import random
 import test_tabs { css, open_tab, wait }
 import ./app
 import ./playing { press, resume, top_card }
+import ./saves { saved_in }
 
 with test_tabs
 
 test "no key votes or undoes from behind the curtain" {
   tab = resume(:first, "Ada Hugo")
   for button in ["Love", "Hide"] { press(tab, button) }
-  saved = tab.stored(:local, "names-we-both-like")
+  saved = saved_in(tab)
   for key in ["l", "m", "n", "v", "u"] {
     tab.press(key)
     wait(500ms)
-    expect tab.stored(:local, "names-we-both-like") == saved
+    expect saved_in(tab) == saved
   }
 
   press(tab, "I’m Sam")

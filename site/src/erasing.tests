@@ -1,26 +1,11 @@
 // What "Erase everything" leaves in the browser.
 import test_tabs { BrowserTab, TabStorageArea, open_tab }
 import ./app
+import ./old_saves { save_with_one_winner }
 import ./playing { press }
+import ./saves { open_save, reload_with, slot }
 
 with test_tabs
-
-const slot = "names-we-both-like"
-
-// From the page that had one knockout. Both love Ada and Wren, Sam vetoed Otto, and Ada won.
-const old_save =
-  `{"session":{"couple":{"first":"Sam","second":"Jo","surname":"Okafor","pool":"everything"},`
-    + `"round":1,"votes":{"first":{"Ada":{"vote":"love","spelling":"Ada"},`
-    + `"Wren":{"vote":"love","spelling":"Wren"},"Otto":{"vote":"veto","spelling":"Otto"}},`
-    + `"second":{"Ada":{"vote":"love","spelling":"Ada"},"Wren":{"vote":"love","spelling":"Wren"}}},`
-    + `"stage":"together","favorite":"Ada","played":["Ada","Wren"]}}`
-
-fn open_with(saved: Str) -> BrowserTab {
-  tab = open_tab("/")
-  tab.store(:local, slot, saved)
-  tab.reload()
-  tab
-}
 
 fn play_on(tab: BrowserTab) {
   for button in ["We’re both here", "Play round 2", "I’m Sam", "Love"] { press(tab, button) }
@@ -43,7 +28,7 @@ fn has_a_name(tab: BrowserTab) -> Bool {
 }
 
 test "nothing is left of a save from the page that had one knockout" {
-  tab = open_with(old_save)
+  tab = open_save(save_with_one_winner)
   play_on(tab)
 
   // The copy may have been made long before.
@@ -56,10 +41,10 @@ test "nothing is left of a save from the page that had one knockout" {
 }
 
 // The last has a field that this page doesn't know, as it might after a rollback.
-const saves: List<Text> = [
-  old_save,
-  old_save.replace(`,"favorite":"Ada","played":["Ada","Wren"]`, ""),
-  old_save.replace(`"round":1`, `"round":1,"nickname":"Wren"`),
+const earlier_saves: List<Text> = [
+  save_with_one_winner,
+  save_with_one_winner.replace(`,"favorite":"Ada","played":["Ada","Wren"]`, ""),
+  save_with_one_winner.replace(`"round":1`, `"round":1,"nickname":"Wren"`),
 ]
 
 test "whatever came before, all that's left is an empty save, and any copy of an unreadable one" {
@@ -67,16 +52,14 @@ test "whatever came before, all that's left is an empty save, and any copy of an
   tab = open_tab("/")
   var due: List<Text> = []
   if each(false, true) {
-    tab.store(:local, slot, "Tycho, cut short")
-    tab.reload()
+    reload_with(tab, "Tycho, cut short")
     tab.type("Who goes first", "Alex")
     tab.type("Who goes second", "Kim")
     press(tab, "Start the first round")
     due.push("{slot}.unread = Tycho, cut short")
   }
 
-  tab.store(:local, slot, saves[each(0..saves.size)])
-  tab.reload()
+  reload_with(tab, earlier_saves[each(0..earlier_saves.size)])
   if each(false, true) {
     play_on(tab)
     tab.click("Add names")
@@ -94,14 +77,14 @@ test "whatever came before, all that's left is an empty save, and any copy of an
 
 test "a copy that an earlier Start over left behind goes when the page opens" {
   (saved, is_kept) = each(("\{}", false), ("cut short", true))
-  tab = open_with(saved)
-  tab.store(:local, "{slot}.replaced", old_save)
+  tab = open_save(saved)
+  tab.store(:local, "{slot}.replaced", save_with_one_winner)
   tab.reload()
   expect has_a_name(tab) == is_kept
 }
 
 test "a game that was erased while storage was full can be followed by one that's saved" {
-  tab = open_with(old_save)
+  tab = open_save(save_with_one_winner)
   tab.set_storage_full(true)
   erase(tab)
   tab.set_storage_full(false)

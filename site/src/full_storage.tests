@@ -3,6 +3,7 @@ import test_tabs { css, role }
 import ./app
 import ./playing { add_names, press, resume }
 import ./rules/samples { ballot_of }
+import ./saves { saved_in, store }
 
 with test_tabs
 
@@ -34,11 +35,9 @@ test "on every screen, there's a warning exactly when the latest change isn't st
   var is_behind = false
   for at, button in buttons {
     tab.set_storage_full(fills_at <= at < fills_at + 3)
-    before = tab.stored(:local, "names-we-both-like")
+    before = saved_in(tab)
     press(tab, button)
-    if button != "We’re both here" {
-      is_behind = tab.stored(:local, "names-we-both-like") == before
-    }
+    if button != "We’re both here" { is_behind = saved_in(tab) == before }
 
     if tab.is_visible("Dismiss") { press(tab, "Dismiss") }
     expect tab.screen().contains("be saved on this device") == is_behind
@@ -50,12 +49,12 @@ test "on every screen, there's a warning exactly when the latest change isn't st
 
 test "a tab that can't save plays on, and doesn't erase what another has saved since" {
   tab = resume(:first, "Ada Hugo Iris")
-  newer = tab.stored(:local, "names-we-both-like").map(saved => saved.replace("Okafor", "Reed"))
+  newer = saved_in(tab).replace("Okafor", "Reed")
   tab.set_storage_full(true)
   press(tab, "Love")
   tab.set_storage_full(false)
-  tab.store(:local, "names-we-both-like", newer)
+  store(tab, newer)
   press(tab, "Love")
   expect tab.is_visible("2 of 3 done") and tab.has_text(role(:alert), "can’t be saved")
-  expect tab.stored(:local, "names-we-both-like") == newer
+  expect saved_in(tab) == newer
 }

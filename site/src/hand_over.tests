@@ -3,12 +3,11 @@ import json { Json }
 import random
 import test_tabs { BrowserTab, css, open_tab }
 import ./app
-import ./playing {
-  add_names, begin, judge_all, open_saved_turn, pass_to_jo, press, suggest, top_card,
-}
+import ./playing { add_names, begin, judge_all, pass_to_jo, press, suggest, top_card }
 import ./rules/couple { Pool }
 import ./rules/names { Kind, find_starter, name_of }
 import ./rules/session { Session }
+import ./saves { saved_in }
 
 with test_tabs
 
@@ -64,20 +63,13 @@ test "a turn that's been uncovered keeps its hand, even after Hide and a reload"
   expect are_twelve_for(:boy, look_through(tab))
 }
 
-test "a turn that an earlier version saved keeps its hand" {
-  tab = open_saved_turn(:first, "Ada Iris")
-  suggest(tab, "Boys’ names")
-  press(tab, "I’m Sam")
-  expect look_through(tab) == ["Ada", "Iris"]
-}
-
 data Stored { session: Session }
 Stored is Json { is_saved = true }
 
 // Unlike `look_through`, this saves nothing, and works with the curtain down.
 fn saved_hand(tab: BrowserTab) -> List<Text> {
-  saved = tab.stored(:local, "names-we-both-like") else panic("a session is saved")
-  :turn(turn, _, _) = json.decode_saved<Stored>(saved).session.scene() else panic("it's a turn")
+  session = json.decode_saved<Stored>(saved_in(tab)).session
+  :turn(turn, _, _) = session.scene() else panic("it's a turn")
   turn.waiting.map(name => name.spelling)
 }
 

@@ -2,10 +2,10 @@
 import json
 import test_tabs { BrowserTab, css, open_tab, wait }
 import ./rules/contest { Contest }
-import ./rules/couple { Couple }
 import ./rules/names { name_of }
 import ./rules/samples { ballot_of }
-import ./rules/votes { Ballot, Person, Votes }
+import ./rules/votes { Ballot, Person }
+import ./saves { open_save, save_text }
 
 // Clicks, and pauses as a person would.
 pub fn press(tab: BrowserTab, target: Str) {
@@ -22,34 +22,12 @@ pub fn begin() -> BrowserTab {
   tab
 }
 
-const sam_and_jo = Couple { first: "Sam", second: "Jo", surname: "Okafor", pool: :everything }
-
 // Opens a saved session in the middle of a turn, with these names still to judge.
 pub fn resume(voter: Person, hand: Str, sam: Ballot = Map(), jo: Ballot = Map()) -> BrowserTab {
-  tab = open_saved_turn(voter, hand, sam: sam, jo: jo)
-  press(tab, "I’m {sam_and_jo.name(voter)}")
-  tab
-}
-
-// The same, with the curtain still down.
-pub fn open_saved_turn(
-  voter: Person,
-  hand: Str,
-  sam: Ballot = Map(),
-  jo: Ballot = Map(),
-) -> BrowserTab {
-  waiting = hand.words().list().map(spelling => name_of(spelling))
-  saved = json.fill(
-    `{"session": {"couple": ?, "round": 1, "votes": ?, "stage": {"turn": {"voter": ?, "waiting": ?}}}}`,
-    sam_and_jo,
-    Votes { first: sam, second: jo },
-    voter.name,
-    waiting,
-  )
-
-  tab = open_tab("/")
-  tab.store(:local, "names-we-both-like", saved)
-  tab.reload()
+  cards = hand.words().list().map(it => json.fill(`{"key":?,"spelling":?}`, name_of(it).key, it))
+  stage = `"stage":{"turn":{"voter":"` + voter.name + `","waiting":[` + cards.join(",") + `]}}`
+  tab = open_save(save_text(1, sam, jo, stage))
+  press(tab, if voter == :first { "I’m Sam" } else { "I’m Jo" })
   tab
 }
 
@@ -146,4 +124,31 @@ pub fn winners(tab: BrowserTab) -> List<Text> { tab.texts(css(".winners p")) }
 pub fn copy_of(tab: BrowserTab) -> Text {
   press(tab, "Copy the shared list")
   tab.copied() else panic("the list was copied")
+}
+
+// Reads My votes, latest first, and goes back to the cards.
+pub fn my_votes(tab: BrowserTab) -> List<Text> {
+  tab.click("My votes")
+  rows = tab.texts(css(".voted-name")).map(name => "{name}: {tab.value("Vote on {name}")}")
+  tab.click("Cards")
+  rows
+}
+
+pub fn offered(tab: BrowserTab) -> List<Text> { tab.texts(css(".swipe .spellings button")) }
+
+pub fn reload_turn(tab: BrowserTab) {
+  tab.reload()
+  press(tab, "I’m Sam")
+}
+
+// The line, if there is one, and then the marked names in alphabetical order.
+pub fn marks(tab: BrowserTab) -> List<Text> {
+  names = tab.texts(css("td", showing: "Shared")).map(cell => cell.replace(" Shared", ""))
+  tab.texts(css(".shared-count")) + names.sorted()
+}
+
+pub fn on_to_jos_votes(tab: BrowserTab) {
+  tab.click("Cards")
+  pass_to_jo(tab)
+  press(tab, "My votes")
 }

@@ -2,6 +2,7 @@ import test_tabs { BrowserTab, css, open_tab, role }
 import ./app
 import ./playing { both_love, copy_of, open_reveal, pass_to_jo, press, resume }
 import ./rules/samples { ballot_of }
+import ./saves { saved_in }
 
 with test_tabs
 
@@ -13,12 +14,12 @@ fn retype_names(tab: BrowserTab, for_sam: Str, for_jo: Str) {
 
 test "exchanging the two names is refused, and each person keeps their own votes" {
   tab = open_reveal(ballot_of(love: "Otto", veto: "Ada"), ballot_of(love: "Hugo"))
-  saved = tab.stored(:local, "names-we-both-like")
+  saved = saved_in(tab)
   retype_names(tab, "Jo", "Sam")
   tab.type("Baby’s surname", "Reed")
   tab.type("Names to suggest", "Boys’ names")
   tab.click("Save")
-  expect tab.stored(:local, "names-we-both-like") == saved
+  expect saved_in(tab) == saved
   expect tab.has_text(role(:alert), "Sam can’t take the name Jo")
 
   for button in ["Cancel", "Play round 2"] { press(tab, button) }

@@ -1,8 +1,9 @@
 // The word "Shared" in My votes, and the line that counts it.
-import test_tabs { BrowserTab, css, open_tab, wait }
+import test_tabs { BrowserTab, css, wait }
 import ./app
 import ./playing {
-  add_names, begin, both_love, finish_round, listed, open_reveal, pass_to_jo, press, suggest, win,
+  add_names, begin, both_love, finish_round, listed, marks, on_to_jos_votes, open_reveal, press,
+  suggest, win,
 }
 import ./rules/samples { ballot_of }
 
@@ -25,18 +26,6 @@ fn sams_votes_in_round_2() -> BrowserTab {
   tab
 }
 
-fn on_to_jos_votes(tab: BrowserTab) {
-  tab.click("Cards")
-  pass_to_jo(tab)
-  press(tab, "My votes")
-}
-
-// The line, if there is one, and then the marked names in alphabetical order.
-fn marks(tab: BrowserTab) -> List<Text> {
-  names = tab.texts(css("td", showing: "Shared")).map(cell => cell.replace(" Shared", ""))
-  tab.texts(css(".shared-count")) + names.sorted()
-}
-
 test "each person's shared names are marked in their own spelling, and counted" {
   set_time_limit(120s)
   tab = sams_votes_in_round_2()
@@ -50,29 +39,6 @@ test "each person's shared names are marked in their own spelling, and counted" 
   expect marks(tab) == [three, "Ada", "Catherine", "Otto"]
   tab.reload()
   for button in ["I’m Jo", "My votes"] { press(tab, button) }
-  expect marks(tab) == [three, "Ada", "Catherine", "Otto"]
-}
-
-// The page that had no marks saved this at the start of round 2. Its hand is cut to one card.
-const save_from_before_the_marks = `{"session":{"stet_version":2,`
-  + `"couple":{"first":"Sam","second":"Jo","surname":"Okafor","pool":"everything"},"round":2,`
-  + `"votes":{"first":{"Ada":{"vote":"love","spelling":"Ada"},`
-  + `"Catherine":{"vote":"love","spelling":"Kathryn"},"Iris":{"vote":"love","spelling":"Iris"},`
-  + `"Otto":{"vote":"maybe","spelling":"Otto"}},"second":{"Ada":{"vote":"love","spelling":"Ada"},`
-  + `"Otto":{"vote":"love","spelling":"Otto"},"Catherine":{"vote":"love","spelling":"Catherine"},`
-  + `"Iris":{"vote":"no","spelling":"Iris"}}},"stage":{"turn":{"voter":"first",`
-  + `"waiting":[{"key":"Jasmine","spelling":"Jasmine"}],"judged":[],"undoable":[]}},`
-  + `"revealed":["Ada","Catherine","Otto"],"kinds":{},"girls":{"played":[]},"boys":{"played":[]}}}`
-
-test "a save from before the marks gets them, and looking at them doesn't change it" {
-  set_time_limit(120s)
-  tab = open_tab("/")
-  tab.store(:local, "names-we-both-like", save_from_before_the_marks)
-  tab.reload()
-  for button in ["I’m Sam", "My votes"] { press(tab, button) }
-  expect marks(tab) == [three, "Ada", "Kathryn", "Otto"]
-  expect tab.stored(:local, "names-we-both-like") == save_from_before_the_marks
-  on_to_jos_votes(tab)
   expect marks(tab) == [three, "Ada", "Catherine", "Otto"]
 }
 

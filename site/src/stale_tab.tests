@@ -1,18 +1,11 @@
 // A tab that's frozen in the background can miss another tab's saves, and go on showing the past.
-import test_tabs { BrowserTab, css, open_tab }
+import test_tabs { css, open_tab }
 import ./app
 import ./playing { begin, open_reveal, press, resume, set_kind, suggest }
 import ./rules/samples { ballot_of }
+import ./saves { saved_in, store }
 
 with test_tabs
-
-fn saved_in(tab: BrowserTab) -> Text {
-  tab.stored(:local, "names-we-both-like") else panic("a session is saved")
-}
-
-fn save_unheard(tab: BrowserTab, saved: Str) {
-  tab.store(:local, "names-we-both-like", saved, is_heard: false)
-}
 
 fn in_the_other_order(saved: Str) -> Text {
   saved.replace(`"first":"Sam","second":"Jo"`, `"first":"Jo","second":"Sam"`)
@@ -23,7 +16,7 @@ fn in_round_two(saved: Str) -> Text { saved.replace(`"round":1`, `"round":2`) }
 test "a welcome screen that was left open doesn't erase the votes cast since" {
   newer = saved_in(resume(:second, "Ada", sam: ballot_of(veto: "Otto")))
   tab = open_tab("/", browser: "empty")
-  save_unheard(tab, newer)
+  store(tab, newer, is_heard: false)
   tab.type("Who goes first", "Sam")
   tab.type("Who goes second", "Jo")
   press(tab, "Start the first round")
@@ -35,7 +28,7 @@ test "Sam's old turn doesn't vote for Jo, once they've started over in the other
   tab = resume(:first, "Ada Hugo")
   press(tab, "Love")
   newer = in_the_other_order(saved_in(tab))
-  save_unheard(tab, newer)
+  store(tab, newer, is_heard: false)
   press(tab, "Veto")
   expect saved_in(tab) == newer
   expect tab.texts(css("h1")) == ["Over to Jo"]
@@ -45,7 +38,7 @@ test "an old hand-over doesn't change a hand that's been seen since, or uncover 
   tab = begin()
   newer = saved_in(tab).replace(`"is_unseen":true`, `"is_unseen":false`)
   expect newer != saved_in(tab)
-  save_unheard(tab, newer)
+  store(tab, newer, is_heard: false)
   if each(false, true) { suggest(tab, "Boys’ names") } else { press(tab, "I’m Sam") }
   expect saved_in(tab) == newer
   expect not tab.is_visible("Sam’s turn")
@@ -53,7 +46,7 @@ test "an old hand-over doesn't change a hand that's been seen since, or uncover 
 
 test "an old reveal neither skips a later one nor gives its names away" {
   tab = open_reveal(ballot_of(love: "Ada Wren"), ballot_of(love: "Ada Wren"))
-  save_unheard(tab, in_round_two(saved_in(tab)))
+  store(tab, in_round_two(saved_in(tab)), is_heard: false)
   press(tab, each("Girls’ knockout", "Play round 2"))
   expect tab.texts(css("h1")) == ["The votes are in"]
 }
@@ -61,7 +54,7 @@ test "an old reveal neither skips a later one nor gives its names away" {
 test "an old reveal doesn't change a kind" {
   tab = open_reveal(ballot_of(love: "Ada"), ballot_of(love: "Ada"))
   newer = in_round_two(saved_in(tab))
-  save_unheard(tab, newer)
+  store(tab, newer, is_heard: false)
   set_kind(tab, "Ada", "For either")
   expect saved_in(tab) == newer
   expect tab.texts(css("h1")) == ["The votes are in"]
@@ -100,7 +93,7 @@ test "no press changes a session that its tab wasn't showing, and the tab then c
   if tab.is_visible("Names of your own") { tab.type("Names of your own", "Tycho") }
 
   newer = saved_in(tab).replace(`"first":"Sam","second":"Jo"`, `"first":"Alex","second":"Kim"`)
-  save_unheard(tab, newer)
+  store(tab, newer, is_heard: false)
   press(tab, last)
   expect saved_in(tab) == newer
   expect not tab.is_visible("Kim’s turn")

@@ -1,18 +1,10 @@
 // Undo is for the cards. It leaves alone whatever was said in Add names or My votes.
 import random
-import test_tabs { BrowserTab, css, open_tab }
+import test_tabs { open_tab }
 import ./app
-import ./playing { add_names, press, resume, top_card }
+import ./playing { add_names, my_votes, offered, press, reload_turn, resume, top_card }
 
 with test_tabs
-
-// Reads My votes, latest first, and goes back to the cards.
-fn my_votes(tab: BrowserTab) -> List<Text> {
-  tab.click("My votes")
-  rows = tab.texts(css(".voted-name")).map(name => "{name}: {tab.value("Vote on {name}")}")
-  tab.click("Cards")
-  rows
-}
 
 test "Undo passes over a card that was vetoed somewhere else, even after a reload" {
   tab = resume(:first, "Otto Ada Hugo")
@@ -41,32 +33,6 @@ test "a veto can be undone if it was given on the card, and not if it was typed"
   for button in ["Veto", "Undo"] { press(tab, button) }
   expect top_card(tab) == "Hugo" and tab.is_visible("1 of 2 done")
   expect my_votes(tab) == ["Ada: veto"]
-}
-
-// Sam said no to Otto and maybe to Ada, and then vetoed Ada in Add names.
-const save_without_undoable =
-  `{"session":{"couple":{"first":"Sam","second":"Jo","surname":"Okafor","pool":"everything"},`
-    + `"round":1,"votes":{"first":{"Otto":{"vote":"no","spelling":"Otto"},`
-    + `"Ada":{"vote":"veto","spelling":"Ada"}},"second":{}},"stage":{"turn":{"voter":"first",`
-    + `"waiting":[{"key":"Hugo","spelling":"Hugo"}],"judged":[{"key":"Otto","spelling":"Otto"},`
-    + `{"key":"Ada","spelling":"Ada"}]}},"revealed":[]}}`
-
-test "a save that doesn't say where its votes were given opens, and only later cards are undone" {
-  tab = open_tab("/")
-  tab.store(:local, "names-we-both-like", save_without_undoable)
-  tab.reload()
-  press(tab, "I’m Sam")
-  expect tab.is_visible("2 of 3 done") and tab.is_disabled("Undo")
-  for button in ["Love", "Undo"] { press(tab, button) }
-  expect top_card(tab) == "Hugo" and tab.is_visible("2 of 3 done") and tab.is_disabled("Undo")
-  expect my_votes(tab) == ["Ada: veto", "Otto: no"]
-}
-
-fn offered(tab: BrowserTab) -> List<Text> { tab.texts(css(".swipe .spellings button")) }
-
-fn reload_turn(tab: BrowserTab) {
-  tab.reload()
-  press(tab, "I’m Sam")
 }
 
 test "each card comes back in the spelling that it was voted in" {
@@ -111,23 +77,6 @@ test "after any votes and reloads, in either of two tabs, Undo restores the card
   }
 
   expect undos >= 10
-}
-
-test "a card that an earlier version saved comes back in its vote's spelling too" {
-  tab = open_tab("/")
-  tab.store(
-    :local,
-    "names-we-both-like",
-    `{"session":{"couple":{"first":"Sam","second":"Jo","surname":"Okafor","pool":"everything"},`
-      + `"round":1,"votes":{"first":{"Sarah":{"vote":"no","spelling":"Sara"}}},`
-      + `"stage":{"turn":{"voter":"first","waiting":[],"judged":[{"key":"Sarah","spelling":"Sarah"}],`
-      + `"undoable":[{"key":"Sarah","spelling":"Sarah"}]}}}}`,
-  )
-
-  reload_turn(tab)
-  press(tab, "Undo")
-  reload_turn(tab)
-  expect top_card(tab) == "Sara" and offered(tab) == ["Sarah", "Sara"]
 }
 
 test "a spelling that's chosen outlasts the curtain, and one that was voted in outlasts a reload" {
