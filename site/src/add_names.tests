@@ -1,7 +1,8 @@
 import random
 import test_tabs { css }
-import ./app
-import ./playing { add_names, finish_round, judge_all, pass_to_jo, press, resume }
+import ./playing {
+  add_names, finish_round, judge_all, my_votes, notes, pass_to_jo, press, resume, type_names,
+}
 import ./rules/samples { ballot_of }
 import ./saves { saved_in }
 
@@ -12,7 +13,6 @@ test "added names turn up among the partner's cards, and can be shared" {
   add_names(tab, "marigold, Tycho", "Add as love")
   expect tab.is_visible("Saved as “Love”: Marigold, Tycho")
   expect tab.value("Names of your own") == "" and tab.is_disabled("Add as love")
-  tab.click("Cards")
   pass_to_jo(tab)
   seen = judge_all(tab, name => if name == "Marigold" { "Maybe" } else { "No" })
   expect seen.size == 12 and seen.has("Tycho")
@@ -22,8 +22,7 @@ test "added names turn up among the partner's cards, and can be shared" {
 
 test "a veto covers every spelling, and isn't replaced without a warning" {
   tab = resume(:first, "Ada Catherine")
-  tab.click("Add names")
-  tab.type("Names of your own", "Kathrin")
+  type_names(tab, "Kathrin")
   expect tab.is_visible("Kathrin counts as a spelling of Catherine.")
   tab.click("Add as veto")
   tab.type("Names of your own", "Katherine")
@@ -37,8 +36,8 @@ test "a whole list is saved, whatever is between its names, and outlasts a reloa
   add_names(tab, "tycho;Zoë\nmary  jane,, Hugo", "Add as maybe")
   expect tab.is_visible("Saved as “Maybe”: Tycho, Zoë, Mary Jane, Hugo")
   tab.reload()
-  for button in ["I’m Jo", "My votes"] { press(tab, button) }
-  expect tab.texts(css(".voted-name")).map(name => "{name}: {tab.value("Vote on {name}")}")
+  press(tab, "I’m Jo")
+  expect my_votes(tab)
     == ["Mary Jane: maybe", "Zoë: maybe", "Tycho: maybe", "Hugo: maybe", "Iris: no"]
 }
 
@@ -53,8 +52,7 @@ test "a pasted list with soft line breaks vetoes each of its names" {
 
 test "a list with a slip in it waits to be corrected" {
   tab = resume(:first, "Ada")
-  tab.click("Add names")
-  tab.type("Names of your own", "Hugo, R2D2")
+  type_names(tab, "Hugo, R2D2")
   expect tab.is_visible("“R2D2” can’t be added. Use up to 24 letters, with no digits or symbols.")
   expect tab.is_disabled("Add as love")
 }
@@ -63,10 +61,9 @@ test "a list with a slip in it waits to be corrected" {
 test "a vetoed name can't be added back in letters that only look the same" {
   typed = each("Sofia\u{fe0f}", "So\u{fb01}a", "Ｓｏｆｉａ")
   tab = resume(:first, "Iris", jo: ballot_of(veto: each("Sofia", "")))
-  tab.click("Add names")
-  tab.type("Names of your own", typed)
+  type_names(tab, typed)
   expect tab.is_disabled("Add as love")
-  expect tab.texts(css(".alert"))
+  expect notes(tab)
     == ["“{typed}” has a hidden or styled character. Please retype it in plain letters."]
 }
 
@@ -89,17 +86,15 @@ test "a vetoed name can't be added back with a look-alike from another alphabet,
   )
 
   tab = resume(:first, "Iris", jo: ballot_of(veto: vetoed))
-  tab.click("Add names")
-  tab.type("Names of your own", typed)
+  type_names(tab, typed)
   expect tab.is_disabled("Add as love")
-  expect tab.texts(css(".alert")) == ["“{typed}” {problem}"]
+  expect notes(tab) == ["“{typed}” {problem}"]
 }
 
 test "nothing typed or saved is left behind for the partner" {
   tab = resume(:first, "Ada")
   add_names(tab, "Tycho", "Add as veto")
   tab.type("Names of your own", "Marig")
-  tab.click("Cards")
   pass_to_jo(tab)
   tab.click("Add names")
   expect tab.value("Names of your own") == "" and not tab.screen().contains("Tycho")
@@ -107,8 +102,7 @@ test "nothing typed or saved is left behind for the partner" {
 
 test "a half-typed list waits behind the curtain" {
   tab = resume(:first, "Ada")
-  tab.click("Add names")
-  tab.type("Names of your own", "Tycho, Marig")
+  type_names(tab, "Tycho, Marig")
   tab.hide()
   tab.show()
   press(tab, "I’m Sam")
@@ -122,7 +116,7 @@ test "a name can be added as only a maybe" {
 }
 
 test "a name that will be folded into an earlier one gets a note, and the first is kept" {
-  (typed, notes, vote, kept) = each(
+  (typed, note, vote, kept) = each(
     (
       "Mary, Marie",
       "Marie counts as a spelling of Mary. Mary is kept, since it comes first.",
@@ -145,13 +139,10 @@ test "a name that will be folded into an earlier one gets a note, and the first 
   )
 
   tab = resume(:first, "Iris")
-  tab.click("Add names")
-  tab.type("Names of your own", typed)
-  expect tab.texts(css(".alert")).join("\n") == notes
+  type_names(tab, typed)
+  expect notes(tab).join("\n") == note
   tab.click("Add as {vote}")
-  tab.click("My votes")
-  expect tab.texts(css(".voted-name")).reversed().join(" ") == kept
-  for name in kept.words() { expect tab.value("Vote on {name}") == vote }
+  expect my_votes(tab).reversed() == kept.words().list().map(name => "{name}: {vote}")
 }
 
 // What someone might type, and how the page writes it. Most are spellings of the same few names.
@@ -176,21 +167,20 @@ test "every name that's typed is saved, or has a note that says why not" {
   for _ in 0..60 {
     entries = List.filled_by(1 + rng.below(8), _ => Entry.all[rng.below(Entry.all.size)])
     tab.type("Names of your own", entries.map(it => it.typed).join(","))
-    notes = tab.texts(css(".alert")).filter(note => note.contains(" is kept"))
+    folds = notes(tab).filter(note => note.contains(" is kept"))
     tab.click("Add as love")
     saved = saved_in(tab)
     for entry in entries {
       is_saved = saved.contains(`"spelling":"` + entry.shown + `"`)
-      expect notes.count(note => note.starts_with("{entry.shown} ")) == if is_saved { 0 } else { 1 }
+      expect folds.count(note => note.starts_with("{entry.shown} ")) == if is_saved { 0 } else { 1 }
     }
   }
 }
 
 test "a fold in a list is noted beside the warning that a vote will be replaced" {
   tab = resume(:first, "Iris", sam: ballot_of(veto: "Marie"))
-  tab.click("Add names")
-  tab.type("Names of your own", "Mary, MARY, Marie, MARIE")
-  expect tab.texts(css(".alert")) == [
+  type_names(tab, "Mary, MARY, Marie, MARIE")
+  expect notes(tab) == [
     "You said “Veto” to Marie. Adding Mary replaces that.",
     "Marie counts as a spelling of Mary. Mary is kept, since it comes first.",
   ]
@@ -198,9 +188,8 @@ test "a fold in a list is noted beside the warning that a vote will be replaced"
 
 test "every kind of note is drawn, and each goes when its cause does" {
   tab = resume(:first, "Iris", sam: ballot_of(no: "Hugo"))
-  tab.click("Add names")
-  tab.type("Names of your own", "Sara, Sarra, Ada, hugo, R2D2")
-  expect tab.texts(css(".alert")) == [
+  type_names(tab, "Sara, Sarra, Ada, hugo, R2D2")
+  expect notes(tab) == [
     "“R2D2” can’t be added. Use up to 24 letters, with no digits or symbols.",
     "Sara counts as a spelling of Sarah.",
     "You said “No” to Hugo. Adding Hugo replaces that.",
@@ -209,7 +198,7 @@ test "every kind of note is drawn, and each goes when its cause does" {
 
   expect tab.count(css(".alert.danger")) == 1
   tab.type("Names of your own", "Sara, Ada")
-  expect tab.texts(css(".alert")) == ["Sara counts as a spelling of Sarah."]
+  expect notes(tab) == ["Sara counts as a spelling of Sarah."]
   expect tab.count(css(".alert.danger")) == 0
 }
 
@@ -217,8 +206,7 @@ test "adding names looks the same however the partner has voted" {
   var screens = Set<(Text, Text)>()
   for jo in [ballot_of(), ballot_of(veto: "Mary Maria"), ballot_of(love: "Marie Mariah")] {
     tab = resume(:first, "Iris", jo: jo)
-    tab.click("Add names")
-    tab.type("Names of your own", "Mary, Marie, Mariah")
+    type_names(tab, "Mary, Marie, Mariah")
     before = tab.screen()
     tab.click("Add as love")
     _ = screens.add((before, tab.screen()))
@@ -245,9 +233,7 @@ test "the three buttons share one row evenly" {
 
 test "a list that isn't added is gone by the next turn" {
   tab = resume(:first, "Ada")
-  tab.click("Add names")
-  tab.type("Names of your own", "Otto, Hugo")
-  tab.click("Cards")
+  type_names(tab, "Otto, Hugo")
   pass_to_jo(tab)
   finish_round(tab)
   for button in ["Play round 2", "I’m Sam", "Add names"] { press(tab, button) }

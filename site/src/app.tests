@@ -1,5 +1,8 @@
 import test_tabs { css, open_tab }
-import ./playing { add_names, begin, copy_of, finish_round, judge_all, pass_to_jo, press, resume }
+import ./playing {
+  add_names, begin, copy_of, finish_round, judge_all, pass_to_jo, press, resume, start_game,
+  suggest,
+}
 import ./rules/names { find_starter }
 import ./rules/samples { ballot_of }
 import ./saves { reload_with, saved_in, slot, store }
@@ -15,12 +18,9 @@ test "two names start a session, which outlasts a reload" {
 
 test "the two people need names, and different ones" {
   tab = open_tab("/")
-  tab.type("Who goes first", "Sam")
-  tab.type("Who goes second", "  ")
-  tab.click("Start the first round")
+  start_game(tab, "Sam", "  ")
   expect tab.is_visible("Please give both of your names.")
-  tab.type("Who goes second", " sam")
-  tab.click("Start the first round")
+  start_game(tab, "Sam", " sam")
   expect tab.is_visible("Use two different names, so that you can tell whose turn it is.")
 }
 
@@ -52,9 +52,7 @@ test "a new surname shows on the cards, and the votes are kept" {
 
 test "a change of names to suggest begins with the next turn" {
   tab = resume(:first, "Ada")
-  tab.click("Settings")
-  tab.type("Names to suggest", "Boys’ names")
-  tab.click("Save")
+  suggest(tab, "Boys’ names")
   pass_to_jo(tab)
   seen = judge_all(tab, _ => "No")
   expect seen.count(name => find_starter(name)?.kind is some(:boy | :either)) == 12
@@ -123,10 +121,8 @@ test "README.md’s first round plays as it says" {
   press(tab, "I’m Sam")
   add_names(tab, "Ada, Iris, Kathryn", "Add as love")
   add_names(tab, "Otto", "Add as veto")
-  tab.click("Cards")
   pass_to_jo(tab)
   add_names(tab, "Ada, Catherine, Otto", "Add as love")
-  tab.click("Cards")
   finish_round(tab)
   expect tab.texts(css("h1, .fresh .given")) == ["2 new names you both like", "Ada", "Kathryn"]
   expect tab.texts(css(".contests > div"))

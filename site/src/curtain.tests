@@ -1,7 +1,6 @@
 import random
 import test_tabs { css, open_tab, wait }
-import ./app
-import ./playing { press, resume, top_card }
+import ./playing { press, resume, start_game, start_over, top_card }
 import ./saves { saved_in }
 
 with test_tabs
@@ -69,9 +68,7 @@ test "however two tabs are used, each shows a phase only once its own curtain is
 test "a turn that's open in one tab is covered when another starts over in the other order" {
   forgotten = resume(:first, "Ada")
   tab = open_tab("/")
-  for button in ["Settings", "Start over", "Erase everything"] { press(tab, button) }
-  tab.type("Who goes first", "Jo")
-  tab.type("Who goes second", "Sam")
-  press(tab, "Start the first round")
+  start_over(tab)
+  start_game(tab, "Jo", "Sam")
   expect forgotten.texts(css("h1")) == ["Over to Jo"]
 }

@@ -1,5 +1,4 @@
 import test_tabs { css, open_tab, wait }
-import ./app
 import ./playing { begin, judge_all, pass_to_jo, press, resume, top_card }
 
 with test_tabs

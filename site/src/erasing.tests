@@ -1,18 +1,13 @@
 // What "Erase everything" leaves in the browser.
 import test_tabs { BrowserTab, TabStorageArea, open_tab }
-import ./app
 import ./old_saves { save_with_one_winner }
-import ./playing { press }
+import ./playing { press, start_game, start_over, type_names }
 import ./saves { open_save, reload_with, slot }
 
 with test_tabs
 
 fn play_on(tab: BrowserTab) {
   for button in ["We’re both here", "Play round 2", "I’m Sam", "Love"] { press(tab, button) }
-}
-
-fn erase(tab: BrowserTab) {
-  for button in ["Settings", "Start over", "Erase everything"] { press(tab, button) }
 }
 
 // Every key and value that the browser has, in any area.
@@ -34,7 +29,7 @@ test "nothing is left of a save from the page that had one knockout" {
   // The copy may have been made long before.
   if each(false, true) { tab.reload() }
   expect has_a_name(tab)
-  erase(tab)
+  start_over(tab)
   expect not has_a_name(tab)
   tab.reload()
   expect not has_a_name(tab) and tab.is_visible("Who’s choosing?")
@@ -53,21 +48,18 @@ test "whatever came before, all that's left is an empty save, and any copy of an
   var due: List<Text> = []
   if each(false, true) {
     reload_with(tab, "Tycho, cut short")
-    tab.type("Who goes first", "Alex")
-    tab.type("Who goes second", "Kim")
-    press(tab, "Start the first round")
+    start_game(tab, "Alex", "Kim")
     due.push("{slot}.unread = Tycho, cut short")
   }
 
   reload_with(tab, earlier_saves[each(0..earlier_saves.size)])
   if each(false, true) {
     play_on(tab)
-    tab.click("Add names")
-    tab.type("Names of your own", "Marig")
+    type_names(tab, "Marig")
   }
 
   tab.set_storage_full(each(false, true))
-  erase(tab)
+  start_over(tab)
   for _ in 0..2 {
     expect Set.of(all_stored(tab).filter(text => text != "{slot} = \{}")) == Set.of(due)
     expect tab.is_visible("Who’s choosing?")
@@ -86,11 +78,9 @@ test "a copy that an earlier Start over left behind goes when the page opens" {
 test "a game that was erased while storage was full can be followed by one that's saved" {
   tab = open_save(save_with_one_winner)
   tab.set_storage_full(true)
-  erase(tab)
+  start_over(tab)
   tab.set_storage_full(false)
-  tab.type("Who goes first", "Alex")
-  tab.type("Who goes second", "Kim")
-  press(tab, "Start the first round")
+  start_game(tab, "Alex", "Kim")
   tab.reload()
   expect tab.is_visible("Over to Alex")
 }

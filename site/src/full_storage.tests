@@ -1,6 +1,5 @@
 // When a save fails, play goes on in the tab's memory, and a reload loses it.
 import test_tabs { css, role }
-import ./app
 import ./playing { add_names, press, resume }
 import ./rules/samples { ballot_of }
 import ./saves { saved_in, store }

@@ -1,6 +1,5 @@
 import test_tabs { BrowserTab, css, wait }
-import ./app
-import ./playing { resume, top_card }
+import ./playing { my_votes, resume, top_card }
 
 with test_tabs
 
@@ -18,8 +17,7 @@ test "a long swipe votes, and says how before it's let go" {
     wait(500ms)
   }
 
-  tab.click("My votes")
-  expect tab.value("Vote on Ada") == "love" and tab.value("Vote on Hugo") == "no"
+  expect my_votes(tab) == ["Hugo: no", "Ada: love"]
 }
 
 test "a swipe that's short or interrupted doesn't vote, and a spelling can still be pressed" {
@@ -47,6 +45,5 @@ test "each key casts its vote, and a key that's held votes once" {
   tab.click("My votes")
   tab.press("l")
   expect tab.is_visible("4 votes so far")
-  expect ["Ada", "Hugo", "Iris", "Leo"].map(name => tab.value("Vote on {name}"))
-    == ["love", "maybe", "no", "veto"]
+  expect my_votes(tab) == ["Leo: veto", "Iris: no", "Hugo: maybe", "Ada: love"]
 }

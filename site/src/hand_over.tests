@@ -2,8 +2,9 @@
 import json { Json }
 import random
 import test_tabs { BrowserTab, css, open_tab }
-import ./app
-import ./playing { add_names, begin, judge_all, pass_to_jo, press, suggest, top_card }
+import ./playing {
+  add_names, begin, end_turn, judge_all, pass_to_jo, press, set_surname, suggest, top_card,
+}
 import ./rules/couple { Pool }
 import ./rules/names { Kind, find_starter, name_of }
 import ./rules/session { Session }
@@ -28,7 +29,7 @@ test "a choice at the hand-over applies to the turn that's about to begin" {
   for person in ["Sam", "Jo"] {
     press(tab, "I’m {person}")
     add_names(tab, "Ada, Iris", "Add as love")
-    for button in ["Cards", "End turn"] { press(tab, button) }
+    end_turn(tab)
   }
 
   for button in ["We’re both here", "Play round 2"] { press(tab, button) }
@@ -85,11 +86,7 @@ test "in any two tabs, a hand follows the choice until it's first uncovered, and
     var is_due_a_deal = false
     match rng.below(6) {
       0 => tab.reload()
-      1 => {
-        tab.click("Settings")
-        tab.type("Baby’s surname", "Reed {step}")
-        press(tab, "Save")
-      }
+      1 => set_surname(tab, "Reed {step}")
       2 | 3 => {
         chosen = Pool.all[rng.below(3)]
         suggest(tab, chosen.label)

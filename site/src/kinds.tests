@@ -1,6 +1,7 @@
 import test_tabs { css, wait }
-import ./app
-import ./playing { both_love, listed, open_reveal, play_out, play_round, press, set_kind }
+import ./playing {
+  both_love, listed, open_reveal, play_out, play_round, press, reload_reveal, set_kind,
+}
 import ./rules/samples { ballot_of }
 
 with test_tabs
@@ -15,8 +16,7 @@ test "a name begins with the starter list's kind or as either, and a change outl
   expect tab.texts(css(".kind")) == ["For a girl", "For a boy", "For either", "For either"]
   set_kind(tab, "Kathryn", "For either")
   set_kind(tab, "Marigold", "For a girl")
-  tab.reload()
-  press(tab, "We’re both here")
+  reload_reveal(tab)
   expect tab.texts(css(".kind")) == ["For either", "For a boy", "For either", "For a girl"]
 }
 

@@ -1,5 +1,4 @@
 import test_tabs { css }
-import ./app
 import ./playing { resume }
 import ./rules/samples { ballot_of }
 

@@ -1,6 +1,7 @@
 import test_tabs { css, wait }
-import ./app
-import ./playing { add_names, finish_round, judge_all, pass_to_jo, press, resume }
+import ./playing {
+  add_names, both_love, change_vote, finish_round, judge_all, my_votes, pass_to_jo, press, resume,
+}
 import ./rules/samples { ballot_of }
 import ./rules/votes { Ballot }
 
@@ -12,10 +13,9 @@ test "a person's own votes are listed, latest first, and can be searched" {
   expect tab.is_visible("0 votes so far")
   tab.click("Cards")
   for vote in ["Maybe", "Veto", "No"] { press(tab, vote) }
+  expect my_votes(tab) == ["Iris: no", "Hugo: veto", "Ada: maybe"]
   tab.click("My votes")
   expect tab.is_visible("3 votes so far")
-  expect tab.texts(css(".voted-name")) == ["Iris", "Hugo", "Ada"]
-  expect tab.value("Vote on Hugo") == "veto" and tab.value("Vote on Ada") == "maybe"
   tab.type("Find a name or a vote", "veto")
   wait(1s)
   expect tab.texts(css(".voted-name")) == ["Hugo"]
@@ -25,15 +25,13 @@ test "Undo leaves the other votes in their order" {
   tab = resume(:first, "Ada Hugo")
   press(tab, "Love")
   add_names(tab, "Tycho, Marigold, Otto", "Add as love")
-  for button in ["Cards", "Undo", "My votes"] { press(tab, button) }
-  expect tab.texts(css(".voted-name")) == ["Otto", "Marigold", "Tycho"]
+  for button in ["Cards", "Undo"] { press(tab, button) }
+  expect my_votes(tab) == ["Otto: love", "Marigold: love", "Tycho: love"]
 }
 
 test "a vetoed name returns when its vetoer relents" {
   tab = resume(:first, "", sam: ballot_of(veto: "Otto"))
-  tab.click("My votes")
-  tab.type("Vote on Otto", "Maybe")
-  tab.click("Cards")
+  change_vote(tab, "Otto", "Maybe")
   pass_to_jo(tab)
   expect judge_all(tab, _ => "Love").has("Otto")
   finish_round(tab)
@@ -47,26 +45,20 @@ test "changing a vote changes it for the name, whichever spelling it was cast on
     sam: ballot_of(love: "Catherine Marigold"),
     jo: ballot_of(love: "Kathryn", veto: "Marygold"),
   )
-  tab.click("My votes")
-  tab.type("Vote on Kathryn", "Veto")
-  tab.type("Vote on Marygold", "Maybe")
+  change_vote(tab, "Kathryn", "Veto")
+  change_vote(tab, "Marygold", "Maybe")
   expect tab.is_visible("2 votes so far")
-  tab.click("Cards")
   finish_round(tab)
   expect tab.texts(css(".fresh .given")) == ["Marigold"]
 }
 
 test "a veto removes even the knockout's winner, and the partner can't add it back" {
-  tab = resume(:second, "", sam: ballot_of(love: "Leo Otto"), jo: ballot_of(love: "Leo Otto"))
-  finish_round(tab)
+  tab = both_love("Leo Otto")
   for button in ["Boys’ knockout", "Keep Otto", "Play round 2", "I’m Sam"] { press(tab, button) }
 
-  tab.click("My votes")
-  tab.type("Vote on Otto", "Veto")
-  tab.click("Cards")
+  change_vote(tab, "Otto", "Veto")
   pass_to_jo(tab)
   add_names(tab, "Oto", "Add as love")
-  tab.click("Cards")
   finish_round(tab)
   expect tab.texts(css(".short-list li")) == ["Leo"] and not tab.screen().contains("Ot")
 }

@@ -1,10 +1,9 @@
 // Every save that an earlier version of the page wrote still opens.
 import json
 import test_tabs { css }
-import ./app
 import ./playing {
-  enter, judge_all, listed, marks, my_votes, offered, on_to_jos_votes, press, reload_turn, set_kind,
-  suggest, top_card, winners,
+  enter, judge_all, listed, marks, my_votes, offered, on_to_jos_votes, press, reload_reveal,
+  reload_turn, set_kind, suggest, top_card, winners,
 }
 import ./rules/samples { ballot_of }
 import ./saves { open_save, save_text, saved_in }
@@ -55,8 +54,7 @@ test "an old winner doesn't win the other knockout by changing its kind" {
   tab = open_save(one_knockout_save("Ada Otto Wren", `"stage":"together","favorite":"Otto"`))
   press(tab, "We’re both here")
   set_kind(tab, "Otto", "For either")
-  tab.reload()
-  press(tab, "We’re both here")
+  reload_reveal(tab)
   expect winners(tab) == ["For a boy: Otto Okafor"] and listed(tab) == "Girls Ada Either Otto Wren"
 }
 
@@ -88,8 +86,7 @@ test "names that have played count in both knockouts, unless theirs was unfinish
   press(tab, "We’re both here")
   expect enter(tab, :girls) == entrants
   press(tab, "Back to the list")
-  tab.reload()
-  press(tab, "We’re both here")
+  reload_reveal(tab)
   expect enter(tab, :boys) == entrants
 }
 

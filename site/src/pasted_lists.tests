@@ -1,16 +1,12 @@
 // Lists as people write them in a message or a notes app.
-import test_tabs { BrowserTab, css }
-import ./app
-import ./playing { add_names, begin, finish_round, judge_all, listed, pass_to_jo, press, resume }
+import test_tabs
+import ./playing {
+  add_names, begin, change_vote, finish_round, judge_all, listed, my_votes, notes, pass_to_jo,
+  press, resume, type_names,
+}
 import ./rules/samples { ballot_of }
 
 with test_tabs
-
-fn notes_for(tab: BrowserTab, typed: Str) -> List<Text> {
-  tab.click("Add names")
-  tab.type("Names of your own", typed)
-  tab.texts(css(".alert"))
-}
 
 test "a list with “and” or “&” vetoes each of its names" {
   // Jo would be dealt any of these that Sam still loved.
@@ -18,7 +14,6 @@ test "a list with “and” or “&” vetoes each of its names" {
   typed = each("Otto, Hugo and Wren", "Otto, Hugo, AND Wren.", "Otto & Hugo & Wren")
   add_names(tab, typed, "Add as veto")
   expect tab.is_visible("Saved as “Veto”: Otto, Hugo, Wren")
-  tab.click("Cards")
   pass_to_jo(tab)
   expect judge_all(tab, _ => "No").filter(name => name is "Otto" | "Hugo" | "Wren") == []
 }
@@ -34,8 +29,8 @@ test "a list's markers and shouted capitals are tidied away, and its names are l
   )
 
   tab = resume(:first, "Leo")
-  expect notes_for(tab, typed)
-    == if saved.contains("Mary Jane") { [one_name_note("Mary Jane")] } else { [] }
+  type_names(tab, typed)
+  expect notes(tab) == if saved.contains("Mary Jane") { [one_name_note("Mary Jane")] } else { [] }
   tab.click("Add as love")
   expect tab.is_visible("Saved as “Love”: {saved}")
 }
@@ -43,31 +38,31 @@ test "a list's markers and shouted capitals are tidied away, and its names are l
 test "Jo's card doesn't show how Sam typed the name" {
   tab = resume(:first, "Ada")
   add_names(tab, each("- MARIGOLD", "- Marigold", "MARIGOLD"), "Add as love")
-  tab.click("Cards")
   pass_to_jo(tab)
   expect judge_all(tab, _ => "No").has("Marigold")
 }
 
 test "a list with other digits is still refused whole" {
   tab = resume(:first, "Ada")
-  expect notes_for(tab, each("Otto, R2D2", "1. Otto\n2. R2D2"))
-    == ["“R2D2” can’t be added. Use up to 24 letters, with no digits or symbols."]
+  type_names(tab, each("Otto, R2D2", "1. Otto\n2. R2D2"))
+  expect notes(tab) == ["“R2D2” can’t be added. Use up to 24 letters, with no digits or symbols."]
   expect tab.is_disabled("Add as love")
 }
 
 test "spellings that are already saved stay as they are" {
   tab = resume(:first, "Ada", sam: ballot_of(love: "MARIGOLD -Tycho."))
   add_names(tab, "Otto", "Add as love")
-  tab.click("My votes")
-  tab.type("Vote on MARIGOLD", "Maybe")
-  expect tab.texts(css(".voted-name")) == ["Otto", "-Tycho.", "MARIGOLD"]
+  change_vote(tab, "MARIGOLD", "Maybe")
+  expect my_votes(tab) == ["Otto: love", "-Tycho.: love", "MARIGOLD: maybe"]
 }
 
 test "a list that drops a starter's usual spelling gets one note, which says what's kept" {
   tab = resume(:first, "Ada")
-  expect notes_for(tab, "Mariah, Maria")
+  type_names(tab, "Mariah, Maria")
+  expect notes(tab)
     == ["Maria counts as a spelling of Mariah. Mariah is kept, since it comes first."]
-  expect notes_for(tab, "Mariah") == ["Mariah counts as a spelling of Maria."]
+  type_names(tab, "Mariah")
+  expect notes(tab) == ["Mariah counts as a spelling of Maria."]
 }
 
 test "a spreadsheet's row, or a list with “or”, vetoes each of its names" {
@@ -75,14 +70,11 @@ test "a spreadsheet's row, or a list with “or”, vetoes each of its names" {
   tab = begin()
   for button in ["I’m Sam", "Add names"] { press(tab, button) }
   tab.paste("Names of your own", "Ada\tOtto\tHugo\nIris or Leo")
-  for button in ["Add as veto", "My votes"] { press(tab, button) }
-  expect tab.texts(css(".voted-name")).reversed() == five
-  expect five.all(name => tab.value("Vote on {name}") == "veto")
+  press(tab, "Add as veto")
+  expect my_votes(tab).reversed() == five.map(name => "{name}: veto")
 
-  tab.click("Cards")
   pass_to_jo(tab)
   add_names(tab, "Ada, Leo", "Add as love")
-  tab.click("Cards")
   finish_round(tab)
   expect listed(tab) == ""
   for button in ["Play round 2", "I’m Sam"] { press(tab, button) }
@@ -114,21 +106,21 @@ fn one_name_note(entry: Str) -> Text {
 
 test "an entry with a space gets a note, and is added all the same" {
   tab = resume(:first, "Leo")
-  expect notes_for(tab, "Mary Jane, Hugo Okafor, Anne-Marie")
-    == [one_name_note("Mary Jane"), one_name_note("Hugo Okafor")]
+  type_names(tab, "Mary Jane, Hugo Okafor, Anne-Marie")
+  expect notes(tab) == [one_name_note("Mary Jane"), one_name_note("Hugo Okafor")]
   tab.click("Add as love")
   expect tab.is_visible("Saved as “Love”: Mary Jane, Hugo Okafor, Anne-Marie")
 }
 
 test "the note on a space comes besides any other" {
   tab = resume(:first, "Leo", sam: ballot_of(no: "Maryjane"))
-  expect notes_for(tab, "mary jane, MARY JANE, Annemarie, Anne Marie, Ada Otto Hugo Iris Leo Wren")
-    == [
-      "“Ada Otto Hugo Iris Leo Wren” can’t be added. Use up to 24 letters, with no digits or symbols.",
-      "You said “No” to Maryjane. Adding Mary Jane replaces that.",
-      "Anne Marie counts as a spelling of Annemarie. Annemarie is kept, since it comes first.",
-      one_name_note("Ada Otto Hugo Iris Leo Wren"),
-      one_name_note("Mary Jane"),
-      one_name_note("Anne Marie"),
-    ]
+  type_names(tab, "mary jane, MARY JANE, Annemarie, Anne Marie, Ada Otto Hugo Iris Leo Wren")
+  expect notes(tab) == [
+    "“Ada Otto Hugo Iris Leo Wren” can’t be added. Use up to 24 letters, with no digits or symbols.",
+    "You said “No” to Maryjane. Adding Mary Jane replaces that.",
+    "Anne Marie counts as a spelling of Annemarie. Annemarie is kept, since it comes first.",
+    one_name_note("Ada Otto Hugo Iris Leo Wren"),
+    one_name_note("Mary Jane"),
+    one_name_note("Anne Marie"),
+  ]
 }

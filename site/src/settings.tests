@@ -1,6 +1,8 @@
 import test_tabs { BrowserTab, css, open_tab, role }
-import ./app
-import ./playing { both_love, copy_of, open_reveal, pass_to_jo, press, resume }
+import ./playing {
+  both_love, copy_of, my_votes, open_reveal, pass_to_jo, press, resume, set_surname, start_game,
+  start_over,
+}
 import ./rules/samples { ballot_of }
 import ./saves { saved_in }
 
@@ -26,12 +28,9 @@ test "exchanging the two names is refused, and each person keeps their own votes
   expect tab.is_visible("Over to Sam")
   press(tab, "I’m Sam")
   expect tab.texts(css("h2"))[0].ends_with(" Okafor")
-  tab.click("My votes")
-  expect tab.texts(css(".voted-name")) == ["Ada", "Otto"]
-  tab.click("Cards")
+  expect my_votes(tab) == ["Ada: veto", "Otto: love"]
   pass_to_jo(tab)
-  tab.click("My votes")
-  expect tab.texts(css(".voted-name")) == ["Hugo"]
+  expect my_votes(tab) == ["Hugo: love"]
 }
 
 test "in a turn, neither person can take the other's name, however it's typed" {
@@ -57,8 +56,7 @@ test "a person who corrects their name keeps their votes and their place" {
   tab.type("Baby’s surname", "Reed")
   tab.click("Save")
   expect tab.is_visible("{name}’s turn") and tab.texts(css("h2")) == ["Ada Reed"]
-  tab.click("My votes")
-  expect tab.texts(css(".voted-name")) == ["Otto"]
+  expect my_votes(tab) == ["Otto: love"]
   tab.click("Settings")
   expect tab.value("{name}’s name") == name and tab.value("Jo’s name") == "Jo"
 }
@@ -98,17 +96,9 @@ test "a save is checked against a name that another tab has just corrected" {
 
 test "after starting over, the two can go in the other order" {
   tab = resume(:first, "Ada")
-  for button in ["Settings", "Start over", "Erase everything"] { press(tab, button) }
-  tab.type("Who goes first", "Jo")
-  tab.type("Who goes second", "Sam")
-  press(tab, "Start the first round")
+  start_over(tab)
+  start_game(tab, "Jo", "Sam")
   expect tab.is_visible("Over to Jo")
-}
-
-fn set_surname(tab: BrowserTab, surname: Str) {
-  tab.click("Settings")
-  tab.type("Baby’s surname", surname)
-  press(tab, "Save")
 }
 
 test "a card's remark follows the surname" {

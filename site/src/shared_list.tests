@@ -1,7 +1,6 @@
 import test_tabs { css, wait }
-import ./app
 import ./playing {
-  finish_round, judge_all, listed, open_reveal, pass_to_jo, play_round, press, resume, win,
+  copy_of, finish_round, judge_all, listed, open_reveal, pass_to_jo, play_round, press, resume, win,
 }
 import ./rules/samples { ballot_of }
 
@@ -34,8 +33,7 @@ test "a match is new only once, and the whole list can be copied" {
   pass_to_jo(tab)
   finish_round(tab)
   expect tab.texts(css(".fresh .given")) == ["Wren"] and tab.texts(css(".short-list li")) == ["Ada"]
-  press(tab, "Copy the shared list")
-  expect tab.copied() == "Girls\nAda Okafor\n\nEither\nWren Okafor"
+  expect copy_of(tab) == "Girls\nAda Okafor\n\nEither\nWren Okafor"
   expect tab.is_visible("Copied 2 names.")
 }
 
@@ -51,8 +49,7 @@ test "a round with no match can still find common ground" {
 
 test "the copied list has both spellings where they differ" {
   tab = open_reveal(ballot_of(love: "Kathryn Otto"), ballot_of(love: "Catherine Otto"))
-  press(tab, "Copy the shared list")
-  expect tab.copied() == "Girls\nKathryn Okafor (or spelled Catherine)\n\nBoys\nOtto Okafor"
+  expect copy_of(tab) == "Girls\nKathryn Okafor (or spelled Catherine)\n\nBoys\nOtto Okafor"
   expect tab.is_visible("Copied 2 names.")
 }
 
@@ -66,9 +63,8 @@ test "wherever it's copied from, a line has each person's spelling, and has it o
     for button in ["Girls’ knockout", "Keep Ada"] { press(tab, button) }
   }
 
-  press(tab, "Copy the shared list")
   other = if jos == sams { "" } else { " (or spelled {jos})" }
-  expect tab.copied() == "{winner}Girls\nAda Okafor\n{heading}{sams} Okafor{other}"
+  expect copy_of(tab) == "{winner}Girls\nAda Okafor\n{heading}{sams} Okafor{other}"
 }
 
 test "earlier names are grouped by kind, with those that both love first in each group" {

@@ -1,9 +1,8 @@
 // The word "Shared" in My votes, and the line that counts it.
 import test_tabs { BrowserTab, css, wait }
-import ./app
 import ./playing {
-  add_names, begin, both_love, finish_round, listed, marks, on_to_jos_votes, open_reveal, press,
-  suggest, win,
+  add_names, begin, both_love, end_turn, finish_round, listed, marks, on_to_jos_votes, open_reveal,
+  press, reload_turn, suggest, win,
 }
 import ./rules/samples { ballot_of }
 
@@ -31,8 +30,8 @@ test "each person's shared names are marked in their own spelling, and counted" 
   tab = sams_votes_in_round_2()
   expect tab.texts(css("td:first-child")) == ["Otto Shared", "Iris", "Kathryn Shared", "Ada Shared"]
   expect marks(tab) == [three, "Ada", "Kathryn", "Otto"]
-  tab.reload()
-  for button in ["I’m Sam", "My votes"] { press(tab, button) }
+  reload_turn(tab)
+  press(tab, "My votes")
   expect marks(tab) == [three, "Ada", "Kathryn", "Otto"]
 
   on_to_jos_votes(tab)
@@ -85,7 +84,6 @@ test "a vetoed name loses the partner's mark at the reveal, and not before" {
   tab.type("Vote on Otto", "Veto")
   on_to_jos_votes(tab)
   expect marks(tab) == [three, "Ada", "Catherine", "Otto"]
-  tab.click("Cards")
   finish_round(tab)
   expect listed(tab) == "Girls Ada Kathryn or Catherine"
 
@@ -108,7 +106,7 @@ test "a match isn't marked until it's been revealed" {
     press(tab, "My votes")
     expect tab.texts(css("h1, .voted-name")) == ["{person}’s turn", "Otto", "Ada"]
     expect not tab.screen().lower_ascii().contains("shared")
-    for button in ["Cards", "End turn"] { press(tab, button) }
+    end_turn(tab)
   }
 
   for button in ["We’re both here", "Play round 2", "I’m Sam", "My votes"] { press(tab, button) }

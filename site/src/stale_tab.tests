@@ -1,7 +1,6 @@
 // A tab that's frozen in the background can miss another tab's saves, and go on showing the past.
 import test_tabs { css, open_tab }
-import ./app
-import ./playing { begin, open_reveal, press, resume, set_kind, suggest }
+import ./playing { begin, both_love, press, resume, set_kind, start_game, suggest }
 import ./rules/samples { ballot_of }
 import ./saves { saved_in, store }
 
@@ -17,9 +16,7 @@ test "a welcome screen that was left open doesn't erase the votes cast since" {
   newer = saved_in(resume(:second, "Ada", sam: ballot_of(veto: "Otto")))
   tab = open_tab("/", browser: "empty")
   store(tab, newer, is_heard: false)
-  tab.type("Who goes first", "Sam")
-  tab.type("Who goes second", "Jo")
-  press(tab, "Start the first round")
+  start_game(tab, "Sam", "Jo")
   expect saved_in(tab) == newer
   expect tab.texts(css("h1")) == ["Over to Jo"]
 }
@@ -45,14 +42,14 @@ test "an old hand-over doesn't change a hand that's been seen since, or uncover 
 }
 
 test "an old reveal neither skips a later one nor gives its names away" {
-  tab = open_reveal(ballot_of(love: "Ada Wren"), ballot_of(love: "Ada Wren"))
+  tab = both_love("Ada Wren")
   store(tab, in_round_two(saved_in(tab)), is_heard: false)
   press(tab, each("Girls’ knockout", "Play round 2"))
   expect tab.texts(css("h1")) == ["The votes are in"]
 }
 
 test "an old reveal doesn't change a kind" {
-  tab = open_reveal(ballot_of(love: "Ada"), ballot_of(love: "Ada"))
+  tab = both_love("Ada")
   newer = in_round_two(saved_in(tab))
   store(tab, newer, is_heard: false)
   set_kind(tab, "Ada", "For either")

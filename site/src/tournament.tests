@@ -1,8 +1,5 @@
 import test_tabs { BrowserTab, css }
-import ./app
-import ./playing {
-  both_love, enter, finish_round, listed, open_reveal, pass_to_jo, play_out, play_round, press,
-}
+import ./playing { both_love, enter, listed, open_reveal, play_out, play_round, press }
 import ./rules/samples { ballot_of }
 
 with test_tabs
@@ -41,9 +38,8 @@ test "the coin says what it chose, and the winner wears the crown in the next ro
   press(tab, "Can’t agree? Toss a coin")
   winner = tab.texts(css("h1 .given"))[0]
   expect tab.is_visible("The coin chose {winner}.")
-  for button in ["Play round 2", "I’m Sam"] { press(tab, button) }
-  pass_to_jo(tab)
-  finish_round(tab)
+  press(tab, "Play round 2")
+  play_round(tab)
   expect tab.texts(css(".short-list li"))[0] == winner
   expect tab.count(css(`.short-list li:first-child [aria-label="Won the girls’ knockout"]`)) == 1
 }
@@ -71,7 +67,7 @@ test "a long list still makes a short knockout, which can be skipped" {
 const ten_names = "Ada Eve Ida Ivy Kai Lily Maya Mia Uma Zoe"
 
 test "the names that one knockout left out play in the next" {
-  tab = open_reveal(ballot_of(love: ten_names), ballot_of(love: ten_names))
+  tab = both_love(ten_names)
   expect enter(tab, :girls) == "Ada Eve Ida Ivy Kai Lily Maya Mia"
   play_out(tab, "Mia")
   if each(true, false) { tab.reload() }
@@ -83,7 +79,7 @@ test "the names that one knockout left out play in the next" {
 }
 
 test "a knockout that's left for the list with a winner counts at once" {
-  tab = open_reveal(ballot_of(love: ten_names), ballot_of(love: ten_names))
+  tab = both_love(ten_names)
   expect enter(tab, :girls) == "Ada Eve Ida Ivy Kai Lily Maya Mia"
   play_out(tab, "Mia")
   press(tab, "Back to the list")
@@ -91,7 +87,7 @@ test "a knockout that's left for the list with a winner counts at once" {
 }
 
 test "a knockout doesn't count if it has no winner when it's left" {
-  tab = open_reveal(ballot_of(love: ten_names), ballot_of(love: ten_names))
+  tab = both_love(ten_names)
   entrants = enter(tab, :girls)
   if each(true, false) {
     press(tab, "Keep Mia")

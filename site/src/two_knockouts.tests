@@ -1,6 +1,7 @@
 import test_tabs { BrowserTab, css }
-import ./app
-import ./playing { both_love, enter, play_out, press, set_kind, suggest, win, winners }
+import ./playing {
+  both_love, end_turn, enter, play_out, press, reload_reveal, set_kind, suggest, win, winners,
+}
 
 with test_tabs
 
@@ -15,8 +16,7 @@ test "each knockout has its own kind and either, and a change of kind changes no
   expect enter(tab, :boys) == "Hugo Marigold Otto Wren"
   press(tab, "Back to the list")
   set_kind(tab, "Marigold", "For a girl")
-  tab.reload()
-  press(tab, "We’re both here")
+  reload_reveal(tab)
   expect enter(tab, :boys) == "Hugo Otto Wren"
   press(tab, "Skip to round 2")
   for person in ["Sam", "Jo"] {
@@ -24,7 +24,7 @@ test "each knockout has its own kind and either, and a change of kind changes no
     press(tab, "My votes")
     expect tab.is_visible("6 votes so far") and tab.count(css("select.vote-love")) == 6
     for word in ["girl", "boy", "either"] { expect not tab.screen().lower_ascii().contains(word) }
-    for button in ["Cards", "End turn"] { press(tab, button) }
+    end_turn(tab)
   }
 }
 

@@ -1,8 +1,7 @@
 // Undo is for the cards. It leaves alone whatever was said in Add names or My votes.
 import random
 import test_tabs { open_tab }
-import ./app
-import ./playing { add_names, my_votes, offered, press, reload_turn, resume, top_card }
+import ./playing { add_names, change_vote, my_votes, offered, press, reload_turn, resume, top_card }
 
 with test_tabs
 
@@ -12,12 +11,11 @@ test "Undo passes over a card that was vetoed somewhere else, even after a reloa
   if each(true, false) {
     add_names(tab, "Ada", "Add as veto")
   } else {
-    tab.click("My votes")
-    tab.type("Vote on Ada", "Veto")
+    change_vote(tab, "Ada", "Veto")
   }
 
-  tab.reload()
-  for button in ["I’m Sam", "Undo"] { press(tab, button) }
+  reload_turn(tab)
+  press(tab, "Undo")
   expect top_card(tab) == "Otto" and tab.is_visible("1 of 3 done") and tab.is_disabled("Undo")
   before = tab.screen()
   tab.press("u")

@@ -1,5 +1,4 @@
 import test_tabs { BrowserTab, css }
-import ./app
 import ./playing {
   both_love, copy_of, enter, finish_round, listed, open_reveal, pass_to_jo, play_out, play_round,
   press, set_kind, suggest, win, winners,
@@ -73,7 +72,6 @@ fn sam_votes_on_wren(tab: BrowserTab, vote: Str) {
   tab.click("My votes")
   expect not tab.screen().contains("For a") and tab.count(css(".crown")) == 0
   tab.type("Vote on Wren", vote)
-  tab.click("Cards")
   pass_to_jo(tab)
   finish_round(tab)
 }
