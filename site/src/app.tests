@@ -1,71 +1,10 @@
-import test_tabs { css, open_tab }
-import ./playing {
-  add_names, begin, copy_of, finish_round, judge_all, pass_to_jo, press, resume, start_game,
-  suggest,
-}
-import ./rules/names { find_starter }
+// The page as a whole. Each screen or feature has a file of its own beside this one, and they share
+// the steps in playing.tests and saves.tests.
+import test_tabs { css }
+import ./playing { add_names, begin, copy_of, finish_round, pass_to_jo, press, resume }
 import ./rules/samples { ballot_of }
-import ./saves { reload_with, saved_in, slot, store }
 
 with test_tabs
-
-test "two names start a session, which outlasts a reload" {
-  tab = begin()
-  expect tab.is_visible("Over to Sam")
-  tab.reload()
-  expect tab.is_visible("Over to Sam") and tab.is_visible("No peeking, Jo. These votes are secret.")
-}
-
-test "the two people need names, and different ones" {
-  tab = open_tab("/")
-  start_game(tab, "Sam", "  ")
-  expect tab.is_visible("Please give both of your names.")
-  start_game(tab, "Sam", " sam")
-  expect tab.is_visible("Use two different names, so that you can tell whose turn it is.")
-}
-
-test "a damaged save is explained" {
-  tab = begin()
-  reload_with(tab, "nonsense")
-  expect tab.is_visible("The votes saved here couldn’t be read, so this is a fresh start.")
-}
-
-test "a fresh start replaces a damaged save, and keeps a copy of it" {
-  store(open_tab("/"), "nonsense")
-  tab = begin()
-  tab.reload()
-  expect tab.is_visible("Over to Sam")
-  expect tab.stored(:local, "{slot}.unread") == "nonsense"
-}
-
-test "a new surname shows on the cards, and the votes are kept" {
-  tab = resume(:first, "Ada Hugo")
-  press(tab, "Love")
-  for (surname, button) in [("Reed-Okafor", "Save"), ("Mistake", "Cancel")] {
-    tab.click("Settings")
-    tab.type("Baby’s surname", surname)
-    tab.click(button)
-  }
-
-  expect tab.texts(css("h2")) == ["Hugo Reed-Okafor"] and tab.is_visible("1 of 2 done")
-}
-
-test "a change of names to suggest begins with the next turn" {
-  tab = resume(:first, "Ada")
-  suggest(tab, "Boys’ names")
-  pass_to_jo(tab)
-  seen = judge_all(tab, _ => "No")
-  expect seen.count(name => find_starter(name)?.kind is some(:boy | :either)) == 12
-}
-
-test "starting over asks first, and then erases the votes" {
-  tab = resume(:first, "Ada")
-  for button in ["Love", "Settings", "Start over"] { press(tab, button) }
-  tab.press("escape")
-  expect saved_in(tab).contains("Ada")
-  for button in ["Start over", "Erase everything"] { press(tab, button) }
-  expect tab.is_visible("Who’s choosing?") and saved_in(tab) == "\{}"
-}
 
 test "every screen fits a small phone, even with long names" {
   set_time_limit(120s)

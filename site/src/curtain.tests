@@ -1,3 +1,4 @@
+// When the curtain falls, and what it keeps from whoever is holding the device.
 import random
 import test_tabs { css, open_tab, wait }
 import ./playing { press, resume, start_game, start_over, top_card }
@@ -71,4 +72,40 @@ test "a turn that's open in one tab is covered when another starts over in the o
   start_over(tab)
   start_game(tab, "Jo", "Sam")
   expect forgotten.texts(css("h1")) == ["Over to Jo"]
+}
+
+test "the curtain falls on Hide, on a reload and when the device is put away" {
+  tab = resume(:second, "Ada Hugo")
+  press(tab, "Love")
+  match each(0..3) {
+    0 => tab.click("Hide")
+    1 => tab.reload()
+    else => {
+      tab.hide()
+      tab.show()
+    }
+  }
+
+  expect tab.is_visible("Over to Jo") and not tab.screen().contains("Hugo")
+  press(tab, "I’m Jo")
+  expect top_card(tab) == "Hugo"
+}
+
+test "a turn that was left open in another tab is covered when it ends" {
+  forgotten = resume(:first, "Ada Hugo")
+  tab = open_tab("/")
+  press(tab, "I’m Sam")
+  press(tab, "End turn")
+  expect forgotten.is_visible("Over to Jo")
+}
+
+test "a turn can go back and forth between two tabs, and the idle one is covered" {
+  one = resume(:first, "Ada Hugo Iris")
+  other = open_tab("/")
+  press(other, "I’m Sam")
+  press(other, "Love")
+  expect one.is_visible("Over to Sam")
+  press(one, "I’m Sam")
+  press(one, "No")
+  expect top_card(one) == "Iris" and other.is_visible("Over to Sam")
 }

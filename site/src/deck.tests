@@ -1,4 +1,5 @@
-import test_tabs { css, open_tab, wait }
+// The cards of a turn, and their buttons. Swipes and keys are in gestures.tests.
+import test_tabs { css, wait }
 import ./playing { begin, judge_all, pass_to_jo, press, resume, top_card }
 
 with test_tabs
@@ -17,17 +18,6 @@ test "a turn is twelve different names, each with the surname, and then a hand-o
   expect seen.size == 12 and tab.is_disabled("Love")
   press(tab, "Pass to Jo")
   expect tab.is_visible("Over to Jo")
-}
-
-test "Undo brings the cards back in order" {
-  tab = resume(:first, "Ada Hugo")
-  expect tab.is_disabled("Undo")
-  press(tab, "Veto")
-  press(tab, "Love")
-  press(tab, "Undo")
-  expect top_card(tab) == "Hugo"
-  press(tab, "Undo")
-  expect top_card(tab) == "Ada" and tab.is_visible("0 of 2 done")
 }
 
 test "a name's spellings share one card" {
@@ -79,31 +69,6 @@ test "a double tap neither votes twice nor lifts the partner's curtain" {
   expect tab.is_visible("Over to Jo")
 }
 
-test "the curtain falls on Hide, on a reload and when the device is put away" {
-  tab = resume(:second, "Ada Hugo")
-  press(tab, "Love")
-  match each(0..3) {
-    0 => tab.click("Hide")
-    1 => tab.reload()
-    else => {
-      tab.hide()
-      tab.show()
-    }
-  }
-
-  expect tab.is_visible("Over to Jo") and not tab.screen().contains("Hugo")
-  press(tab, "I’m Jo")
-  expect top_card(tab) == "Hugo"
-}
-
-test "a turn that was left open in another tab is covered when it ends" {
-  forgotten = resume(:first, "Ada Hugo")
-  tab = open_tab("/")
-  press(tab, "I’m Sam")
-  press(tab, "End turn")
-  expect forgotten.is_visible("Over to Jo")
-}
-
 test "a turn with nothing left to deal says so, and can be passed on" {
   tab = resume(:first, "")
   expect tab.is_visible("There are no names left to deal") and tab.is_enabled("Pass to Jo")
@@ -114,15 +79,4 @@ test "a card remarks on how the name goes with the surname" {
   expect tab.texts(css(".remark")) == ["Matching initials: O.O."]
   press(tab, "No")
   expect tab.count(css(".remark")) == 0
-}
-
-test "a turn can go back and forth between two tabs, and the idle one is covered" {
-  one = resume(:first, "Ada Hugo Iris")
-  other = open_tab("/")
-  press(other, "I’m Sam")
-  press(other, "Love")
-  expect one.is_visible("Over to Sam")
-  press(one, "I’m Sam")
-  press(one, "No")
-  expect top_card(one) == "Iris" and other.is_visible("Over to Sam")
 }

@@ -1,8 +1,8 @@
-// What "Erase everything" leaves in the browser.
+// Start over, and what "Erase everything" leaves in the browser.
 import test_tabs { BrowserTab, TabStorageArea, open_tab }
 import ./old_saves { save_with_one_winner }
-import ./playing { press, start_game, start_over, type_names }
-import ./saves { open_save, reload_with, slot }
+import ./playing { press, resume, start_game, start_over, type_names }
+import ./saves { open_save, reload_with, saved_in, slot }
 
 with test_tabs
 
@@ -83,4 +83,20 @@ test "a game that was erased while storage was full can be followed by one that'
   start_game(tab, "Alex", "Kim")
   tab.reload()
   expect tab.is_visible("Over to Alex")
+}
+
+test "starting over asks first, and then erases the votes" {
+  tab = resume(:first, "Ada")
+  for button in ["Love", "Settings", "Start over"] { press(tab, button) }
+  tab.press("escape")
+  expect saved_in(tab).contains("Ada")
+  for button in ["Start over", "Erase everything"] { press(tab, button) }
+  expect tab.is_visible("Who’s choosing?") and saved_in(tab) == "\{}"
+}
+
+test "after starting over, the two can go in the other order" {
+  tab = resume(:first, "Ada")
+  start_over(tab)
+  start_game(tab, "Jo", "Sam")
+  expect tab.is_visible("Over to Jo")
 }

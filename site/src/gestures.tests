@@ -1,3 +1,4 @@
+// Voting by swipe and by key. site/test/swipes.py tries the mouse's other buttons.
 import test_tabs { BrowserTab, css, wait }
 import ./playing { my_votes, resume, top_card }
 

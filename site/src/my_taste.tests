@@ -1,3 +1,4 @@
+// What My taste says about the voter's own votes.
 import test_tabs { css }
 import ./playing { resume }
 import ./rules/samples { ballot_of }

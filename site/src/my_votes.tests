@@ -1,3 +1,4 @@
+// Reading and changing one's own votes. The word "Shared" is in shared_marks.tests.
 import test_tabs { css, wait }
 import ./playing {
   add_names, both_love, change_vote, finish_round, judge_all, my_votes, pass_to_jo, press, resume,
@@ -19,14 +20,6 @@ test "a person's own votes are listed, latest first, and can be searched" {
   tab.type("Find a name or a vote", "veto")
   wait(1s)
   expect tab.texts(css(".voted-name")) == ["Hugo"]
-}
-
-test "Undo leaves the other votes in their order" {
-  tab = resume(:first, "Ada Hugo")
-  press(tab, "Love")
-  add_names(tab, "Tycho, Marigold, Otto", "Add as love")
-  for button in ["Cards", "Undo"] { press(tab, button) }
-  expect my_votes(tab) == ["Otto: love", "Marigold: love", "Tycho: love"]
 }
 
 test "a vetoed name returns when its vetoer relents" {

@@ -1,9 +1,28 @@
-// Undo is for the cards. It leaves alone whatever was said in Add names or My votes.
+// Undo in a turn: which vote it takes back, and the spelling that the card comes back in.
 import random
 import test_tabs { open_tab }
 import ./playing { add_names, change_vote, my_votes, offered, press, reload_turn, resume, top_card }
 
 with test_tabs
+
+test "Undo brings the cards back in order" {
+  tab = resume(:first, "Ada Hugo")
+  expect tab.is_disabled("Undo")
+  press(tab, "Veto")
+  press(tab, "Love")
+  press(tab, "Undo")
+  expect top_card(tab) == "Hugo"
+  press(tab, "Undo")
+  expect top_card(tab) == "Ada" and tab.is_visible("0 of 2 done")
+}
+
+test "Undo leaves the other votes in their order" {
+  tab = resume(:first, "Ada Hugo")
+  press(tab, "Love")
+  add_names(tab, "Tycho, Marigold, Otto", "Add as love")
+  for button in ["Cards", "Undo"] { press(tab, button) }
+  expect my_votes(tab) == ["Otto: love", "Marigold: love", "Tycho: love"]
+}
 
 test "Undo passes over a card that was vetoed somewhere else, even after a reload" {
   tab = resume(:first, "Otto Ada Hugo")
