@@ -83,6 +83,10 @@ pub fn add_names(tab: BrowserTab, names: Str, button: Str) {
 // The notes under the box in Add names.
 pub fn notes(tab: BrowserTab) -> List<Text> { tab.texts(css(".alert")) }
 
+pub fn one_name_note(entry: Str) -> Text {
+  "“{entry}” counts as one name. Put commas between different names, and leave off the surname."
+}
+
 // Reads My votes, latest first, and goes back to the cards.
 pub fn my_votes(tab: BrowserTab) -> List<Text> {
   tab.click("My votes")

@@ -1,12 +1,31 @@
-// Lists as people write them in a message or a notes app.
+// Which names Add names finds in a list, however it's typed or pasted.
 import test_tabs
 import ./playing {
-  add_names, begin, change_vote, finish_round, judge_all, listed, my_votes, notes, pass_to_jo,
+  add_names, begin, finish_round, judge_all, listed, my_votes, notes, one_name_note, pass_to_jo,
   press, resume, type_names,
 }
 import ./rules/samples { ballot_of }
 
 with test_tabs
+
+test "a whole list is saved, whatever is between its names, and outlasts a reload" {
+  tab = resume(:second, "Ada", jo: ballot_of(no: "Iris Hugo"))
+  add_names(tab, "tycho;Zoë\nmary  jane,, Hugo", "Add as maybe")
+  expect tab.is_visible("Saved as “Maybe”: Tycho, Zoë, Mary Jane, Hugo")
+  tab.reload()
+  press(tab, "I’m Jo")
+  expect my_votes(tab)
+    == ["Mary Jane: maybe", "Zoë: maybe", "Tycho: maybe", "Hugo: maybe", "Iris: no"]
+}
+
+// Notes apps and word processors put these between lines that aren't separate paragraphs.
+test "a pasted list with soft line breaks vetoes each of its names" {
+  tab = resume(:first, "Ada Hugo Iris")
+  add_names(tab, "Ada{each("\u{2028}", "\u{b}")}Hugo", "Add as veto")
+  expect tab.is_visible("Saved as “Veto”: Ada, Hugo")
+  tab.click("Cards")
+  expect judge_all(tab, _ => "Love") == ["Iris"]
+}
 
 test "a list with “and” or “&” vetoes each of its names" {
   // Jo would be dealt any of these that Sam still loved.
@@ -42,29 +61,6 @@ test "Jo's card doesn't show how Sam typed the name" {
   expect judge_all(tab, _ => "No").has("Marigold")
 }
 
-test "a list with other digits is still refused whole" {
-  tab = resume(:first, "Ada")
-  type_names(tab, each("Otto, R2D2", "1. Otto\n2. R2D2"))
-  expect notes(tab) == ["“R2D2” can’t be added. Use up to 24 letters, with no digits or symbols."]
-  expect tab.is_disabled("Add as love")
-}
-
-test "spellings that are already saved stay as they are" {
-  tab = resume(:first, "Ada", sam: ballot_of(love: "MARIGOLD -Tycho."))
-  add_names(tab, "Otto", "Add as love")
-  change_vote(tab, "MARIGOLD", "Maybe")
-  expect my_votes(tab) == ["Otto: love", "-Tycho.: love", "MARIGOLD: maybe"]
-}
-
-test "a list that drops a starter's usual spelling gets one note, which says what's kept" {
-  tab = resume(:first, "Ada")
-  type_names(tab, "Mariah, Maria")
-  expect notes(tab)
-    == ["Maria counts as a spelling of Mariah. Mariah is kept, since it comes first."]
-  type_names(tab, "Mariah")
-  expect notes(tab) == ["Mariah counts as a spelling of Maria."]
-}
-
 test "a spreadsheet's row, or a list with “or”, vetoes each of its names" {
   five: List<Text> = ["Ada", "Otto", "Hugo", "Iris", "Leo"]
   tab = begin()
@@ -98,29 +94,4 @@ test "Or is still a name, and initials keep their capitals" {
   expect not tab.screen().contains("counts as one name")
   tab.click("Add as love")
   expect tab.is_visible("Saved as “Love”: {saved}")
-}
-
-fn one_name_note(entry: Str) -> Text {
-  "“{entry}” counts as one name. Put commas between different names, and leave off the surname."
-}
-
-test "an entry with a space gets a note, and is added all the same" {
-  tab = resume(:first, "Leo")
-  type_names(tab, "Mary Jane, Hugo Okafor, Anne-Marie")
-  expect notes(tab) == [one_name_note("Mary Jane"), one_name_note("Hugo Okafor")]
-  tab.click("Add as love")
-  expect tab.is_visible("Saved as “Love”: Mary Jane, Hugo Okafor, Anne-Marie")
-}
-
-test "the note on a space comes besides any other" {
-  tab = resume(:first, "Leo", sam: ballot_of(no: "Maryjane"))
-  type_names(tab, "mary jane, MARY JANE, Annemarie, Anne Marie, Ada Otto Hugo Iris Leo Wren")
-  expect notes(tab) == [
-    "“Ada Otto Hugo Iris Leo Wren” can’t be added. Use up to 24 letters, with no digits or symbols.",
-    "You said “No” to Maryjane. Adding Mary Jane replaces that.",
-    "Anne Marie counts as a spelling of Annemarie. Annemarie is kept, since it comes first.",
-    one_name_note("Ada Otto Hugo Iris Leo Wren"),
-    one_name_note("Mary Jane"),
-    one_name_note("Anne Marie"),
-  ]
 }
