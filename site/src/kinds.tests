@@ -1,7 +1,6 @@
+// Whether a shared name is for a girl, a boy or either, and changing that at the reveal.
 import test_tabs { css, wait }
-import ./playing {
-  both_love, listed, open_reveal, play_out, play_round, press, reload_reveal, set_kind,
-}
+import ./playing { both_love, listed, open_reveal, play_round, press, reload_reveal, set_kind }
 import ./rules/samples { ballot_of }
 
 with test_tabs
@@ -30,19 +29,4 @@ test "an earlier name's kind can be changed by keyboard, and the focus follows i
   tab.press("enter")
   expect listed(tab) == "Girls Ada Marigold Boys Otto"
   expect tab.is_focused("Marigold: For a girl")
-}
-
-test "a long reveal fits a small phone, and the screens on either side of it open at their tops" {
-  set_time_limit(120s)
-  longest = "W" + "w".repeat(23)
-  tab = both_love("{longest} Ada Eve Ida Ivy Kai Leo Max Mia Uma Wren Zoe")
-  tab.resize(340, each(640, 800))
-  press(tab, "Girls’ knockout")
-  expect tab.bounding_box(css(".contest")).y >= 0
-  play_out(tab, longest)
-  press(tab, "Back to the list")
-  expect tab.bounding_box(css(".winners")).y >= 0 and not tab.overflows_horizontally(css("main"))
-  press(tab, "Play round 2")
-  play_round(tab)
-  expect not tab.overflows_horizontally(css("main"))
 }

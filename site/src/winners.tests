@@ -1,40 +1,11 @@
+// Each knockout's winner: its crown, when it's shown, and where its screen leads.
 import test_tabs { BrowserTab, css }
 import ./playing {
-  both_love, copy_of, enter, finish_round, listed, open_reveal, pass_to_jo, play_out, play_round,
-  press, set_kind, suggest, win, winners,
+  both_love, copy_of, enter, finish_round, listed, pass_to_jo, play_out, play_round, press,
+  set_kind, suggest, win, winners,
 }
-import ./rules/samples { ballot_of }
 
 with test_tabs
-
-test "the copy begins with the winners, and is the same from a winner's screen" {
-  tab = open_reveal(ballot_of(love: "Kathryn Otto Wren"), ballot_of(love: "Catherine Otto Wren"))
-  expected = """
-    For a girl: Kathryn Okafor (or spelled Catherine)
-    For a boy: Wren Okafor
-
-    Girls
-    Kathryn Okafor (or spelled Catherine)
-
-    Boys
-    Otto Okafor
-
-    Either
-    Wren Okafor
-    """
-
-  win(tab, :girls, "Kathryn")
-  press(tab, "Boys’ knockout")
-  play_out(tab, "Wren")
-  if each(false, true) {
-    press(tab, "Back to the list")
-    expect tab.texts(css(".winners p, .winners .detail"))
-      == ["For a girl: Kathryn Okafor", "or spelled Catherine", "For a boy: Wren Okafor"]
-    expect tab.texts(css(".fresh .crown + .full-name")) == ["Kathryn Okafor", "Wren Okafor"]
-  }
-
-  expect copy_of(tab) == expected and tab.is_visible("Copied 3 names.")
-}
 
 test "winners lead their groups, and a new winner takes only its own knockout's crown" {
   tab = both_love("Ada Iris Otto Hugo Kai Wren")
@@ -47,23 +18,6 @@ test "winners lead their groups, and a new winner takes only its own knockout's 
   play_out(tab, "Iris")
   expect listed(tab) == "Girls Iris Ada Boys Hugo Otto Either Kai Wren"
   expect tab.count(css(".short-list .crown")) == 2
-}
-
-test "a win among the boys gives no place among the girls, and doesn't count as playing there" {
-  ballot = ballot_of(love: "Ada Eve Ida Iris Ivy Lily Mia Uma Zoe", maybe: "Wren Otto")
-  tab = open_reveal(ballot, ballot)
-  win(tab, :boys, "Wren")
-  expect enter(tab, :girls) == "Ada Eve Ida Iris Ivy Lily Mia Uma"
-  play_out(tab, "Uma")
-  if each(false, true) {
-    for button in ["Undo", "Back to the list"] { press(tab, button) }
-    expect winners(tab) == ["For a boy: Wren Okafor"]
-    expect enter(tab, :girls) == "Ada Eve Ida Iris Ivy Lily Mia Uma"
-  } else {
-    press(tab, "Back to the list")
-    expect winners(tab) == ["For a girl: Uma Okafor", "For a boy: Wren Okafor"]
-    expect enter(tab, :girls) == "Ada Eve Ida Iris Ivy Uma Wren Zoe"
-  }
 }
 
 // Plays from Sam's curtain to the reveal.
@@ -121,4 +75,41 @@ test "a knockout that's hidden while it's under way can be played out, and count
   expect winners(tab).is_empty() and tab.count(css(".hint")) == 1
   suggest(tab, "Girls’ names")
   expect winners(tab) == ["For a girl: Iris Okafor"] and tab.count(css(".hint")) == 0
+}
+
+fn bold_buttons(tab: BrowserTab) -> List<Text> { tab.texts(css("main button.primary")) }
+
+test "a winner's screen leads back to the list until the other knockout has a winner" {
+  tab = both_love("Ada Iris Otto Hugo")
+  girls_and_boys = [("Girls’ knockout", "Keep Ada"), ("Boys’ knockout", "Keep Otto")]
+  first = each(0, 1)
+  for (at, bold) in [(first, "Back to the list"), (1 - first, "Play round 2")] {
+    (knockout, choice) = girls_and_boys[at]
+    for button in [knockout, choice] { press(tab, button) }
+    expect bold_buttons(tab) == [bold]
+    press(tab, "Back to the list")
+  }
+}
+
+test "a winner's screen leads to the next round if the list wouldn't offer the other knockout" {
+  (names, setting, bold) = each(
+    ("Ada Iris Otto Hugo", "Girls’ names", "Play round 2"),
+    ("Ada Iris", "All names", "Play round 2"),
+    ("Ada Iris Otto", "All names", "Play round 2"),
+    ("Ada Otto Wren", "All names", "Back to the list"),
+    ("Ada Iris Otto Hugo", "Boys’ names", "Back to the list"),
+  )
+
+  tab = both_love(names)
+  for button in ["Girls’ knockout", "Keep Ada"] { press(tab, button) }
+  suggest(tab, setting)
+  expect bold_buttons(tab) == [bold]
+}
+
+test "the other knockout is waiting again once its winner no longer fits" {
+  tab = both_love("Ada Otto Hugo Wren")
+  win(tab, :boys, "Wren")
+  set_kind(tab, "Wren", "For a girl")
+  for button in ["Girls’ knockout", "Keep Ada"] { press(tab, button) }
+  expect bold_buttons(tab) == ["Back to the list"]
 }

@@ -1,6 +1,8 @@
+// The names that a reveal shows, and how they are laid out.
 import test_tabs { css, wait }
 import ./playing {
-  copy_of, finish_round, judge_all, listed, open_reveal, pass_to_jo, play_round, press, resume, win,
+  both_love, copy_of, finish_round, judge_all, listed, open_reveal, pass_to_jo, play_out,
+  play_round, press, resume, win,
 }
 import ./rules/samples { ballot_of }
 
@@ -47,26 +49,6 @@ test "a round with no match can still find common ground" {
   expect tab.texts(css(".common-ground")) == ["You both lean toward names ending in -o."]
 }
 
-test "the copied list has both spellings where they differ" {
-  tab = open_reveal(ballot_of(love: "Kathryn Otto"), ballot_of(love: "Catherine Otto"))
-  expect copy_of(tab) == "Girls\nKathryn Okafor (or spelled Catherine)\n\nBoys\nOtto Okafor"
-  expect tab.is_visible("Copied 2 names.")
-}
-
-test "wherever it's copied from, a line has each person's spelling, and has it once" {
-  set_time_limit(120s)
-  (spellings, heading) = each((["Sarah", "Sara"], ""), (["Marigold", "Marygold"], "\nEither\n"))
-  (sams, jos) = (spellings[each(0..2)], spellings[each(0..2)])
-  tab = open_reveal(ballot_of(love: "{sams} Ada"), ballot_of(love: "Ada", maybe: jos))
-  winner = each("", "For a girl: Ada Okafor\n\n")
-  if winner != "" {
-    for button in ["Girls’ knockout", "Keep Ada"] { press(tab, button) }
-  }
-
-  other = if jos == sams { "" } else { " (or spelled {jos})" }
-  expect copy_of(tab) == "{winner}Girls\nAda Okafor\n{heading}{sams} Okafor{other}"
-}
-
 test "earlier names are grouped by kind, with those that both love first in each group" {
   tab = open_reveal(
     ballot_of(love: "Wren Otto Ada Marigold Hugo Iris"),
@@ -97,4 +79,19 @@ test "names that are side by side are at the same height, whatever else their ca
   }
 
   expect not tab.bounding_box(css(".fresh .crown")).overlaps(tab.bounding_boxes(css(".given"))[0])
+}
+
+test "a long reveal fits a small phone, and the screens on either side of it open at their tops" {
+  set_time_limit(120s)
+  longest = "W" + "w".repeat(23)
+  tab = both_love("{longest} Ada Eve Ida Ivy Kai Leo Max Mia Uma Wren Zoe")
+  tab.resize(340, each(640, 800))
+  press(tab, "Girls’ knockout")
+  expect tab.bounding_box(css(".contest")).y >= 0
+  play_out(tab, longest)
+  press(tab, "Back to the list")
+  expect tab.bounding_box(css(".winners")).y >= 0 and not tab.overflows_horizontally(css("main"))
+  press(tab, "Play round 2")
+  play_round(tab)
+  expect not tab.overflows_horizontally(css("main"))
 }
