@@ -3,8 +3,10 @@
 import codec
 import sha256
 import unicode
-import ./names { Key, name_of, read_name, read_names, starters }
+import ./names { Key, name_of, starters }
+import ./samples { Word, as_typed, plainly }
 import ./sound { sound_of }
+import ./typed_name { read_name }
 
 // Each entry is one sound, in the ways that it's written.
 const beginnings = [
@@ -83,56 +85,10 @@ test "spellings have the keys that their votes were saved under" {
   expect codec.hex(sha256.sha256(keys.join("\n"))).first_bytes(16) == "b945af55154948de"
 }
 
-table Accent | mark: Str {
-  plain      | ""
-  acute      | "\u{301}"
-  diaeresis  | "\u{308}"
-  cedilla    | "\u{327}"
-}
-
-table Gap          | text: Str {
-  joined           | ""
-  space            | " "
-  no_break_space   | "\u{a0}"
-  hyphen           | "-"
-  apostrophe       | "'"
-  curly_apostrophe | "’"
-  period           | "."
-}
-
-type Letter = u8 where 'a' <= it <= 'z'
-data Written { letter: Letter, is_capital: Bool, accent: Accent, gap: Gap }
-type Word = List<Written> where 1 <= it.size <= 8
-
-fn plainly(word: Word) -> Text { word.map(it => "{Char(it.letter)}").join("") }
-
-fn as_typed(word: Word) -> Text {
-  word
-    .map(it => {
-      letter = "{Char(it.letter)}"
-      "{if it.is_capital { letter.upper_ascii() } else { letter }}{it.accent.mark}{it.gap.text}"
-    })
-    .join("")
-}
-
 test "capitals, accents, spaces and punctuation never make another name" (word: Word) {
   for typed in [as_typed(word), unicode.nfc(as_typed(word))] {
     expect read_name(typed)?.key == name_of(plainly(word)).key
   }
-}
-
-test "tidying changes only a name's capitals and spaces" (word: Word) {
-  name = read_name(" {as_typed(word)} ") else panic("it's a name")
-  expect unicode.nfd(unicode.lower(name.spelling))
-    == as_typed(word).lower_ascii().replace("\u{a0}", " ").trim()
-}
-
-test "a list takes nothing more from a name than a lone final full stop" (word: Word) {
-  typed = as_typed(word)
-  if unicode.words(typed.lower_ascii()).any(it => it is "and" | "and.") { return }
-  has_lone_stop = word.find_where(it => it.gap == :period) == word.size - 1
-  [name] = read_names(" {typed} ").names else panic("it's one name")
-  expect name == read_name(if has_lone_stop { typed.replace(".", "") } else { typed })
 }
 
 // The consonants that English has only one way to write, each run of them once.

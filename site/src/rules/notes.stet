@@ -1,6 +1,7 @@
 // What the page says about a typed list before it's added. Only the voter's own ballot goes in.
 import unicode
-import ./names { Fold, Name, NameList, find_starter }
+import ./names { Name, find_starter }
+import ./typed_list { Fold, NameList }
 import ./votes { Ballot, Mark }
 
 pub type Note =

@@ -1,7 +1,8 @@
 // The curtain stands between the session and the page. A turn is seen and played only through it.
 import ./contest { Contest }
-import ./names { Key, Kind, Name, mentions, read_names }
+import ./names { Key, Kind, Name }
 import ./session { Phase, Scene, Session }
+import ./typed_list { mentions, read_names }
 import ./votes { Mark, Person, Vote }
 
 // It's lifted for one phase of one round, so it falls by itself when play moves on.

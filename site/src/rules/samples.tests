@@ -1,3 +1,4 @@
+// Ballots and made-up names that tests share.
 import ./names { name_of }
 import ./votes { Ballot, Mark, Vote }
 
@@ -14,4 +15,37 @@ pub fn ballot_of(love: Str = "", maybe: Str = "", no: Str = "", veto: Str = "") 
   }
 
   ballot
+}
+
+// A made-up name for a test to draw, with any capitals, accents and punctuation.
+pub type Word = List<Written> where 1 <= it.size <= 8
+pub data Written { letter: Letter, is_capital: Bool, accent: Accent, gap: Gap }
+pub type Letter = u8 where 'a' <= it <= 'z'
+
+pub table Accent | mark: Str {
+  plain          | ""
+  acute          | "\u{301}"
+  diaeresis      | "\u{308}"
+  cedilla        | "\u{327}"
+}
+
+pub table Gap      | text: Str {
+  joined           | ""
+  space            | " "
+  no_break_space   | "\u{a0}"
+  hyphen           | "-"
+  apostrophe       | "'"
+  curly_apostrophe | "’"
+  period           | "."
+}
+
+pub fn plainly(word: Word) -> Text { word.map(it => "{Char(it.letter)}").join("") }
+
+pub fn as_typed(word: Word) -> Text {
+  word
+    .map(it => {
+      letter = "{Char(it.letter)}"
+      "{if it.is_capital { letter.upper_ascii() } else { letter }}{it.accent.mark}{it.gap.text}"
+    })
+    .join("")
 }

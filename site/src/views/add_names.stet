@@ -1,6 +1,7 @@
 import ../rules/couple { Couple }
-import ../rules/names { is_disguised, max_name_length, mixes_alphabets, read_names }
 import ../rules/notes { Note, notes_on }
+import ../rules/typed_list { read_names }
+import ../rules/typed_name { is_disguised, max_name_length, mixes_alphabets }
 import ../rules/votes { Ballot, Person, Vote }
 import ../state
 

@@ -1,7 +1,7 @@
-// These tests write known names out as a list, in every everyday style, and read them back.
-import unicode
-import ./names { NameList, name_of, read_names }
+import ./names { name_of }
+import ./samples { Word, as_typed }
 
+// The first test writes known names out as a list, in every everyday style, and reads them back.
 // Several of these have "and", "or", a hyphen or full stops of their own.
 const known = [
   "Otto", "Andrea", "Roland", "Sandy", "Mary Jane", "Roland Andre", "Anna-Lena", "Rock-And-Roll",
@@ -82,3 +82,32 @@ test "the length limit is on what remains of an entry" {
   expect outcome("100.   {longest}. and Otto") == "{longest}|Otto"
   expect outcome("1. {longest}b.") == "not {longest}b"
 }
+
+test "a list takes nothing more from a name than a lone final full stop" (word: Word) {
+  typed = as_typed(word)
+  if unicode.words(typed.lower_ascii()).any(it => it is "and" | "and.") { return }
+  has_lone_stop = word.find_where(it => it.gap == :period) == word.size - 1
+  [name] = read_names(" {typed} ").names else panic("it's one name")
+  expect name == read_name(if has_lone_stop { typed.replace(".", "") } else { typed })
+}
+
+test "a list is split up, and names only once what it spells twice" {
+  list = read_names("sara, Mary Jane,,\r\nR2D2; Sarah\n")
+  expect list.names.map(name => name.spelling) == ["Sara", "Mary Jane"]
+  expect list.folds == [Fold { dropped: name_of("Sarah"), kept: name_of("Sara") }]
+  expect list.unreadable == ["R2D2"]
+}
+
+test "a tab and every line break part two names, and any other space joins them into one" {
+  // These are Unicode's mandatory breaks.
+  line_breaks = [0xa, 0xb, 0xc, 0xd, 0x85, 0x2028, 0x2029]
+  for code in 0..0x10000 {
+    c = Char.of(code) else continue
+    if not c.is_space() { continue }
+    spellings = read_names("Zoë{c}Hugo").names.map(name => name.spelling).join("|")
+    expect spellings == if c == '\t' or line_breaks.has(code) { "Zoë|Hugo" } else { "Zoë Hugo" }
+  }
+}
+
+expect read_names("Zoë, Zoe").folds == [Fold { dropped: name_of("Zoe"), kept: name_of("Zoë") }]
+expect split_list("Zoë;美咲\n,É") == ["Zoë", "美咲", "", "É"]
