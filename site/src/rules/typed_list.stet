@@ -153,7 +153,7 @@ spec fn as_cut(conjunction: Str, word: Str) -> Text {
 // "and" is a word of its own in "•and" or "and.", but not in "Rock-and-Roll".
 fn is_word(conjunction: Str, word: Str) -> Bool { bare(word).equals_no_case_ascii(conjunction) }
 
-// The entries that "or" parts. Or is also a name, so it's kept where it's a whole entry.
+// The entries that "or" parts, and the name Or wherever that's what the word is.
 fn alternatives(words: [Text]) -> List<Text> {
   claim every run in split_at("or", words) { result.has(as_entry(run)) }
   claim every entry in result {
@@ -162,16 +162,22 @@ fn alternatives(words: [Text]) -> List<Text> {
 
   runs = split_at("or", words)
   ors = words.filter(word => is_word("or", word))
-  var entries = List<Text>()
-  for at, run in runs {
-    entries.push(as_entry(run))
-    if ors.get(at) is some(word) {
-      uncut = as_entry(run + [word] + runs[at + 1])
-      if is_word("or", uncut) { entries.push(uncut) }
-    }
+  var entries: List<Text> = [as_entry(runs[0])]
+  for at in 1..runs.size {
+    (before, word, after) = (runs[at - 1], ors[at - 1], runs[at])
+    if the_name_or(before, word, after) is some(name) { entries.push(name) }
+    entries.push(as_entry(after))
   }
 
   entries
+}
+
+// An "or" is the name Or if it stands alone, apart from a list marker before it and a full stop
+// after. So it's a name in "Ada, or" and "2. or .", but not in "Ada or". In "Ada or Or", the second
+// stands alone, since the first has already ended Ada's entry.
+fn the_name_or(before: [Text], word: Text, after: [Text]) -> Text? {
+  entry = as_entry(before + [word] + after)
+  if is_word("or", entry) { entry } else { none }
 }
 
 fn as_entry(words: [Text]) -> Text { bare(words.join(" ")) }

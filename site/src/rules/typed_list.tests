@@ -85,7 +85,11 @@ test "the length limit is on what remains of an entry" {
 
 test "a list takes nothing more from a name than a lone final full stop" (word: Word) {
   typed = as_typed(word)
-  if unicode.words(typed.lower_ascii()).any(it => it is "and" | "and.") { return }
+
+  // An "and" is never part of a name, and an "or" is one only by itself. `outcome` tests those.
+  words = unicode.words(typed.lower_ascii())
+  if words.any(it => it is "and" | "and.") { return }
+  if words.size > 1 and words.any(it => it is "or" | "or.") { return }
   has_lone_stop = word.find_where(it => it.gap == :period) == word.size - 1
   [name] = read_names(" {typed} ").names else panic("it's one name")
   expect name == read_name(if has_lone_stop { typed.replace(".", "") } else { typed })
