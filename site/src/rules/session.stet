@@ -11,12 +11,12 @@ import ./deal { deal }
 import ./knockout { Knockout }
 import ./matches { Kinds, Match, contenders, fitting, kind_of, matches }
 import ./names { Key, Kind, Name }
-import ./old_saves { SessionV1 }
 import ./taste { Taste, common_ground }
 import ./traits { Trait }
 import ./votes { Ballot, Mark, Person, Vote, Votes }
 
 part session/turns, session/together, session/settings, session/scene, session/secrecy
+part session/saves
 
 type Stage = turn(Turn) | together | knockout(Contest, Knockout)
 
@@ -106,21 +106,6 @@ pub type Session {
   claim every method {
     if (old @stage) is :turn(_) { @stage is not :knockout(_, _) }
   }
-
-pub Session is Json {
-  version = 2
-  fn upgrade(take old: SessionV1) -> Session {
-    Session {
-      couple: old.couple,
-      round: old.round,
-      votes: old.votes,
-      stage: if old.stage is :turn(turn) { :turn(turn) } else { :together },
-      revealed: old.revealed,
-      girls: old.history(:girls),
-      boys: old.history(:boys),
-    }
-  }
-}
 
 pub fn Session.new(take couple: Couple, seed: Int) -> Session {
   claim result.phase() == Phase { round: 1, voter: :first }
