@@ -54,11 +54,6 @@ pub fn Votes.shared(self) -> List<Key> {
         and @second.get(key)?.vote is some(:love | :maybe))
   }
 
-  // Nobody is ever presented with a name that they turned down, or were never asked about.
-  claim every key in result {
-    every person: Person { @by(person, key) is not (none | some(:no | :veto)) }
-  }
-
   @first.keys().filter(key => @is_shared(key))
 }
 

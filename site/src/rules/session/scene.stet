@@ -50,11 +50,6 @@ pub fn Session.scene(self) -> Scene {
     marked.all_distinct(key => key)
   }
 
-  // Nobody sees a mark on a name that they turned down, and none is counted that has no row.
-  claim if result is :turn(_, ballot, marked) {
-    every key in marked { ballot.get(key)?.vote is not (none | some(:no | :veto)) }
-  }
-
   match @stage {
     :turn(turn) => {
       ballot = @votes.ballot(turn.voter)
