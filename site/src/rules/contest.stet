@@ -46,10 +46,6 @@ pub fn History.after(take self, knockout: Knockout) -> History {
 
 pub data Winners { girls: Key? = none, boys: Key? = none }
 
-pub fn Winners.only(contest: Contest, winner: Key?) -> Winners {
-  if contest == :girls { Winners { girls: winner } } else { Winners { boys: winner } }
-}
-
 pub fn Winners.of(self, contest: Contest) -> Key? {
   if contest == :girls { @girls } else { @boys }
 }

@@ -4,8 +4,6 @@ import ./couple { Pool }
 import ./names { Key, Kind, find_starter }
 import ./votes { Person, Votes }
 
-pub const max_contenders = 8
-
 pub data Match {
   key: Key,
   spelling: Text,
@@ -59,7 +57,7 @@ fn describe(key: Key, votes: Votes, revealed: [Key], kinds: Kinds, winners: Winn
     spelling: first.spelling,
     other_spelling: if second.spelling == first.spelling { none } else { second.spelling },
     kind,
-    is_loved_by_both: first.vote == :love and second.vote == :love,
+    is_loved_by_both: votes.is_loved_by_both(key),
     is_new: not revealed.has(key),
     crowns: Contest.all.filter(contest => winners.of(contest) == key and contest.takes(kind)),
   }
@@ -104,33 +102,6 @@ pub fn awaits_winner(found: [Match], contest: Contest, pool: Pool) -> Bool {
   contest.is_shown(pool)
     and fitting(found, contest).size >= 2
     and not found.any(it => it.crowns.has(contest))
-}
-
-// The names that get a place. They're in the list's order reversed, since the back of a knockout's
-// queue gets the byes.
-pub fn contenders(found: [Match], played: [Key]) -> List<Key> {
-  claim result.size == min(found.size, 8)
-  claim every key: Key {
-    result.has(key) == given_places(found, played).any(it => it.key == key)
-  }
-
-  chosen = given_places(found, played)
-  seeded = chosen.sorted_by(it => found.find(it) else panic("it was chosen from the list"))
-  seeded.map(it => it.key).reversed()
-}
-
-fn given_places(found: [Match], played: [Key]) -> List<Match> {
-  claim result.size == min(found.size, 8)
-  claim every it in result { found.has(it) }
-  claim result.any(it => it.is_winner()) == found.any(it => it.is_winner())
-  claim every waiting in found {
-    if not result.has(waiting) and not played.has(waiting.key) {
-      every it in result { it.is_winner() or not played.has(it.key) }
-    }
-  }
-
-  ranked = found.sorted_by(it => (not it.is_winner(), played.has(it.key), not it.is_loved_by_both))
-  ranked[..min(ranked.size, max_contenders)]
 }
 
 pub fn match_for(key: Str, found: [Match]) -> Match {

@@ -20,9 +20,3 @@ test "a match keeps both people's spellings" {
   expect differing.spelling == "Kathryn" and differing.other_spelling == "Catherine"
   expect agreed.spelling == "Sara" and agreed.other_spelling is none
 }
-
-test "only the top eight contend" {
-  ballot = ballot_of(love: "Ada Eve Ida Ivy Kai Leo Max Mia Uma Zoe")
-  found = matches(Votes { first: ballot, second: ballot }, ["Ada"], Map(), Winners { girls: "Zoe" })
-  expect contenders(found, []) == ["Mia", "Max", "Leo", "Kai", "Ivy", "Ida", "Eve", "Zoe"]
-}

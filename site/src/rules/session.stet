@@ -9,8 +9,9 @@ import ./contest { Contest, History, Winners }
 import ./couple { Couple }
 import ./deal { deal }
 import ./knockout { Knockout }
-import ./matches { Kinds, Match, contenders, fitting, kind_of, matches }
+import ./matches { Kinds, Match, kind_of, matches }
 import ./names { Key, Kind, Name }
+import ./places { candidates_for, draw }
 import ./taste { Taste, common_ground }
 import ./traits { Trait }
 import ./votes { Ballot, Mark, Person, Vote, Votes }

@@ -36,6 +36,10 @@ pub fn Votes.likes(self, person: Person, key: Str) -> Bool {
 
 pub fn Votes.is_shared(self, key: Str) -> Bool { @likes(:first, key) and @likes(:second, key) }
 
+pub fn Votes.is_loved_by_both(self, key: Str) -> Bool {
+  @by(:first, key) == :love and @by(:second, key) == :love
+}
+
 pub fn Votes.is_vetoed(self, key: Str) -> Bool {
   claim result == any person: Person { @by(person, key) == :veto }
 
@@ -53,6 +57,8 @@ pub fn Votes.shared(self) -> List<Key> {
       == (@first.get(key)?.vote is some(:love | :maybe)
         and @second.get(key)?.vote is some(:love | :maybe))
   }
+
+  claim result.all_distinct(key => key)
 
   @first.keys().filter(key => @is_shared(key))
 }

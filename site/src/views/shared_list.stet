@@ -3,8 +3,9 @@ import icons { Icon }
 import widgets/toasts
 import ../rules/contest { Contest }
 import ../rules/couple { Couple, Pool }
-import ../rules/matches { Match, Reigning, fitting, grouped, max_contenders, reigning }
+import ../rules/matches { Match, Reigning, fitting, grouped, reigning }
 import ../rules/names { find_starter }
+import ../rules/places { max_places }
 import ../rules/traits { Trait, in_words }
 import ../state
 import ./kind_menu { KindMenu }
@@ -82,7 +83,7 @@ view WhatNext(pool: Pool, shared: List<Match>) {
       <div><StartButton contest={contest} name_count={count}/></div>
     }
   </div>
-  if @counts.any(it => it.1 > max_contenders) {
+  if @counts.any(it => it.1 > max_places) {
     <small class="muted">
       "A knockout’s places go to its last winner, then names that have never played in a finished one, then the rest. "
       "In each group, those you both love go first."
@@ -102,8 +103,8 @@ view StartButton(contest: Contest, name_count: Int) {
     <button class="primary large" on.click={state.start_knockout(contest)}>
       <Icon name={icons.trophy}/>{contest.title}
     </button>
-    if name_count > max_contenders {
-      <small class="muted">"{max_contenders} of its {name_count} names go in."</small>
+    if name_count > max_places {
+      <small class="muted">"{max_places} of its {name_count} names go in."</small>
     }
   }
 }

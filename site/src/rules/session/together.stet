@@ -36,17 +36,7 @@ fn Session.entrants(self, contest: Contest) -> List<Key> {
   claim @is_fair(contest, result)
 
   history = @history(contest)
-  found = matches(@votes, @revealed, @kinds, Winners.only(contest, history.winner))
-  eligible = fitting(found, contest)
-
-  // Only this contest's winner is crowned here, and the eligible names are those that qualify.
-  prove every it in found { it.is_winner() == it.crowns.has(contest) }
-  prove every it in eligible { it.is_winner() == (history.winner == it.key) }
-  prove every key: Key {
-    eligible.any(it => it.key == key) == @qualifies(contest, key)
-  }
-
-  contenders(eligible, history.played)
+  draw(candidates_for(contest, history.winner, @votes, @revealed, @kinds), history.played)
 }
 
 spec fn Session.qualifies(self, contest: Contest, key: Str) -> Bool {
