@@ -113,3 +113,20 @@ test "a spelling that's chosen waits while an earlier card is undone" {
   press(tab, "No")
   expect top_card(tab) == "Kathryn"
 }
+
+test "a spelling that was chosen in one tab doesn't override a later vote from another" {
+  (here, there) = (resume(:first, "Catherine Ada"), open_tab("/"))
+  press(here, "Kathryn")
+  if each(false, true) {
+    // The choice is used for a vote, which the other tab replaces and takes back.
+    press(here, "Love")
+    for button in ["I’m Sam", "Undo", "Katherine", "Love", "Undo"] { press(there, button) }
+    press(here, "I’m Sam")
+  } else {
+    // The choice is never used, and this tab takes back the other's vote.
+    for button in ["I’m Sam", "Katherine", "Love"] { press(there, button) }
+    for button in ["I’m Sam", "Undo"] { press(here, button) }
+  }
+
+  expect top_card(here) == "Katherine"
+}

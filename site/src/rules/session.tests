@@ -60,7 +60,8 @@ test "any play agrees with a plain record of the votes, and survives saving" (st
   for seed, step in steps {
     match (step, voter) {
       (:judge(vote), some(person)) => {
-        card = session.top_card(person) else continue
+        :turn(turn, _, _) = session.scene() else panic("it's somebody's turn")
+        card = turn.top_card() else continue
         session.judge(person, card, vote)
         record[(person, card.key)] = vote
         judged.push(card.key)

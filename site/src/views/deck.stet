@@ -18,33 +18,31 @@ table icon_for(vote: Vote) -> icons.Drawing {
   :veto  => icons.ban
 }
 
-pub view Deck(couple: Couple, turn: Turn, edit respelled: Name?) {
+// `chosen` is the spelling that the voter last pressed. Turn.as_shown says which spelling wins.
+pub view Deck(couple: Couple, turn: Turn, edit chosen: Name?) {
   var leaving: Departure? = none
-
-  live top: Name? = turn.top().map(card => match @respelled {
-    some(name) if name.key == card.key => name
-    else => card
-  })
+  live shown: Name? = turn.top_card().map(card => turn.as_shown(card, @chosen))
 
   // These go by the name as it was dealt, so choosing one doesn't change which are offered.
-  live offered = turn.waiting.first()?.spellings() else []
+  live offered = turn.top_card()?.spellings() else []
 
   fn judge(vote: Vote, was_swiped: Bool = false) {
-    departure = Departure { name: @top else return, spellings: @offered, vote, was_swiped }
+    departure = Departure { name: @shown else return, spellings: @offered, vote, was_swiped }
     if state.judge(departure.name, vote) {
-      forget_choice(departure.name)
+      end_choice_on(departure.name)
       send_off(departure)
     }
   }
 
   fn undo() {
-    forget_choice(turn.undoable.last() else return)
+    end_choice_on(turn.undoable.last() else return)
     state.undo_vote()
   }
 
-  // Once a card has a vote, that has its spelling, even if another tab gave it.
-  fn forget_choice(card: Name) {
-    if @respelled?.key == card.key { @respelled = none }
+  // Undo has to show a card in its vote's spelling, and an old choice would hide that. So a choice
+  // ends when this tab gives the card's vote or takes it back. Another tab may do the other half.
+  fn end_choice_on(card: Name) {
+    if @chosen?.key == card.key { @chosen = none }
   }
 
   // The vote is already saved. This only shows its card flying away.
@@ -58,7 +56,7 @@ pub view Deck(couple: Couple, turn: Turn, edit respelled: Name?) {
 
   <section class="deck" aria-label="Names to judge" tabindex="-1">
     <div class="pile" aria-live="polite">
-      if @top is some(name) {
+      if @shown is some(name) {
         if turn.waiting.size > 1 { <div class="paper beneath"></div> }
         <Swipe key={name.key} on.vote={judge(value, was_swiped: true)}>
           view card(vote) {
@@ -67,7 +65,7 @@ pub view Deck(couple: Couple, turn: Turn, edit respelled: Name?) {
               spellings={@offered}
               surname={couple.surname}
               stamp={vote}
-              on.respell={@respelled = value}
+              on.respell={@chosen = value}
             />
           }
         </Swipe>
@@ -85,7 +83,7 @@ pub view Deck(couple: Couple, turn: Turn, edit respelled: Name?) {
         <button
           class="plain vote-{vote.name}"
           aria-keyshortcuts={vote.name.first_bytes(1)}
-          disabled={@top is none}
+          disabled={@shown is none}
           on.click={judge(vote)}
         >
           <span class="disc"><Icon name={icon_for(vote)}/></span>

@@ -23,7 +23,7 @@ pub view PrivateTurn(couple: Couple, voter: Person, scene: Scene?) {
   // These outlast the curtain, which falls whenever someone goes to look a name up in another app.
   var part = Part.cards
   var typed = ""
-  var respelled: Name? = none
+  var chosen_spelling: Name? = none
 
   if scene is none { <TurnCurtain couple={couple} voter={voter}/> }
 
@@ -48,7 +48,7 @@ pub view PrivateTurn(couple: Couple, voter: Person, scene: Scene?) {
     </tabs.Tabs>
     <tabs.Panel id="turn">
       match @part {
-        :cards => <Deck couple={couple} turn={turn} respelled={edit @respelled}/>
+        :cards => <Deck couple={couple} turn={turn} chosen={edit @chosen_spelling}/>
         :add => <AddNames couple={couple} voter={voter} ballot={ballot} typed={edit @typed}/>
         :votes => <MyVotes ballot={ballot} marked={marked}/>
         :taste => <MyTaste taste={Taste(ballot)}/>

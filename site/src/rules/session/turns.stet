@@ -14,10 +14,18 @@ pub data Turn {
   undone_spellings: Map<Key, Text> = Map(),
 }
 
-// The card on top, in the spelling that it's first shown in.
-pub fn Turn.top(self) -> Name? {
-  dealt = try @waiting.first()
-  Name { key: dealt.key, spelling: @undone_spellings.get(dealt.key) else dealt.spelling }
+// The card that gets the next vote, as it was dealt.
+pub fn Turn.top_card(self) -> Name? { @waiting.first() }
+
+// A card in the spelling that it's shown and voted in. That's the first of these that it has:
+//
+// 1. The one that the voter has chosen on it. Only their tab holds that, for one card at a time, so
+//    it outlasts the curtain but not a reload.
+// 2. The one in which it got a vote that Undo took back. That's saved, so it outlasts a reload.
+// 3. The one that it was dealt in.
+pub fn Turn.as_shown(self, card: Name, chosen: Name?) -> Name {
+  if chosen is some(name) and name.key == card.key { return name }
+  Name { key: card.key, spelling: @undone_spellings.get(card.key) else card.spelling }
 }
 
 fn new_turn(votes: Votes, voter: Person, couple: Couple, seed: Int) -> Stage {
@@ -52,7 +60,7 @@ pub fn Session.vote(edit self, voter: Person, name: Name, vote: Vote) {
   }
 
   if edit @stage is :turn(turn) and turn.voter == voter {
-    if turn.waiting.first() is some(top) and top.key == name.key { turn.judged.push(top) }
+    if turn.top_card() is some(top) and top.key == name.key { turn.judged.push(top) }
     turn.waiting.retain(other => other.key != name.key)
     turn.undoable.retain(other => other.key != name.key)
     @votes.cast(voter, name, vote)
@@ -78,14 +86,11 @@ pub fn Session.judge(edit self, voter: Person, name: Name, vote: Vote) {
         and @can_undo(voter, key) == (old self).can_undo(voter, key))
   }
 
-  card = @top_card(voter) else return
-  if card.key != name.key { return }
+  :turn(current) = @stage else return
+  card = current.top_card() else return
+  if current.voter != voter or card.key != name.key { return }
   @vote(voter, name, vote)
   if edit @stage is :turn(turn) { turn.undoable.push(card) }
-}
-
-fn Session.top_card(self, voter: Person) -> Name? {
-  if @stage is :turn(turn) and turn.voter == voter { turn.waiting.first() } else { none }
 }
 
 // Whether Undo, pressed often enough, would take back this person's vote on a name.
@@ -109,7 +114,7 @@ pub fn Session.undo_vote(edit self, voter: Person) {
       and @stage is :turn(now)
       and now.waiting == [card] + before.waiting
       and if (old self).ballot(voter).get(card.key) is some(mark) {
-        now.top() == Name { key: card.key, spelling: mark.spelling }
+        now.as_shown(card, none) == Name { key: card.key, spelling: mark.spelling }
       }
   }
 
