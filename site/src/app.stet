@@ -17,8 +17,13 @@ claim before state.erase() { dialog.confirm returned true }
 
 // Nothing on the page goes around the curtain, and only the curtain's own screens lift it.
 claim never uses Session.scene except [Curtain.scene]
-claim never uses Session.judge except [Curtain.judge]
-claim never uses Session.vote except [Curtain.vote, Session.judge]
+claim never uses Session.vote_with_undo except [Curtain.vote_with_undo]
+
+claim never uses Session.vote_without_undo except [
+  Curtain.vote_without_undo,
+  Session.vote_with_undo,
+]
+
 claim never uses Session.undo_vote except [Curtain.undo_vote]
 claim never uses Session.end_turn except [Curtain.end_turn]
 claim never uses Session.set_kind except [Curtain.set_kind]
@@ -28,7 +33,7 @@ claim never uses Curtain.lift except [TurnCurtain, RevealCurtain]
 claim never uses Session.mark_seen except [state.uncover]
 
 // Only the cards give a vote that Undo can take back.
-claim never uses Curtain.judge except [Deck]
+claim never uses Curtain.vote_with_undo except [Deck]
 
 view Page() {
   <div class="app for-{state.voter?.name else "both"}" on.keydown={keys.hear(event)}>

@@ -117,14 +117,15 @@ task erase_leftover_copy {
 }
 
 // Votes on the top card. Returns false if the press was ignored.
-pub fn judge(name: Name, vote: Vote) -> Bool {
+pub fn vote_with_undo(name: Name, vote: Vote) -> Bool {
   if not accept_press() { return false }
-  change_if_uncovered((through, it) => through.judge(edit it, name, vote))
+  change_if_uncovered((through, it) => through.vote_with_undo(edit it, name, vote))
   true
 }
 
-pub fn cast(name: Name, vote: Vote) {
-  change_if_uncovered((through, it) => through.vote(edit it, name, vote))
+// For a vote that's changed in My votes.
+pub fn vote_without_undo(name: Name, vote: Vote) {
+  change_if_uncovered((through, it) => through.vote_without_undo(edit it, name, vote))
 }
 
 // Returns the names that were saved.

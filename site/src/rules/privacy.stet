@@ -65,7 +65,7 @@ pub fn Curtain.scene(self, session: Session) -> Scene? {
   if @is_up(session) or scene is :knockout(_, _, _) { scene } else { none }
 }
 
-pub fn Curtain.judge(self, edit session: Session, name: Name, vote: Vote) {
+pub fn Curtain.vote_with_undo(self, edit session: Session, name: Name, vote: Vote) {
   claim every person: Person {
     if @admits(person, old session)
         and (old session).scene() is :turn(turn, _, _)
@@ -83,10 +83,10 @@ pub fn Curtain.judge(self, edit session: Session, name: Name, vote: Vote) {
     }
   }
 
-  if @voter(session) is some(voter) { session.judge(voter, name, vote) }
+  if @voter(session) is some(voter) { session.vote_with_undo(voter, name, vote) }
 }
 
-pub fn Curtain.vote(self, edit session: Session, name: Name, vote: Vote) {
+pub fn Curtain.vote_without_undo(self, edit session: Session, name: Name, vote: Vote) {
   claim every person: Person {
     if @admits(person, old session) {
       every key: Key {
@@ -106,7 +106,7 @@ pub fn Curtain.vote(self, edit session: Session, name: Name, vote: Vote) {
     if @admits(person, old session) { not session.can_undo(person, name.key) }
   }
 
-  if @voter(session) is some(voter) { session.vote(voter, name, vote) }
+  if @voter(session) is some(voter) { session.vote_without_undo(voter, name, vote) }
 }
 
 // Votes on every name in a typed list, or on none, and returns those that were saved.
@@ -148,7 +148,7 @@ pub fn Curtain.add_names(self, edit session: Session, typed: Str, vote: Vote) ->
         or session.ballot(voter).get(key) == (old session).ballot(voter).get(key)
     }
 
-    @vote(edit session, name, vote)
+    @vote_without_undo(edit session, name, vote)
   }
 
   list.names

@@ -7,7 +7,7 @@ test "a curtain that was lifted for an earlier turn shows nothing, and does noth
   curtain.lift(session.phase())
   expect curtain.scene(session) is none
   session.mark_seen()
-  curtain.vote(edit session, name_of("Ada"), :love)
+  curtain.vote_without_undo(edit session, name_of("Ada"), :love)
   expect curtain.scene(session) is some(:turn(_, ballot, _)) and ballot.keys() == ["Ada"]
 
   // Another tab plays on, to Jo's turn or to Sam's next, and judges a card there.
@@ -19,11 +19,11 @@ test "a curtain that was lifted for an earlier turn shows nothing, and does noth
 
   session.mark_seen()
   :turn(turn, _, _) = session.scene() else panic("it's somebody's turn")
-  session.judge(turn.voter, turn.waiting[0], :maybe)
+  session.vote_with_undo(turn.voter, turn.waiting[0], :maybe)
 
   before = copy session
-  curtain.judge(edit session, turn.waiting[1], :veto)
-  curtain.vote(edit session, name_of("Ada"), :veto)
+  curtain.vote_with_undo(edit session, turn.waiting[1], :veto)
+  curtain.vote_without_undo(edit session, name_of("Ada"), :veto)
   expect curtain.add_names(edit session, "Hugo, Iris", :love).is_empty()
   curtain.undo_vote(edit session)
   curtain.end_turn(edit session, 1)

@@ -59,9 +59,11 @@ pub type Session {
       (old self).is_turn_of(person) or identical(@votes.ballot(person), (old @votes).ballot(person))
     }
   }
-  claim every method except [judge, vote, undo_vote] { identical(@votes, old @votes) }
+  claim every method except [vote_with_undo, vote_without_undo, undo_vote] {
+    identical(@votes, old @votes)
+  }
   // A vote that's out of Undo's reach stays so, and only another from outside the cards changes it.
-  claim every method except [vote] {
+  claim every method except [vote_without_undo] {
     every person: Person {
       every key, mark in (old self).ballot(person) {
         (old self).can_undo(person, key)

@@ -10,7 +10,7 @@ fn start() -> Session {
 fn Session.round_on_ada(edit self, first: Vote?, second: Vote?) -> List<Key> {
   @next_round(1)
   for (voter, choice) in [(Person.first, first), (Person.second, second)] {
-    if choice is some(vote) { @vote(voter, name_of("Ada"), vote) }
+    if choice is some(vote) { @vote_without_undo(voter, name_of("Ada"), vote) }
     @end_turn(voter, 1)
   }
 
@@ -29,7 +29,7 @@ test "a veto holds against the partner's love, until the vetoer relents" {
 test "vetoing a name that's further down the hand takes it out" {
   var session = start()
   :turn(before, _, _) = session.scene() else panic("a session starts with a turn")
-  session.vote(:first, before.waiting[11], :veto)
+  session.vote_without_undo(:first, before.waiting[11], :veto)
   expect session.scene() is :turn(after, _, _)
     and after.waiting == before.waiting[..11]
     and after.judged.is_empty()
@@ -37,7 +37,7 @@ test "vetoing a name that's further down the hand takes it out" {
 
 test "nobody can act out of turn" {
   var session = start()
-  session.vote(:second, name_of("Ada"), :love)
+  session.vote_without_undo(:second, name_of("Ada"), :love)
   session.end_turn(:second, 1)
   session.start_knockout(:girls)
   session.next_round(2)
@@ -62,13 +62,13 @@ test "any play agrees with a plain record of the votes, and survives saving" (st
       (:judge(vote), some(person)) => {
         :turn(turn, _, _) = session.scene() else panic("it's somebody's turn")
         card = turn.top_card() else continue
-        session.judge(person, card, vote)
+        session.vote_with_undo(person, card, vote)
         record[(person, card.key)] = vote
         judged.push(card.key)
       }
       (:add(typed, vote), some(person)) => {
         judged.retain(key => key != typed.key)
-        session.vote(person, name_of(typed.spelling), vote)
+        session.vote_without_undo(person, name_of(typed.spelling), vote)
         record[(person, typed.key)] = vote
       }
       (:undo, some(person)) => {
@@ -161,13 +161,13 @@ test "Undo takes back the latest card whose own vote still stands, and nothing e
     match step {
       :on_card(vote) => if not hand.is_empty() {
         card = hand.remove(0)
-        session.judge(:first, card, vote)
+        session.vote_with_undo(:first, card, vote)
         standing.push((card, vote, true))
         done += 1
       }
       :elsewhere(at, vote) => {
         name = dealt.waiting[at]
-        session.vote(:first, name, vote)
+        session.vote_without_undo(:first, name, vote)
         if hand.first() == name { done += 1 }
         hand.retain(it => it != name)
         standing.retain(it => it.0 != name)
@@ -201,7 +201,7 @@ test "the marks are the last reveal's names, less those that the voter has turne
   for (sams, jos) in rounds {
     for (voter, changes) in [(Person.first, sams), (Person.second, jos)] {
       for (typed, vote) in changes {
-        session.vote(voter, name_of(typed.spelling), vote)
+        session.vote_without_undo(voter, name_of(typed.spelling), vote)
         record[(voter, typed.key)] = vote
         due = last_reveal.filter(key => record.get((voter, key)) is not some(:no | :veto))
         :turn(_, _, marked) = session.scene() else panic("the turn hasn't ended")
@@ -316,11 +316,11 @@ test "over any rounds, each knockout has the names that are due a place, and its
   for index, round in rounds {
     for voter in Person.all {
       if index == 0 {
-        for (name, _) in field { session.vote(voter, name_of(name), :love) }
+        for (name, _) in field { session.vote_without_undo(voter, name_of(name), :love) }
       }
 
       for (person, at, vote) in round.changes {
-        if person == voter { session.vote(voter, name_of(field[at].0), vote) }
+        if person == voter { session.vote_without_undo(voter, name_of(field[at].0), vote) }
       }
 
       session.end_turn(voter, 1)

@@ -63,6 +63,7 @@ pub fn Votes.shared(self) -> List<Key> {
   @first.keys().filter(key => @is_shared(key))
 }
 
+// Only writes on the ballot. Whether a vote can be undone is up to the session.
 pub fn Votes.cast(edit self, voter: Person, name: Name, vote: Vote) {
   claim @by(voter, name.key) == vote
   claim every key: Key {

@@ -26,9 +26,9 @@ pub view Deck(couple: Couple, turn: Turn, edit chosen: Name?) {
   // These go by the name as it was dealt, so choosing one doesn't change which are offered.
   live offered = turn.top_card()?.spellings() else []
 
-  fn judge(vote: Vote, was_swiped: Bool = false) {
+  fn vote_on_card(vote: Vote, was_swiped: Bool = false) {
     departure = Departure { name: @shown else return, spellings: @offered, vote, was_swiped }
-    if state.judge(departure.name, vote) {
+    if state.vote_with_undo(departure.name, vote) {
       end_choice_on(departure.name)
       send_off(departure)
     }
@@ -58,7 +58,7 @@ pub view Deck(couple: Couple, turn: Turn, edit chosen: Name?) {
     <div class="pile" aria-live="polite">
       if @shown is some(name) {
         if turn.waiting.size > 1 { <div class="paper beneath"></div> }
-        <Swipe key={name.key} on.vote={judge(value, was_swiped: true)}>
+        <Swipe key={name.key} on.vote={vote_on_card(value, was_swiped: true)}>
           view card(vote) {
             <NameCard
               name={name}
@@ -84,7 +84,7 @@ pub view Deck(couple: Couple, turn: Turn, edit chosen: Name?) {
           class="plain vote-{vote.name}"
           aria-keyshortcuts={vote.name.first_bytes(1)}
           disabled={@shown is none}
-          on.click={judge(vote)}
+          on.click={vote_on_card(vote)}
         >
           <span class="disc"><Icon name={icon_for(vote)}/></span>
           {vote.label}

@@ -40,7 +40,10 @@ pub view MyVotes(ballot: Ballot, marked: List<Key>) {
               aria-label="Vote on {row.spelling}"
               aria-describedby={mark_id}
               value={row.vote}
-              on.change={state.cast(Name { key: row.key, spelling: row.spelling }, value)}
+              on.change={state.vote_without_undo(
+                Name { key: row.key, spelling: row.spelling },
+                value,
+              )}
             >
               for vote in Vote.all { <option value={vote.name}>{vote.label}</option> }
             </select>

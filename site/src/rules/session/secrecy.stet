@@ -25,8 +25,8 @@ pub proof fn a_vote_uncovers_nothing(
 ) {
   require differ_only_in_secrets(one, other, voter)
   claim differ_only_in_secrets(
-    after_vote(one, voter, name, vote),
-    after_vote(other, voter, name, vote),
+    after_adding(one, voter, name, vote),
+    after_adding(other, voter, name, vote),
     voter,
   )
 
@@ -44,15 +44,15 @@ pub proof fn an_undo_uncovers_nothing(one: Session, other: Session, voter: Perso
 }
 
 // These are only for the proofs above, since a claim can't call a method that edits.
-fn after_vote(session: Session, voter: Person, name: Name, vote: Vote) -> Session {
+fn after_adding(session: Session, voter: Person, name: Name, vote: Vote) -> Session {
   var after = session
-  after.vote(voter, name, vote)
+  after.vote_without_undo(voter, name, vote)
   after
 }
 
 fn after_card(session: Session, voter: Person, name: Name, vote: Vote) -> Session {
   var after = session
-  after.judge(voter, name, vote)
+  after.vote_with_undo(voter, name, vote)
   after
 }
 

@@ -48,7 +48,7 @@ pub fn Session.mark_seen(edit self) {
 
 // Adds a name, or changes an earlier vote, and Undo can't take that back. The caller says who is
 // voting, so that a tab that has fallen behind can't vote for the wrong person.
-pub fn Session.vote(edit self, voter: Person, name: Name, vote: Vote) {
+pub fn Session.vote_without_undo(edit self, voter: Person, name: Name, vote: Vote) {
   claim identical(@votes.ballot(voter.partner()), (old @votes).ballot(voter.partner()))
   claim if (old self).is_turn_of(voter) { @votes.by(voter, name.key) == vote }
   claim every key: Key {
@@ -68,7 +68,7 @@ pub fn Session.vote(edit self, voter: Person, name: Name, vote: Vote) {
 }
 
 // Votes on the card on top, in any of its spellings. Does nothing for any other name.
-pub fn Session.judge(edit self, voter: Person, name: Name, vote: Vote) {
+pub fn Session.vote_with_undo(edit self, voter: Person, name: Name, vote: Vote) {
   claim if (old @stage) is :turn(before)
       and before.voter == voter
       and before.waiting.first() is some(top)
@@ -89,7 +89,9 @@ pub fn Session.judge(edit self, voter: Person, name: Name, vote: Vote) {
   :turn(current) = @stage else return
   card = current.top_card() else return
   if current.voter != voter or card.key != name.key { return }
-  @vote(voter, name, vote)
+
+  // It's the same vote as any other, with its card then kept for Undo.
+  @vote_without_undo(voter, name, vote)
   if edit @stage is :turn(turn) { turn.undoable.push(card) }
 }
 
