@@ -16,6 +16,13 @@ test "Undo brings the cards back in order" {
   expect top_card(tab) == "Ada" and tab.is_visible("0 of 2 done")
 }
 
+test "Undo counts each of two quick taps" {
+  tab = resume(:first, "Ada Hugo Iris")
+  for _ in 0..3 { press(tab, "Love") }
+  for _ in 0..2 { tab.click("Undo") }
+  expect top_card(tab) == "Hugo"
+}
+
 test "Undo leaves the other votes in their order" {
   tab = resume(:first, "Ada Hugo")
   press(tab, "Love")
