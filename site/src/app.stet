@@ -7,10 +7,10 @@ import ./state
 import ./views/curtain { RevealCurtain, TurnCurtain }
 import ./views/deck { Deck }
 import ./views/keys
+import ./views/knockout_screen { KnockoutScreen }
 import ./views/private_turn { PrivateTurn }
+import ./views/reveal { Reveal }
 import ./views/settings { Settings }
-import ./views/shared_list { Reveal }
-import ./views/tournament { Tournament }
 import ./views/welcome { Welcome }
 
 claim before state.erase() { dialog.confirm returned true }
@@ -65,7 +65,7 @@ view Stage(couple: Couple, scene: Scene?) {
   } else if scene is some(:together(shared, traits)) {
     <Reveal couple={couple} shared={shared} common_ground={traits}/>
   } else if scene is some(:knockout(contest, knockout, shared)) {
-    <Tournament couple={couple} contest={contest} knockout={knockout} shared={shared}/>
+    <KnockoutScreen couple={couple} contest={contest} knockout={knockout} shared={shared}/>
   } else {
     <RevealCurtain couple={couple}/>
   }

@@ -1,5 +1,5 @@
 main { --width: 52rem }
-ul { display: flex; flex-wrap: wrap; justify-content: center; gap: 1rem; width: 100%; margin: 0.5rem 0; padding: 0; list-style: none }
+.fresh { display: flex; flex-wrap: wrap; justify-content: center; gap: 1rem; width: 100%; margin: 0.5rem 0; padding: 0; list-style: none }
 
 /* New matches start face down, and turn over one after another. */
 .fresh li {
@@ -17,7 +17,7 @@ ul { display: flex; flex-wrap: wrap; justify-content: center; gap: 1rem; width: 
 .back :global(svg) { width: 3rem; height: 3rem; fill: currentColor }
 
 /* Names in a row share a baseline: a crown takes no room, and a long name has a strut, as in a bout. */
-.front .crown { position: absolute; top: 0.75rem }
+.front :global(.crown) { position: absolute; top: 0.75rem }
 .front :global(.given)::before { content: ""; font-size: var(--largest) }
 
 @keyframes turn-over {
@@ -25,9 +25,6 @@ ul { display: flex; flex-wrap: wrap; justify-content: center; gap: 1rem; width: 
   to { transform: perspective(50rem) rotateY(0) }
 }
 
-.detail { color: var(--muted-foreground); font-size: 0.875rem; font-weight: 400; line-height: 1.3; text-wrap: balance }
-.loved { display: inline-flex; align-items: center; gap: 0.3rem; color: var(--love); font-size: 0.85rem; font-weight: 600 }
-.loved :global(svg) { width: 0.9rem; fill: currentColor }
 .kind { margin: auto -0.75rem -0.6rem; color: var(--holder); font: italic 1.05rem var(--font-heading) }
 .kind :global(svg) { width: 0.8rem; margin-inline: -0.2rem }
 .common-ground { max-width: 42rem; color: var(--foreground); font: italic 1.25rem var(--font-heading) }
@@ -35,18 +32,11 @@ ul { display: flex; flex-wrap: wrap; justify-content: center; gap: 1rem; width: 
 /* The heading takes the focus, and the winners above it have to come into view too. */
 h1 { scroll-margin-top: 26rem }
 .winners { display: grid; justify-items: center; gap: 0.35rem; width: min(100%, 30rem); padding: 1.5rem; outline: 3px double var(--gold); outline-offset: -0.65rem; animation: rise 0.6s }
-.winners .crown :global(svg) { width: 1.75rem; height: 1.75rem }
+.winners .crown { display: flex }
+.winners .crown :global(svg) { width: 1.75rem; height: 1.75rem; color: var(--maybe); fill: var(--gold) }
 .winners p { color: var(--holder); font: italic 1.1rem/1.25 var(--font-heading) }
 .winners b { color: var(--foreground); font: normal 500 1.6rem/1.25 var(--font-heading) }
 
 .contests { display: flex; flex-wrap: wrap; justify-content: center; gap: 0.75rem }
 .contests > div { display: grid; align-content: start; gap: 0.25rem; width: min(18.5rem, 100vw - 2rem) }
 .hint { padding: 0.15rem 0.75rem; border: 1.5px dashed var(--border); border-radius: 2rem; text-wrap: balance }
-
-.short-list { display: grid; gap: 0.5rem; margin-top: 1rem }
-.short-list h3 { margin-top: 0.75rem; font-family: var(--font-sans) }
-.short-list ul { gap: 0.5rem; margin: 0 }
-.short-list li { border: 1px solid var(--border); border-radius: 2rem; background: var(--paper); font: 1.2rem var(--font-heading); overflow-wrap: anywhere }
-.fixed { display: flex; align-items: center; gap: 0.4rem; padding: 0.4rem 1rem }
-.crown { display: inline-flex }
-.crown :global(svg) { color: var(--maybe); fill: var(--gold) }

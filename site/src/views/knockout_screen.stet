@@ -6,8 +6,10 @@ import ../rules/knockout { Knockout }
 import ../rules/matches { Match, awaits_winner, match_for }
 import ../state
 import ./bracket { Bracket }
+import ./copy_button { CopyButton }
+import ./match_details { Details }
 import ./name_card { FullName }
-import ./shared_list { CopyButton, Details, ShortList }
+import ./short_list { ShortList }
 
 table title_for(bouts_left: Int) -> Str {
   1     => "The final"
@@ -15,7 +17,7 @@ table title_for(bouts_left: Int) -> Str {
   else  => "Quarterfinal"
 }
 
-pub view Tournament(couple: Couple, contest: Contest, knockout: Knockout, shared: List<Match>) {
+pub view KnockoutScreen(couple: Couple, contest: Contest, knockout: Knockout, shared: List<Match>) {
   var coins_choice: Text? = none
   live played = knockout.winners.size
   live is_over = knockout.champion() is not none

@@ -1,15 +1,16 @@
 // The reveal at the end of a round.
 import icons { Icon }
-import widgets/toasts
 import ../rules/contest { Contest }
 import ../rules/couple { Couple, Pool }
-import ../rules/matches { Match, Reigning, fitting, grouped, reigning }
-import ../rules/names { find_starter }
+import ../rules/matches { Match, Reigning, fitting, reigning }
 import ../rules/places { max_places }
 import ../rules/traits { Trait, in_words }
 import ../state
+import ./copy_button { CopyButton }
 import ./kind_menu { KindMenu }
+import ./match_details { Crown, Details, OtherSpelling }
 import ./name_card { FullName }
+import ./short_list { ShortList }
 
 pub view Reveal(couple: Couple, shared: List<Match>, common_ground: List<Trait>) {
   // Once a card has had the focus they all stay face up, or one that moved would turn over again.
@@ -67,9 +68,7 @@ view WinnerLines(couple: Couple, winners: List<Reigning>) {
     <span class="crown"><Icon name={icons.crown}/></span>
     for winner in winners {
       <p>"{winner.contest.kind.label}: " <b>{couple.full_name(winner.name.spelling)}</b></p>
-      if winner.name.other_spelling is some(other) {
-        <span class="detail">"or spelled {other}"</span>
-      }
+      <OtherSpelling found={winner.name}/>
     }
   </section>
 }
@@ -106,87 +105,5 @@ view StartButton(contest: Contest, name_count: Int) {
     if name_count > max_places {
       <small class="muted">"{max_places} of its {name_count} names go in."</small>
     }
-  }
-}
-
-pub view Details(found: Match) {
-  if found.other_spelling is some(other) { <span class="detail">"or spelled {other}"</span> }
-  if find_starter(found.key) is some(starter) {
-    <span class="detail">"{starter.origin} · " <i>{starter.meaning}</i></span>
-  }
-  if found.is_loved_by_both {
-    <span class="loved"><Icon name={icons.heart}/>"You both love it"</span>
-  }
-}
-
-pub view ShortList(title: Str, shared: List<Match>, can_change_kinds: Bool = false) {
-  <section class="short-list">
-    <h2>{title}</h2>
-    if can_change_kinds {
-      <small class="muted">"Choose a name to change who it’s for."</small>
-    }
-    for group in grouped(shared) {
-      <h3 class="eyebrow">{group.kind.heading}</h3>
-      <ul>
-        for found in group.names key found.key {
-          <li>
-            if can_change_kinds {
-              <KindMenu found={found}><ListedName found={found}/></KindMenu>
-            } else {
-              <span class="fixed"><ListedName found={found}/></span>
-            }
-          </li>
-        }
-      </ul>
-    }
-  </section>
-}
-
-view ListedName(found: Match) {
-  <Crown found={found}/>
-  {found.spelling}
-  if found.other_spelling is some(other) { " or {other}" }
-  if found.is_loved_by_both {
-    <span class="loved">
-      <Icon name={icons.heart} role="img" aria-label="You both love it"/>
-    </span>
-  }
-}
-
-view Crown(found: Match) {
-  if found.is_winner() {
-    won = found.crowns.map(contest => contest.title.lower_ascii()).join(" and the ")
-    <span class="crown"><Icon name={icons.crown} role="img" aria-label="Won the {won}"/></span>
-  }
-}
-
-pub view CopyButton(couple: Couple, shared: List<Match>) {
-  <button class="ghost" on.click={copy_list(copied_text(shared, couple), shared.size)}>
-    <Icon name={icons.copy_icon}/>"Copy the shared list"
-  </button>
-}
-
-fn copied_text(shared: [Match], couple: Couple) -> Text {
-  winners = reigning(shared).map(it => "{it.contest.kind.label}: {copied_line(it.name, couple)}")
-  var parts: List<List<Text>> = if winners.is_empty() { [] } else { [winners] }
-  for group in grouped(shared) {
-    parts.push(["{group.kind.heading}"] + group.names.map(it => copied_line(it, couple)))
-  }
-
-  parts.map(lines => lines.join("\n")).join("\n\n")
-}
-
-fn copied_line(found: Match, couple: Couple) -> Text {
-  name = couple.full_name(found.spelling)
-  if found.other_spelling is some(other) { "{name} (or spelled {other})" } else { name }
-}
-
-action copy_list(text: Text, name_count: Int) {
-  skip if running
-
-  if await Clipboard.write(text) {
-    toasts.show("Copied {name_count.with_noun("name", "names")}.", kind: :success)
-  } else {
-    toasts.show("This browser wouldn’t copy the list.", kind: :error)
   }
 }
