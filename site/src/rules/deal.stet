@@ -9,7 +9,7 @@ import ./votes { Person, Votes }
 pub const hand_size = 12
 
 // This is under half a hand, so no card is more likely than not to be the partner's.
-const max_favorites = 5
+const max_partners_likes = 5
 
 // These ignore what's been learned, so that a taste can still turn out to be wider.
 const wild_cards = 2
@@ -40,8 +40,8 @@ fn queue(votes: Votes, voter: Person, pool: Pool, edit rng: Rng) -> List<Name> {
   declined = unseen.filter(name => votes.by(voter.partner(), name.key) == :no)
   fresh = unseen.filter(name => votes.by(voter.partner(), name.key) is none)
   (wild, others) = split(fresh, wild_cards)
-  (favorites, spare_favorites) = split(partners_favorites(votes, voter, pool), max_favorites)
-  favorites + wild + varied(by_promise(others, votes)) + spare_favorites + declined
+  (likes, spare_likes) = split(partners_likes(votes, voter, pool), max_partners_likes)
+  likes + wild + varied(by_promise(others, votes)) + spare_likes + declined
 }
 
 fn split(names: [Name], count: Size) -> (List<Name>, List<Name>) {
@@ -51,17 +51,17 @@ fn split(names: [Name], count: Size) -> (List<Name>, List<Name>) {
 
 // Loves come before maybes. A name that could have been dealt anyway gets its usual spelling, so
 // that the partner's choice of spelling doesn't single it out.
-fn partners_favorites(votes: Votes, voter: Person, pool: Pool) -> List<Name> {
-  var favorites = List<Name>()
+fn partners_likes(votes: Votes, voter: Person, pool: Pool) -> List<Name> {
+  var likes = List<Name>()
   for key, mark in votes.ballot(voter.partner()) {
     if mark.vote is not (:love | :maybe) or not votes.is_open(voter, key) { continue }
-    favorites.push(match find_starter(key) {
+    likes.push(match find_starter(key) {
       some(starter) if pool.has(starter.kind) => starter.name()
       else => Name { key, spelling: mark.spelling }
     })
   }
 
-  favorites.sorted_by(name => votes.by(voter.partner(), name.key) != :love)
+  likes.sorted_by(name => votes.by(voter.partner(), name.key) != :love)
 }
 
 fn by_promise(names: [Name], votes: Votes) -> List<Name> {

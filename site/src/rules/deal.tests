@@ -9,7 +9,7 @@ test "a first hand is twelve different names from the chosen pool" (seed: Int) {
   expect hand.all(name => find_starter(name.key)?.kind is some(:girl | :either))
 }
 
-test "five of the partner's favorites are mixed in, loves first, at no fixed place" {
+test "five of the partner's likes are mixed in, loves first, at no fixed place" {
   loves = "Ada Hugo Marigold Iris Leo"
   votes = Votes { first: ballot_of(love: loves, maybe: "Nora Otto", no: "Max", veto: "Kai") }
   var places = Set<Int>()
@@ -31,7 +31,7 @@ test "a late love goes ahead of earlier maybes" {
   expect spellings(deal(votes, :second, :everything, 1)).has("Wren")
 }
 
-test "a favorite hides the partner's spelling, unless it's from outside the pool" {
+test "a partner's like is dealt in its usual spelling, unless it's from outside the pool" {
   hand = spellings(deal(Votes { first: ballot_of(love: "Kathryn Reece") }, :second, :girls, 1))
   expect hand.has("Catherine") and hand.has("Reece")
 }

@@ -1,6 +1,6 @@
 import ./samples { ballot_of }
 
-test "the favorite leads, then the new names, and a name that both love goes before its equals" {
+test "the winner leads, then the new names, and a name that both love goes before its equals" {
   votes = Votes {
     first: ballot_of(love: "Ada Hugo Iris Leo Nora"),
     second: ballot_of(love: "Hugo Leo", maybe: "Ada Iris Nora"),
