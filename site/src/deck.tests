@@ -74,6 +74,11 @@ test "a turn with nothing left to deal says so, and can be passed on" {
   expect tab.is_visible("There are no names left to deal") and tab.is_enabled("Pass to Jo")
 }
 
+test "a card shows no meaning, origin or kind" {
+  tab = resume(:first, "Ada")
+  expect tab.texts(css(".name-card > *")) == ["Ada Okafor"]
+}
+
 test "a card remarks on how the name goes with the surname" {
   tab = resume(:first, "Otto Ada")
   expect tab.texts(css(".remark")) == ["Matching initials: O.O."]

@@ -105,5 +105,5 @@ pub fn awaits_winner(found: [Match], contest: Contest, pool: Pool) -> Bool {
 }
 
 pub fn match_for(key: Str, found: [Match]) -> Match {
-  found.first_where(it => it.key == key) else panic("every contender is on the shared list")
+  found.first_where(it => it.key == key) else panic("every entrant is on the shared list")
 }
